@@ -1,0 +1,28 @@
+// What a customer is shown: the controls as they are in one situation and one layout.
+import ./geometry { Rect }
+
+pub type State = usable | disabled | hidden
+
+pub table Layout | title: Str {
+  left_to_right  | "left to right"
+  right_to_left  | "right to left"
+}
+
+pub data Item { name: Text, rect: Rect, group: Text? = none, state: State = :usable }
+
+// An item is known by its index in `items`.
+pub data Scene { items: List<Item>, layout: Layout = :left_to_right }
+
+// Whether the highlight may land on the item.
+pub fn Scene.is_usable(self, index: Int) -> Bool {
+  claim result == (0 <= index < @items.size and @items[index].state is not :hidden | :disabled)
+
+  0 <= index < @items.size and @items[index].state is :usable
+}
+
+// Items are read from the top down, and each row from the side where the layout's lines begin.
+// Only items that overlap can have the same corner, and those are read in the order of their names.
+pub fn Layout.reading_order(self, item: Item) -> (Int, Int, Str) {
+  leading_edge = if self is :left_to_right { item.rect.column } else { -item.rect.right() }
+  (item.rect.row, leading_edge, item.name)
+}
