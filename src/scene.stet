@@ -1,5 +1,5 @@
 // What a customer is shown: the controls as they are in one situation and one layout.
-import ./geometry { Rect }
+import ./geometry { Arrow, Rect }
 
 pub type State = usable | disabled | hidden
 
@@ -8,7 +8,16 @@ pub table Layout | title: Str {
   right_to_left  | "right to left"
 }
 
-pub data Item { name: Text, rect: Rect, group: Text? = none, state: State = :usable }
+// An override. With no target, the arrow leaves the highlight where it is.
+pub data Jump { arrow: Arrow, target: Size? }
+
+pub data Item {
+  name: Text,
+  rect: Rect,
+  group: Text? = none,
+  state: State = :usable,
+  jumps: List<Jump> = [],  // If an arrow has several, the first that can be followed counts.
+}
 
 // An item is known by its index in `items`.
 pub data Scene { items: List<Item>, layout: Layout = :left_to_right }

@@ -1,0 +1,63 @@
+// Decides where an arrow moves the highlight, from the overrides and the positions.
+import ./geometry { Arrow }
+import ./neighbors
+import ./scene { Jump, Scene }
+
+// `set_aside` is a move by position, in place of an override whose target is hidden or disabled.
+pub type Reason = position | override | set_aside
+
+// With no target, the highlight stays where it is.
+pub data Move { target: Size?, reason: Reason }
+
+fn can_follow(scene: Scene, jump: Jump, arrow: Arrow) -> Bool {
+  jump.arrow == arrow and (if jump.target is some(target) { scene.is_usable(target) } else { true })
+}
+
+pub fn choose(scene: Scene, from: Size, arrow: Arrow) -> Move {
+  require from < scene.items.size
+
+  // **The highlight.** It never lands on a hidden or disabled control, even through an override.
+  claim if result.target is some(target) { scene.is_usable(target) }
+
+  // An override is followed whenever it can be, and otherwise position decides.
+  claim (result.reason is :override)
+    == scene.items[from].jumps.any(jump => can_follow(scene, jump, arrow))
+  claim if result.reason is :override {
+    scene.items[from].jumps.has(Jump { arrow, target: result.target })
+  } else {
+    result.target == neighbors.nearest(scene, scene.items[from], arrow)
+  }
+
+  item = scene.items[from]
+  if item.jumps.first_where(jump => can_follow(scene, jump, arrow)) is some(followed) {
+    return Move { target: followed.target, reason: :override }
+  }
+
+  reason: Reason = if item.jumps.any(jump => jump.arrow == arrow) { :set_aside } else { :position }
+  Move { target: neighbors.nearest(scene, item, arrow), reason }
+}
+
+// The moves from one control.
+pub data Moves { up: Move, down: Move, left: Move, right: Move }
+
+pub fn Moves.get(self, arrow: Arrow) -> Move {
+  match arrow {
+    :up => @up
+    :down => @down
+    :left => @left
+    :right => @right
+  }
+}
+
+pub fn choose_all(scene: Scene, from: Size) -> Moves {
+  require from < scene.items.size
+
+  claim every arrow: Arrow { result.get(arrow) == choose(scene, from, arrow) }
+
+  Moves {
+    up: choose(scene, from, :up),
+    down: choose(scene, from, :down),
+    left: choose(scene, from, :left),
+    right: choose(scene, from, :right),
+  }
+}
