@@ -20,7 +20,7 @@ pub data Item {
 }
 
 // An item is known by its index in `items`.
-pub data Scene { items: List<Item>, layout: Layout = :left_to_right }
+pub data Scene { items: List<Item>, layout: Layout = :left_to_right, chosen_start: Size? = none }
 
 // Whether the highlight may land on the item.
 pub fn Scene.is_usable(self, index: Int) -> Bool {
@@ -34,4 +34,25 @@ pub fn Scene.is_usable(self, index: Int) -> Bool {
 pub fn Layout.reading_order(self, item: Item) -> (Int, Int, Str) {
   leading_edge = if self is :left_to_right { item.rect.column } else { -item.rect.right() }
   (item.rect.row, leading_edge, item.name)
+}
+
+// Returns where the highlight starts. If the designer's choice isn't usable, or she made none,
+// that's the first usable item in reading order.
+pub fn Scene.start(self) -> Size? {
+  claim if result is some(start) { @is_usable(start) }
+  claim (result is none) == every index in 0..@items.size { not @is_usable(index) }
+  claim if @chosen_start is some(chosen) and @is_usable(chosen) { result == chosen }
+
+  if @chosen_start is some(chosen) and @is_usable(chosen) { return chosen }
+  @usable().min_by(index => @layout.reading_order(@items[index]))
+}
+
+// Returns the indexes of the items that the highlight may land on.
+pub fn Scene.usable(self) -> List<Size> {
+  claim every index in result { @is_usable(index) }
+  claim every index in 0..@items.size {
+    if @is_usable(index) { result.has(index) }
+  }
+
+  List.filled_by(@items.size, index => Size(index)).filter(index => @is_usable(index))
 }

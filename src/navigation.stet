@@ -1,0 +1,92 @@
+// The navigation table of one scene, which both the screen and the export read.
+import ./geometry { Arrow }
+import ./moves { Move, Moves }
+import ./reach { walk }
+import ./scene { Scene }
+
+// `rows` has the moves from each item, and `paths` the fewest presses that reach it from the start.
+pub type Navigation {
+  pub readonly scene: Scene,
+  pub readonly start: Size?,
+  rows: List<Moves>,
+  paths: List<List<Arrow>?>,
+}
+  claim @rows.size == @scene.items.size and @paths.size == @rows.size
+  claim @start == @scene.start()
+  claim every from in 0..@rows.size { @rows[from] == moves.choose_all(@scene, from) }
+
+  // Each path really leads to its item, and whatever any presses lead to has a path.
+  claim if @start is some(start) {
+    every index in 0..@rows.size {
+      if @paths[index] is some(path) { walk(@rows, start, path) == index }
+    }
+  }
+  claim if @start is some(start) {
+    every presses: List<Arrow> {
+      0 <= walk(@rows, start, presses) < @rows.size
+        and @paths[walk(@rows, start, presses)] is not none
+    }
+  }
+
+pub fn Navigation.new(take scene: Scene) -> Navigation {
+  claim result.scene == scene
+
+  rows = List.filled_by(scene.items.size, from => moves.choose_all(scene, from))
+  start = scene.start()
+  paths = if start is some(first) {
+    reach.paths_from(rows, first)
+  } else {
+    List<List<Arrow>?>.filled(rows.size, none)
+  }
+
+  Navigation { scene, start, rows, paths }
+}
+
+pub fn Navigation.move(self, from: Size, arrow: Arrow) -> Move {
+  require from < @scene.items.size
+
+  claim result == moves.choose(@scene, from, arrow)
+  claim if result.target is some(target) { @scene.is_usable(target) }
+
+  @rows[from].get(arrow)
+}
+
+// Returns where the highlight is after one press.
+pub fn Navigation.press(self, from: Size, arrow: Arrow) -> Size {
+  require @scene.is_usable(from)
+
+  claim @scene.is_usable(result)
+  claim result == walk(@rows, from, [arrow])
+
+  @move(from, arrow).target else from
+}
+
+// Whether the arrow moves the highlight, and the opposite one doesn't bring it back.
+pub fn Navigation.is_one_way(self, from: Size, arrow: Arrow) -> Bool {
+  require @scene.is_usable(from)
+
+  // **The marks.** A move is marked exactly when the opposite key doesn't undo it.
+  claim result
+    == (walk(@rows, from, [arrow]) != from and walk(@rows, from, [arrow, arrow.opposite()]) != from)
+
+  target = @press(from, arrow)
+  target != from and @press(target, arrow.opposite()) != from
+}
+
+// Returns the fewest presses that lead from the start to this item, if any do.
+pub fn Navigation.path_to(self, index: Size) -> List<Arrow>? { @paths[index] }
+
+// Returns the usable items that no presses lead to from the start.
+pub fn Navigation.unreachable(self) -> List<Size> {
+  // **The list.** It has every control that can't be reached, and none that can.
+  claim every index in result { @scene.is_usable(index) }
+  claim if @start is some(start) {
+    every index in 0..@scene.items.size {
+      if @scene.is_usable(index) {
+        result.has(index) == every presses: List<Arrow> { walk(@rows, start, presses) != index }
+      }
+    }
+  }
+
+  @scene.usable().filter(index => @paths[index] is none)
+}

@@ -1,0 +1,86 @@
+// Finds the controls that some presses of the arrow keys lead to.
+import ./geometry { Arrow }
+import ./moves { Moves }
+
+// Returns where the highlight is after these presses.
+pub spec fn walk(rows: [Moves], start: Int, presses: [Arrow]) -> Int {
+  last = presses.last() else return start
+  at = walk(rows, start, presses[..presses.size - 1])
+  if 0 <= at < rows.size and rows[at].get(last).target is some(target) { target } else { at }
+}
+
+// Whether every move from this row leads to a row.
+pub spec fn stays_inside(rows: [Moves], from: Int) -> Bool {
+  every arrow: Arrow {
+    if rows[from].get(arrow).target is some(target) { target < rows.size }
+  }
+}
+
+spec fn is_explored(rows: [Moves], paths: [List<Arrow>?], from: Int) -> Bool {
+  every arrow: Arrow {
+    if rows[from].get(arrow).target is some(target) {
+      target < paths.size and paths[target] is not none
+    }
+  }
+}
+
+// Returns, for each row, a shortest list of presses that leads there from `start`, if any does.
+pub fn paths_from(rows: [Moves], start: Size) -> List<List<Arrow>?> {
+  proved require start < rows.size
+  proved require every from in 0..rows.size { stays_inside(rows, from) }
+
+  claim result.size == rows.size
+  claim every index in 0..rows.size {
+    if result[index] is some(path) { walk(rows, start, path) == index }
+  }
+
+  claim every presses: List<Arrow> {
+    0 <= walk(rows, start, presses) < rows.size and result[walk(rows, start, presses)] is not none
+  }
+
+  var paths = List<List<Arrow>?>.filled(rows.size, none)
+  paths[start] = some([])
+  var queue: List<Size> = [start], done: Size = 0
+  while done < queue.size {
+    invariant paths.size == rows.size and paths[start] is not none and done <= queue.size
+    invariant every index in queue { index < rows.size and paths[index] is not none }
+    invariant every index in 0..rows.size {
+      if paths[index] is some(path) { queue.has(index) and walk(rows, start, path) == index }
+    }
+
+    invariant every at in 0..done { is_explored(rows, paths, queue[at]) }
+
+    from = queue[done]
+    path = paths[from] else panic("a queued row has a path")
+    for arrow in Arrow.all {
+      target = rows[from].get(arrow).target else continue
+      if paths[target] is none {
+        paths[target] = path + [arrow]
+        queue.push(target)
+      }
+    }
+
+    done += 1
+  }
+
+  prove every presses: List<Arrow> {
+    0 <= walk(rows, start, presses) < rows.size and paths[walk(rows, start, presses)] is not none
+  } by {
+    no_way_out(rows, paths, start, presses)
+  }
+
+  paths
+}
+
+// Once every row that has a path is explored, no presses lead to a row that has none.
+proof fn no_way_out(rows: [Moves], paths: [List<Arrow>?], start: Int, presses: [Arrow]) {
+  require paths.size == rows.size and 0 <= start < rows.size and paths[start] is not none
+  require every from in 0..rows.size {
+    if paths[from] is not none { is_explored(rows, paths, from) }
+  }
+
+  claim 0 <= walk(rows, start, presses) < rows.size
+    and paths[walk(rows, start, presses)] is not none
+
+  if presses.size > 0 { no_way_out(rows, paths, start, presses[..presses.size - 1]) }
+}
