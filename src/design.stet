@@ -1,0 +1,111 @@
+// What the designer has made, as it's saved. Its parts refer to each other by name, so that the
+// file can be read and edited by hand.
+import json { Json }
+import unicode
+import ./geometry { Arrow, Rect, Screen }
+
+pub type Name = Text where not unicode.trim(it).is_empty(), "can't be blank"
+
+// With no `to`, the arrow does nothing.
+pub data Override { arrow: Arrow, to: Name? = none }
+
+// A group exists for as long as a control names it.
+pub data Control { name: Name, rect: Rect, group: Name? = none, overrides: List<Override> = [] }
+
+// Some controls, and some whole groups.
+pub data Selection { controls: List<Name> = [], groups: List<Name> = [] }
+
+pub data Situation {
+  name: Name,
+  start: Name? = none,
+  hidden: Selection = Selection {},
+  disabled: Selection = Selection {},
+}
+
+pub type Situations = List<Situation> where it.size > 0, "needs at least one situation"
+
+pub data Design {
+  screen: Screen = Screen {},
+  controls: List<Control> = [],
+  situations: Situations = [Situation { name: "Normal" }],
+}
+
+pub Design is Json { is_saved = true }
+
+pub fn Selection.covers(self, control: Control) -> Bool {
+  @controls.has(control.name) or (control.group is some(group) and @groups.has(group))
+}
+
+pub fn Design.find(self, name: Str) -> Size? {
+  @controls.find_where(control => control.name == name)
+}
+
+// Returns the names of the groups, in the order of their first members.
+pub fn Design.groups(self) -> List<Name> {
+  Set.of(@controls.filter_map(control => control.group)).keys()
+}
+
+// Why a design can't be used.
+pub data Invalid { message: Text }
+
+// Every design that's read or edited has to pass this, and other modules rely on that.
+pub fn Design.check(self) {
+  controls = distinct("control", @controls.map(control => control.name))
+  groups = Set.of(@groups())
+  _ = distinct("situation", @situations.map(situation => situation.name))
+
+  for control in @controls {
+    if not @screen.holds(control.rect) {
+      fail Invalid { message: "\"{control.name}\" doesn't fit on the screen" }
+    }
+
+    check_overrides(control, controls)
+  }
+
+  for situation in @situations {
+    if situation.start is some(start) { check_known("control", [start], controls) }
+    for selection in [situation.hidden, situation.disabled] {
+      check_known("control", selection.controls, controls)
+      check_known("group", selection.groups, groups)
+    }
+  }
+}
+
+fn check_overrides(control: Control, controls: Set<Name>) {
+  check_known("control", control.overrides.filter_map(override => override.to), controls)
+  for override in control.overrides {
+    if override.to == control.name {
+      fail Invalid { message: "\"{control.name}\" has an override that leads to itself" }
+    }
+
+    if control.overrides.count(other => other.arrow == override.arrow) > 1 {
+      fail Invalid { message: "\"{control.name}\" has two overrides for {override.arrow.name}" }
+    }
+  }
+}
+
+fn distinct(kind: Str, names: [Name]) -> Set<Name> {
+  var seen = Set<Name>()
+  for name in names {
+    if not seen.add(name) {
+      fail Invalid { message: "there's already a {kind} called \"{name}\"" }
+    }
+  }
+
+  seen
+}
+
+fn check_known(kind: Str, names: [Name], known: Set<Name>) {
+  if names.first_where(name => not known.has(name)) is some(unknown) {
+    fail Invalid { message: "there's no {kind} called \"{unknown}\"" }
+  }
+}
+
+pub fn Design.to_json(self) -> Text { "{json.pretty(json.encode(self))}\n" }
+
+// An unknown field is refused, because the next save would drop it.
+pub fn Design.from_json(bytes: [u8]) -> Design {
+  design = json.decode_strict<Design>(bytes) catch e { fail Invalid { message: "{e}" } }
+  design.check()
+  design
+}

@@ -1,0 +1,43 @@
+import ./samples { station, station_json }
+
+// Returns why the example is refused once this text in it has been replaced.
+fn refusal(original: Str, replacement: Str) -> Text {
+  _ = Design.from_json(station_json.replace(original, replacement)) catch e { return e.message }
+  "accepted"
+}
+
+test "a design reads back as it was written" {
+  design = each(station(), Design {})
+  expect Design.from_json(design.to_json()) == design
+}
+
+test "groups are listed once each" { expect station().groups() == ["Fuel", "Amounts", "Payment"] }
+
+test "names have to be distinct" {
+  expect refusal(`"Diesel"`, `"Help"`) == `there's already a control called "Help"`
+  expect refusal(`"Night"`, `"Normal"`) == `there's already a situation called "Normal"`
+}
+
+test "whatever is named has to exist" {
+  expect refusal(`"start": "Petrol"`, `"start": "Gas"`) == `there's no control called "Gas"`
+  expect refusal(`["Receipt"]`, `["Bill"]`) == `there's no control called "Bill"`
+  expect refusal(`["Amounts",`, `["Sums",`) == `there's no group called "Sums"`
+  expect refusal(`"right"`, `"right", "to": "Bill"`) == `there's no control called "Bill"`
+}
+
+test "an arrow has one override, which leads somewhere else" {
+  expect refusal(`"right"`, `"up"}, {"arrow": "up"`) == `"Cancel" has two overrides for up`
+  expect refusal(`"right"`, `"up", "to": "Cancel"`)
+    == `"Cancel" has an override that leads to itself`
+}
+
+test "every control is on the screen" {
+  expect refusal(`"height": 19`, `"height": 18`) == `"Help" doesn't fit on the screen`
+}
+
+test "a value that's out of range, or a field that's unknown, is named" {
+  expect refusal(`"column": 1,`, `"column": -1,`).contains("controls[0].rect.column")
+  expect refusal(`"Diesel"`, `" "`).contains("can't be blank")
+  expect refusal(`"group"`, `"grop"`).contains("grop")
+  expect Design.from_json(`{"situations": []}`) fails Invalid { .. }
+}
