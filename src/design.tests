@@ -22,17 +22,16 @@ test "whatever is named has to exist" {
   expect refusal(`"start": "Petrol"`, `"start": "Gas"`) == `there's no control called "Gas"`
   expect refusal(`["Receipt"]`, `["Bill"]`) == `there's no control called "Bill"`
   expect refusal(`["Amounts",`, `["Sums",`) == `there's no group called "Sums"`
-  expect refusal(`"right"`, `"right", "to": "Bill"`) == `there's no control called "Bill"`
+  expect refusal(`"to": "Cash"`, `"to": "Bill"`) == `there's no control called "Bill"`
 }
 
 test "an arrow has one override, which leads somewhere else" {
-  expect refusal(`"right"`, `"up"}, {"arrow": "up"`) == `"Cancel" has two overrides for up`
-  expect refusal(`"right"`, `"up", "to": "Cancel"`)
-    == `"Cancel" has an override that leads to itself`
+  expect refusal(`"down"`, `"up"}, {"arrow": "up"`) == `"20" has two overrides for up`
+  expect refusal(`"to": "Cash"`, `"to": "20"`) == `"20" has an override that leads to itself`
 }
 
 test "every control is on the screen" {
-  expect refusal(`"height": 19`, `"height": 18`) == `"Help" doesn't fit on the screen`
+  expect refusal(`"height": 19`, `"height": 17`) == `"Help" doesn't fit on the screen`
 }
 
 test "a value that's out of range, or a field that's unknown, is named" {
