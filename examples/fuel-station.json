@@ -18,5 +18,6 @@
     {"name": "Out of paper", "start": "Petrol", "disabled": {"controls": ["Receipt"]}},
     {"name": "Night", "start": "Petrol", "hidden": {"controls": ["Cash"]}},
     {"name": "Prepaid", "start": "Petrol", "hidden": {"groups": ["Amounts", "Payment"]}}
-  ]
+  ],
+  "unmirrored_groups": ["Amounts"]
 }

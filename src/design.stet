@@ -6,8 +6,13 @@ import ./geometry { Arrow, Rect, Screen }
 
 pub type Name = Text where not unicode.trim(it).is_empty(), "can't be blank"
 
-// With no `to`, the arrow does nothing.
-pub data Override { arrow: Arrow, to: Name? = none }
+// With no `to`, the arrow does nothing. An override is mirrored along with its control, unless it's
+// `mirrored_only`. Then it applies only from right to left, to the arrow that it names.
+pub data Override { arrow: Arrow, to: Name? = none, mirrored_only: Bool = false }
+
+pub fn Override.is_for(self, arrow: Arrow, mirrored_only: Bool) -> Bool {
+  @arrow == arrow and @mirrored_only == mirrored_only
+}
 
 // A group exists for as long as a control names it.
 pub data Control { name: Name, rect: Rect, group: Name? = none, overrides: List<Override> = [] }
@@ -28,6 +33,8 @@ pub data Design {
   screen: Screen = Screen {},
   controls: List<Control> = [],
   situations: Situations = [Situation { name: "Normal" }],
+  // These keep their order from right to left, as a keypad does.
+  unmirrored_groups: List<Name> = [],
 }
 
 pub Design is Json { is_saved = true }
@@ -45,6 +52,10 @@ pub fn Design.groups(self) -> List<Name> {
   Set.of(@controls.filter_map(control => control.group)).keys()
 }
 
+pub fn Design.keeps_order(self, control: Control) -> Bool {
+  control.group is some(group) and @unmirrored_groups.has(group)
+}
+
 // Why a design can't be used.
 pub data Invalid { message: Text }
 
@@ -53,6 +64,7 @@ pub fn Design.check(self) {
   controls = distinct("control", @controls.map(control => control.name))
   groups = Set.of(@groups())
   _ = distinct("situation", @situations.map(situation => situation.name))
+  check_known("group", @unmirrored_groups, groups)
 
   for control in @controls {
     if not @screen.holds(control.rect) {
@@ -78,7 +90,7 @@ fn check_overrides(control: Control, controls: Set<Name>) {
       fail Invalid { message: "\"{control.name}\" has an override that leads to itself" }
     }
 
-    if control.overrides.count(other => other.arrow == override.arrow) > 1 {
+    if control.overrides.count(other => other.is_for(override.arrow, override.mirrored_only)) > 1 {
       fail Invalid { message: "\"{control.name}\" has two overrides for {override.arrow.name}" }
     }
   }

@@ -22,6 +22,7 @@ test "whatever is named has to exist" {
   expect refusal(`"start": "Petrol"`, `"start": "Gas"`) == `there's no control called "Gas"`
   expect refusal(`["Receipt"]`, `["Bill"]`) == `there's no control called "Bill"`
   expect refusal(`["Amounts",`, `["Sums",`) == `there's no group called "Sums"`
+  expect refusal(`["Amounts"]`, `["Sums"]`) == `there's no group called "Sums"`
   expect refusal(`"to": "Cash"`, `"to": "Bill"`) == `there's no control called "Bill"`
 }
 

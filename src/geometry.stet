@@ -17,6 +17,10 @@ pub table Arrow.opposite(self) -> Arrow {
 
 pub fn Arrow.is_vertical(self) -> Bool { self is :up | :down }
 
+pub fn Arrow.mirrored(self) -> Arrow {
+  if @is_vertical() { self } else { @opposite() }
+}
+
 // A control is drawn with a border around its name, which takes three cells each way.
 pub const min_length = 3
 pub const max_length = 500

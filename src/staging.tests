@@ -43,3 +43,35 @@ test "the station's receipt can't be reached until an override leads to it" {
   expect target(navigate(design, design.situations[0]), "Start pump", :left) == "Receipt"
   expect target(navigate(design, design.situations[1]), "Start pump", :left) == "Help"
 }
+
+fn mirrored(design: Design) -> Navigation { navigate(design, design.situations[0], :right_to_left) }
+
+test "mirroring flips the controls, but a group that keeps its order moves as one block" {
+  items = mirrored(station()).scene.items
+  expect items[..7].map(item => item.rect.column) == [41, 41, 2, 12, 22, 17, 2]
+  expect target(mirrored(station()), "10", :right) == "20"
+  expect target(mirrored(station()), "Card", :left) == "Cash"
+}
+
+test "hiding a member doesn't shift a group that keeps its order" {
+  var design = station()
+  design.situations[0].hidden.controls.push("50")
+  expect mirrored(design).scene.items[2].rect.column == 2
+}
+
+test "an override is mirrored with its control" {
+  var design = station()
+  design.controls[9].overrides.push(Override { arrow: :left, to: "Receipt" })
+  design.controls[2].overrides.push(Override { arrow: :right, to: "50" })
+  expect target(mirrored(design), "Start pump", :right) == "Receipt"
+  expect target(mirrored(design), "Start pump", :left) == "Cancel"
+  expect target(mirrored(design), "10", :right) == "50"
+}
+
+test "an override for the mirrored version comes first there, and counts nowhere else" {
+  var design = station()
+  design.controls[3].overrides.push(Override { arrow: :down, to: "Help", mirrored_only: true })
+  design.check()
+  expect target(mirrored(design), "20", :down) == "Help"
+  expect target(navigate(design, design.situations[0]), "20", :down) == "Cash"
+}
