@@ -7,6 +7,7 @@ import screen_io { ScreenIo }
 import terminal
 import extra/term_ui as ui
 import ./app { App }
+import ./design { Design }
 import ./view
 
 // Shows where each arrow key moves the highlight on a kiosk's screen.
@@ -30,7 +31,7 @@ fn run_on_screen(edit app: App) -> ui.Ending {
 
 fn main() -> u8 {
   _ = cli.read<Options>("kiosk-paths") catch e { return cli.report(e) }
-  var app = App.new()
+  var app = App(Design {})
   ending = run_on_screen(edit app) catch e {
     return io.report(1, "kiosk-paths: can't use the terminal: {e}")
   }
