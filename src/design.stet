@@ -1,6 +1,7 @@
 // What the designer has made, as it's saved. Its parts refer to each other by name, so that the
 // file can be read and edited by hand.
 import json { Json }
+import system
 import unicode
 import ./geometry { Arrow, Rect, Screen }
 
@@ -58,6 +59,10 @@ pub fn Design.keeps_order(self, control: Control) -> Bool {
 
 // Why a design can't be used.
 pub data Invalid { message: Text }
+
+pub Invalid is Shown {
+  fn text(self) -> LogLine { system.unquoted_line(@message) }
+}
 
 // Every design that's read or edited has to pass this, and other modules rely on that.
 pub fn Design.check(self) {

@@ -34,6 +34,9 @@ pub data Rect { column: Position, row: Position, width: Length, height: Length }
 pub fn Rect.right(self) -> Int { @column + @width }
 pub fn Rect.bottom(self) -> Int { @row + @height }
 
+// Returns the column and the row of the middle cell.
+pub fn Rect.middle(self) -> (Int, Int) { (@column + (@width - 1) / 2, @row + (@height - 1) / 2) }
+
 pub fn Rect.overlaps(self, other: Rect) -> Bool {
   @column < other.right()
     and other.column < @right()

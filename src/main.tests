@@ -1,9 +1,10 @@
 // These tests run the real main on a fake terminal. Time is simulated, so waiting takes no time.
 import sockets { FakeSignals }
-import system { FakeEnv, FakeLog, FakeStdin, FakeStdout }
+import system { FakeDisk, FakeEnv, FakeLog, FakeStdin, FakeStdout }
 import unix { FakeTerminal }
 
-with Env = FakeEnv.new(),
+with Env = FakeEnv { vars: Map(), arguments: ["kiosk.json"] },
+  Fs, Disk = FakeDisk.new(),
   Log = FakeLog.new(),
   Signals = FakeSignals.new(),
   Stdin = FakeStdin { input: [], stays_open: true },
@@ -15,7 +16,7 @@ test "q quits, and the terminal is put back" {
   run_as_written()
   Stdin.after(2s, "q")
   expect main() == 0 and Terminal.mode is :normal
-  expect Stdout.out.contains("Kiosk")
+  expect Stdout.out.contains("Situation 1/1")
 }
 
 test "Ctrl-C isn't a success" {
@@ -34,4 +35,11 @@ test "the terminal is put back after SIGTERM" {
 test "it says so if there's no terminal" {
   Terminal.attached = false
   expect main() == 1 and Log.lines.any(line => line.contains("can't use the terminal"))
+}
+
+test "a file that isn't a design is refused, and left alone" {
+  run_as_written()
+  Fs.files["kiosk.json"] = copy "shopping list".bytes
+  expect main() == 1 and Fs.files["kiosk.json"] == "shopping list"
+  expect Log.lines.any(line => line.contains("can't open the design"))
 }

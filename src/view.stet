@@ -1,14 +1,51 @@
 // What the screen shows, and what each key does.
 import extra/term_ui as ui
+import extra/tui { Style }
 import ./app { App }
+import ./geometry { Arrow }
+import ./picture
 
 // This runs again after every key, so the state may only change inside a handler.
 pub fn show(edit app: App) {
-  ui.panel(
-    "Kiosk {app.design().screen.width}x{app.design().screen.height}",
-    height: :fill,
-    () => ui.spacer(),
-  )
-  if ui.is_pressed(:char('q'), help: "quit") { ui.quit() }
-  ui.key_help()
+  title(app)
+  ui.canvas((edit frame) => frame.put_frame(0, 0, picture.draw((frame.columns, frame.rows), app)))
+  ui.label("arrows walk  Tab select  [ ] situation  m mirror  q quit", style: picture.faint)
+  handle_keys(edit app)
+}
+
+fn title(app: App) {
+  preview = app.preview
+  place = "{preview.situation_index + 1}/{app.design().situations.size}"
+  ui.label(" Situation {place}: {preview.situation().name} ({preview.layout.title})", style: Style {
+    bold: true,
+  })
+}
+
+table key_of(arrow: Arrow) -> tui.Key {
+  :up    => :up
+  :down  => :down
+  :left  => :left
+  :right => :right
+}
+
+fn pressed_arrow() -> Arrow? {
+  var pressed: Arrow? = none
+  for arrow in Arrow.all {
+    if ui.is_pressed(key_of(arrow)) { pressed = arrow }
+  }
+
+  pressed
+}
+
+fn is_typed(char: Char) -> Bool { ui.is_pressed(:char(char)) }
+
+fn handle_keys(edit app: App) {
+  if pressed_arrow() is some(arrow) { app.press(arrow) }
+  if ui.is_pressed(:home) { app.go_to_start() }
+  if ui.is_pressed(:tab) { app.select_next(1) }
+  if ui.is_pressed(:tab, mods: :shift) { app.select_next(-1) }
+  if is_typed(']') { app.show_next_situation(1) }
+  if is_typed('[') { app.show_next_situation(-1) }
+  if is_typed('m') { app.toggle_mirror() }
+  if is_typed('q') { ui.quit() }
 }

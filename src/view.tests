@@ -1,15 +1,65 @@
 // A Session runs the view with no terminal.
 import ./design { Design }
+import ./samples { station }
 
-// Returns the text on the screen after these keys are typed.
-fn screen_after(keys: Str) -> Text {
-  var app = App(Design {}), session = ui.Session.new((40, 10))
-  session.send_keys(keys)
-  frame = session.render((edit provider) => with ui.View = edit provider { show(edit app) })
-  frame.text()
+const up = "\x1b[A"
+const down = "\x1b[B"
+const right = "\x1b[C"
+const left = "\x1b[D"
+const back_tab = "\x1b[Z"
+
+type Desk { app: App, session: ui.Session }
+
+fn Desk.new(design: Design, size: (Int, Int) = (80, 24)) -> Desk {
+  Desk { app: App(design), session: ui.Session.new(size) }
 }
 
-test "the screen shows the kiosk and the keys" {
-  expect screen_after("").contains("Kiosk 52x19")
-  expect screen_after("").contains("quit")
+fn Desk.frame(edit self) -> tui.Frame {
+  @session.render((edit provider) => with ui.View = edit provider { show(edit @app) })
+}
+
+// Returns the text on the screen after these keys.
+fn Desk.press(edit self, keys: Str) -> ignorable Text {
+  @session.send_keys(keys, uses_alt: false)
+  @frame().text()
+}
+
+fn Desk.highlighted(edit self) -> Text { ui.highlighted_text(@frame()).trim() }
+
+test "the arrows move the highlight" {
+  var desk = Desk(station())
+  expect desk.highlighted() == "Petrol"
+  desk.press("{down}{right}{up}{right}{right}{left}")
+  expect desk.highlighted() == "20"
+}
+
+test "the start, the groups and an unreachable control are marked" {
+  var desk = Desk(station())
+  screen = desk.press("")
+  expect screen.contains("@═══") and screen.contains("c───") and screen.contains("───✗")
+}
+
+test "a disabled control is in parentheses, and a hidden one only shows while it's selected" {
+  var desk = Desk(station())
+  expect desk.press("]").contains("(Recei…")
+  expect not desk.press("]").contains("│  Cash")
+  expect desk.press(back_tab.repeat(5)).contains("~Cash~") and desk.highlighted() == "Receipt"
+}
+
+test "m shows the mirrored version" {
+  var desk = Desk(station())
+  expect desk.press("m").contains("right to left")
+  desk.press("{down}{left}")
+  expect desk.highlighted() == "Card"
+}
+
+test "a small terminal scrolls to the selection" {
+  var desk = Desk(station(), (50, 12))
+  desk.press(back_tab)
+  expect desk.highlighted() == "Cancel"
+}
+
+test "a terminal of any size can be drawn on" (columns: u8, rows: u8) {
+  var desk = Desk(station(), (Int(columns), Int(rows)))
+  desk.press(back_tab)
 }
