@@ -2,17 +2,28 @@
 // the terminal.
 import ./design { Control, Design }
 import ./geometry { Arrow }
+import ./links { Line }
 import ./preview { Preview }
 import ./scene { Layout }
 
 // `selected` is the control that the designer is working on. The highlight goes with it where it
 // can, but only the selection can be on a hidden or disabled control.
-pub type App { pub readonly preview: Preview, pub readonly selected: Size? = none }
+pub type App {
+  pub readonly preview: Preview,
+  pub readonly lines: Frozen<List<Line>>,  // These are slow to route, so they're kept.
+  pub readonly selected: Size? = none,
+  pub shows_all_links: Bool = true,  // Otherwise only the selected control's are drawn.
+}
 
 pub fn App.new(take design: Design) -> App {
-  var app = App { preview: Preview(Frozen.of(design), 0, :left_to_right) }
+  preview = Preview(Frozen.of(design), 0, :left_to_right)
+  var app = App { lines: lines_of(preview), preview }
   app.go_to_start()
   app
+}
+
+fn lines_of(preview: Preview) -> Frozen<List<Line>> {
+  Frozen.of(links.lines(preview.navigation.value, preview.design.screen))
 }
 
 pub fn App.design(self) -> read Design { @preview.design.value }
@@ -53,5 +64,6 @@ pub fn App.toggle_mirror(edit self) {
 // The selection stays, so that one control can be compared across situations.
 pub fn App.show(edit self, situation_index: Size, layout: Layout) {
   @preview = Preview(@preview.design, situation_index, layout)
+  @lines = lines_of(@preview)
   if @selected is some(index) { @select(index) }
 }

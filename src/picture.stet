@@ -2,66 +2,18 @@
 // people that can't tell colors apart.
 import extra/tui { Frame, Style }
 import ./app { App }
-import ./geometry { Rect, Screen }
+import ./line_art
 import ./scene { Item }
+import ./sheet { Border, Sheet }
 
 pub const faint = Style { dim: true }
 pub const fault = Style { color: :red, bold: true }
 
-// A frame, and the place in it of the kiosk's top left cell.
-type Sheet { frame: Frame, column: Int, row: Int }
-
-fn Sheet.put(edit self, column: Int, row: Int, text: Str, style: Style) {
-  @frame.put(@column + column, @row + row, text, style)
-}
-
-table Border | top: [Str; 3]   | side: Str | bottom: [Str; 3] {
-  outline    | ["·", "·", "·"] | "·"       | ["·", "·", "·"]
-  plain      | ["┌", "─", "┐"] | "│"       | ["└", "─", "┘"]
-  selected   | ["╔", "═", "╗"] | "║"       | ["╚", "═", "╝"]
-}
-
-fn Sheet.put_box(
-  edit self,
-  column: Int,
-  row: Int,
-  width: Int,
-  height: Int,
-  border: Border,
-  style: Style,
-) {
-  @put(column, row, stretch(border.top, width), style)
-  middle = stretch([border.side, " ", border.side], width)
-  for line in 1..height - 1 { @put(column, row + line, middle, style) }
-  @put(column, row + height - 1, stretch(border.bottom, width), style)
-}
-
-fn stretch(parts: [Str; 3], width: Int) -> Text {
-  "{parts[0]}{parts[1].repeat(width - 2)}{parts[2]}"
-}
-
-// Returns where the kiosk's first cell goes along one axis. If the kiosk and its outline don't fit
-// in `room`, they scroll to keep `focus` near the middle.
-fn origin(room: Int, length: Int, focus: Int) -> Int {
-  spare = room - (length + 2)
-  if spare >= 0 { 1 + spare / 2 } else { (room / 2 - focus).clamp(1 + spare, 1) }
-}
-
-fn new_sheet(size: (Int, Int), screen: Screen, focus: Rect?) -> Sheet {
-  (column, row) = if focus is some(rect) { rect.middle() } else { (0, 0) }
-  Sheet {
-    frame: Frame.new(size),
-    column: origin(size.0, screen.width, column),
-    row: origin(size.1, screen.height, row),
-  }
-}
-
 pub fn draw(size: (Int, Int), app: App) -> Frame {
   navigation = app.preview.navigation.value
   items = navigation.scene.items
-  screen = app.design().screen
-  var sheet = new_sheet(size, screen, app.selected.map(index => items[index].rect))
-  sheet.put_box(-1, -1, screen.width + 2, screen.height + 2, :outline, faint)
+  var sheet = Sheet(size, app.design().screen, app.selected.map(index => items[index].rect))
+  line_art.draw_lines(edit sheet, app)
 
   groups = app.design().groups()
   for index in drawing_order(app) {
@@ -76,6 +28,7 @@ pub fn draw(size: (Int, Int), app: App) -> Frame {
     })
   }
 
+  line_art.draw_exits(edit sheet, app)
   sheet.frame
 }
 

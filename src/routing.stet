@@ -3,6 +3,7 @@ import ./geometry { Arrow, Rect, Screen }
 
 // What a path pays, in columns of length.
 const bend_cost = 4
+const end_bend_cost = 10  // for a bend at either end, where an arrowhead would hide it
 const crossing_cost = 4
 const sharing_cost = 24  // for running along another line, or over the end of one
 const control_cost = 60  // for each cell behind a control
@@ -82,6 +83,11 @@ fn Board.cost(self, step: Step) -> Int {
 // Where a line has to go. It leaves `from` by the side that `arrow` points at, and if it
 // `arrives_straight`, it enters `to` in that direction too.
 pub data Trip { from: Rect, arrow: Arrow, to: Rect, arrives_straight: Bool }
+
+// If a line that's still to come has only one way out, this keeps other lines away from it.
+pub fn Board.reserve_exit(edit self, trip: Trip) {
+  if trip.exits()[..] is [exit] { @cells[@index(exit)].cost += sharing_cost }
+}
 
 // Finds a route, and records it so that later ones keep clear.
 pub fn Board.route(edit self, trip: Trip) -> Route {
@@ -174,8 +180,10 @@ fn Board.search(self, trip: Trip, weight: Int, max_steps: Int) -> Route? {
         continue
       }
 
-      bend = if arrow == lead.step.arrow { 0 } else { bend_cost }
-      cost = lead.cost + bend + (if trip.ends_with(step) { 0 } else { @cost(step) })
+      is_last = trip.ends_with(step)
+      turn = if is_last or lead.previous is none { end_bend_cost } else { bend_cost }
+      bend = if arrow == lead.step.arrow { 0 } else { turn }
+      cost = lead.cost + bend + (if is_last { 0 } else { @cost(step) })
       priority = cost + weight * trip.distance_left(step.cell)
       leads.push(Lead { ..lead, priority, cost, step, previous: lead.step }, is_ahead)
     }

@@ -47,5 +47,6 @@ fn handle_keys(edit app: App) {
   if is_typed(']') { app.show_next_situation(1) }
   if is_typed('[') { app.show_next_situation(-1) }
   if is_typed('m') { app.toggle_mirror() }
+  if is_typed('l') { app.shows_all_links = not app.shows_all_links }
   if is_typed('q') { ui.quit() }
 }

@@ -63,3 +63,19 @@ test "a terminal of any size can be drawn on" (columns: u8, rows: u8) {
   var desk = Desk(station(), (Int(columns), Int(rows)))
   desk.press(back_tab)
 }
+
+test "moves that undo each other share a solid line, and the others are dashed and marked" {
+  var desk = Desk(station())
+  screen = desk.press("")
+  expect screen.contains("Petrol ├◄───────────►┤ 10 ├◄──►┤ 20")
+  expect screen.contains("╌!Receipt!╌")
+
+  // There's one for each of the receipt's four moves, and one for the override from 20.
+  expect screen.count("!") == 5
+}
+
+test "l leaves only the selected control's links" {
+  var desk = Desk(station())
+  screen = desk.press("l")
+  expect screen.contains("Petrol ├◄─") and not screen.contains("Diesel ├◄─")
+}
