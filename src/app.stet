@@ -1,6 +1,7 @@
 // The state of the interface, and what the designer can do to it. This module knows nothing about
 // the terminal.
 import ./design { Control, Design }
+import ./findings { Finding }
 import ./geometry { Arrow }
 import ./links { Line }
 import ./preview { Preview }
@@ -10,20 +11,27 @@ import ./scene { Layout }
 // can, but only the selection can be on a hidden or disabled control.
 pub type App {
   pub readonly preview: Preview,
-  pub readonly lines: Frozen<List<Line>>,  // These are slow to route, so they're kept.
+
+  // These follow from the preview, and are kept because they're slow to work out.
+  pub readonly lines: Frozen<List<Line>> = Frozen.of([]),
+  pub readonly findings: Frozen<List<Finding>> = Frozen.of([]),
+
   pub readonly selected: Size? = none,
   pub shows_all_links: Bool = true,  // Otherwise only the selected control's are drawn.
 }
 
 pub fn App.new(take design: Design) -> App {
-  preview = Preview(Frozen.of(design), 0, :left_to_right)
-  var app = App { lines: lines_of(preview), preview }
+  var app = App { preview: Preview(Frozen.of(design), 0, :left_to_right) }
+  app.refresh()
   app.go_to_start()
   app
 }
 
-fn lines_of(preview: Preview) -> Frozen<List<Line>> {
-  Frozen.of(links.lines(preview.navigation.value, preview.design.screen))
+// Brings the rest up to date with a new preview.
+fn App.refresh(edit self) {
+  @lines = Frozen.of(links.lines(@preview.navigation.value, @design().screen))
+  @findings = Frozen.of(findings.of(@preview.navigation.value))
+  if @selected is some(index) { @select(index) }
 }
 
 pub fn App.design(self) -> read Design { @preview.design.value }
@@ -64,6 +72,5 @@ pub fn App.toggle_mirror(edit self) {
 // The selection stays, so that one control can be compared across situations.
 pub fn App.show(edit self, situation_index: Size, layout: Layout) {
   @preview = Preview(@preview.design, situation_index, layout)
-  @lines = lines_of(@preview)
-  if @selected is some(index) { @select(index) }
+  @refresh()
 }

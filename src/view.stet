@@ -4,11 +4,15 @@ import extra/tui { Style }
 import ./app { App }
 import ./geometry { Arrow }
 import ./picture
+import ./side_panel
+
+const min_panel_width = 26
+const max_panel_width = 44
 
 // This runs again after every key, so the state may only change inside a handler.
 pub fn show(edit app: App) {
   title(app)
-  ui.canvas((edit frame) => frame.put_frame(0, 0, picture.draw((frame.columns, frame.rows), app)))
+  workspace(app)
   ui.label("arrows walk  Tab select  [ ] situation  m mirror  q quit", style: picture.faint)
   handle_keys(edit app)
 }
@@ -19,6 +23,15 @@ fn title(app: App) {
   ui.label(" Situation {place}: {preview.situation().name} ({preview.layout.title})", style: Style {
     bold: true,
   })
+}
+
+// The panel grows into whatever room the kiosk and its outline leave.
+fn workspace(app: App) {
+  ui.with_size((columns, rows) => ui.row(height: :fill, () => {
+    ui.canvas((edit frame) => frame.put_frame(0, 0, picture.draw((frame.columns, frame.rows), app)))
+    spare = columns - (app.design().screen.width + 2)
+    side_panel.show(app, spare.clamp(min_panel_width, max_panel_width), rows)
+  }))
 }
 
 table key_of(arrow: Arrow) -> tui.Key {

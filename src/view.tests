@@ -79,3 +79,36 @@ test "l leaves only the selected control's links" {
   screen = desk.press("l")
   expect screen.contains("Petrol ├◄─") and not screen.contains("Diesel ├◄─")
 }
+
+// Returns the lines of the side panel.
+fn Desk.panel(edit self, keys: Str) -> List<Text> {
+  @press(keys)
+    .lines()
+    .map(
+      line => line.char_list()
+        .last_items(max(line.char_count() - 54, 0))
+        .map(c => "{c}")
+        .join("")
+        .words()
+        .list()
+        .join(" ")
+    )
+}
+
+test "the panel has the selected control's moves, and what can't be reached" {
+  var desk = Desk(station())
+  expect desk.panel("{right}{right}")[1..11] == [
+    "20",
+    "6x3 at 34,0",
+    "↑ (stays)",
+    "↓ Cash * one-way",
+    "← 10",
+    "→ 50",
+    "from the start: →→",
+    "",
+    "Can't be reached: 1",
+    "Receipt",
+  ]
+  expect desk.panel("]]").has("↓ Card (*) one-way")
+  expect desk.panel("]").has("is hidden here") and desk.panel("").has("All can be reached")
+}

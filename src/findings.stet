@@ -1,0 +1,78 @@
+// Puts into words what a designer should know about a table.
+import ./geometry { Arrow }
+import ./navigation { Navigation }
+import ./scene { Scene, State }
+
+pub data Finding { title: Text, entries: List<Text>, is_fault: Bool = false }
+
+// Returns the findings that have entries, with the faults first.
+pub fn of(navigation: Navigation) -> List<Finding> {
+  scene = navigation.scene
+  all: List<Finding> = [
+    Finding {
+      title: "Can't be reached",
+      entries: navigation.unreachable().map(index => scene.items[index].name),
+      is_fault: true,
+    },
+    Finding { title: "Start replaced", entries: replaced_start(navigation) },
+    Finding { title: "Overlapping", entries: overlapping(scene) },
+    Finding {
+      title: "Overrides set aside",
+      entries: moves_where(
+        navigation,
+        (from, arrow) => navigation.move(from, arrow).reason is :set_aside,
+      ),
+    },
+    Finding { title: "Hidden", entries: names_in_state(scene, :hidden) },
+    Finding { title: "Disabled", entries: names_in_state(scene, :disabled) },
+    Finding {
+      title: "One-way moves",
+      entries: moves_where(navigation, (from, arrow) => navigation.is_one_way(from, arrow)),
+    },
+  ]
+
+  all.filter(finding => not finding.entries.is_empty())
+}
+
+// Returns a move such as "↓ Cash", without the name of the control that it leaves.
+pub fn describe_move(navigation: Navigation, from: Size, arrow: Arrow) -> Text {
+  target = navigation.move(from, arrow).target else return "{arrow.symbol} (stays)"
+  "{arrow.symbol} {navigation.scene.items[target].name}"
+}
+
+fn moves_where(navigation: Navigation, test: fn(Size, Arrow) -> Bool) -> List<Text> {
+  var entries = List<Text>()
+  for from in navigation.scene.usable() {
+    for arrow in Arrow.all {
+      if test(from, arrow) {
+        entries.push("{navigation.scene.items[from].name} {describe_move(navigation, from, arrow)}")
+      }
+    }
+  }
+
+  entries
+}
+
+fn names_in_state(scene: Scene, state: State) -> List<Text> {
+  scene.items.filter(item => item.state == state).map(item => item.name)
+}
+
+fn replaced_start(navigation: Navigation) -> List<Text> {
+  chosen = navigation.scene.chosen_start else return []
+  start = navigation.start else return []
+  items = navigation.scene.items
+  if start == chosen { [] } else { ["{items[chosen].name} by {items[start].name}"] }
+}
+
+// Two controls may share a place, as long as no situation shows both.
+fn overlapping(scene: Scene) -> List<Text> {
+  shown = scene.items.filter(item => item.state is not :hidden)
+  var entries = List<Text>()
+  for at, item in shown {
+    if shown[..at].first_where(other => other.rect.overlaps(item.rect)) is some(other) {
+      entries.push("{other.name} and {item.name}")
+    }
+  }
+
+  entries
+}
