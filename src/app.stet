@@ -5,7 +5,11 @@ import ./findings { Finding }
 import ./geometry { Arrow }
 import ./links { Line }
 import ./preview { Preview }
+import ./report { Row }
 import ./scene { Layout }
+
+// What the keys are doing.
+pub type Mode = walking | reading(title: Text, rows: Frozen<List<Row>>)
 
 // `selected` is the control that the designer is working on. The highlight goes with it where it
 // can, but only the selection can be on a hidden or disabled control.
@@ -17,6 +21,7 @@ pub type App {
   pub readonly findings: Frozen<List<Finding>> = Frozen.of([]),
 
   pub readonly selected: Size? = none,
+  pub mode: Mode = :walking,
   pub shows_all_links: Bool = true,  // Otherwise only the selected control's are drawn.
 }
 

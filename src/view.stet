@@ -2,8 +2,10 @@
 import extra/term_ui as ui
 import extra/tui { Style }
 import ./app { App }
+import ./dialogs
 import ./geometry { Arrow }
 import ./picture
+import ./report
 import ./side_panel
 
 const min_panel_width = 26
@@ -11,9 +13,13 @@ const max_panel_width = 44
 
 // This runs again after every key, so the state may only change inside a handler.
 pub fn show(edit app: App) {
+  if app.mode is :reading(heading, rows) { return dialogs.page(edit app, heading, rows.value) }
   title(app)
   workspace(app)
-  ui.label("arrows walk  Tab select  [ ] situation  m mirror  q quit", style: picture.faint)
+  ui.label(
+    "arrows walk  Tab select  [ ] situation  m mirror  c check  q quit",
+    style: picture.faint,
+  )
   handle_keys(edit app)
 }
 
@@ -61,5 +67,9 @@ fn handle_keys(edit app: App) {
   if is_typed('[') { app.show_next_situation(-1) }
   if is_typed('m') { app.toggle_mirror() }
   if is_typed('l') { app.shows_all_links = not app.shows_all_links }
+  if is_typed('c') {
+    app.mode = :reading("Check", Frozen.of(report.rows(app.design())))
+  }
+
   if is_typed('q') { ui.quit() }
 }

@@ -1,11 +1,14 @@
 // A Session runs the view with no terminal.
-import ./design { Design }
+import ./design { Control, Design, Override }
+import ./geometry { Rect }
 import ./samples { station }
 
 const up = "\x1b[A"
 const down = "\x1b[B"
 const right = "\x1b[C"
 const left = "\x1b[D"
+const page_down = "\x1b[6~"
+const escape = "\x1b"
 const back_tab = "\x1b[Z"
 
 type Desk { app: App, session: ui.Session }
@@ -111,4 +114,27 @@ test "the panel has the selected control's moves, and what can't be reached" {
   ]
   expect desk.panel("]]").has("↓ Card (*) one-way")
   expect desk.panel("]").has("is hidden here") and desk.panel("").has("All can be reached")
+}
+
+test "c checks every situation in both layouts" {
+  var desk = Desk(station())
+  screen = desk.press("c")
+  expect screen.contains("✗ Normal, right to left: 1 can't be reached")
+  expect screen.contains("✓ Prepaid, left to right: all can be reached")
+  expect desk.press(escape).contains("Situation 1/4")
+}
+
+test "the check lists every unreachable control, however many there are" {
+  var controls = List.filled_by(60, at => Control {
+    name: "<{at}>",
+    rect: Rect { column: at % 10 * 5, row: at / 10 * 3, width: 4, height: 3 },
+  })
+
+  controls[0].overrides = [Override { arrow: :right }, Override { arrow: :down }]
+  var desk = Desk(Design { controls })
+  expect desk.panel("").has("Can't be reached: 59")
+
+  var seen = desk.press("c")
+  for _ in 0..3 { seen.add(desk.press(page_down)) }
+  for at in 1..60 { expect seen.contains("<{at}>") }
 }
