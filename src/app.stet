@@ -1,15 +1,24 @@
 // The state of the interface, and what the designer can do to it. This module knows nothing about
 // the terminal.
 import ./design { Control, Design }
+import ./edits { Handle }
 import ./findings { Finding }
 import ./geometry { Arrow }
 import ./links { Line }
 import ./preview { Preview }
+import ./questions { Question }
 import ./report { Row }
 import ./scene { Layout }
 
 // What the keys are doing.
-pub type Mode = walking | reading(title: Text, rows: Frozen<List<Row>>)
+pub type Mode =
+  | walking
+  | placing(Handle, has_moved: Bool)
+  | asking(Question)
+  | reading(title: Text, rows: Frozen<List<Row>>)
+
+// What to go back to after an undo.
+data Version { design: Frozen<Design>, situation_index: Size, layout: Layout, selected: Size? }
 
 // `selected` is the control that the designer is working on. The highlight goes with it where it
 // can, but only the selection can be on a hidden or disabled control.
@@ -21,7 +30,11 @@ pub type App {
   pub readonly findings: Frozen<List<Finding>> = Frozen.of([]),
 
   pub readonly selected: Size? = none,
+  past: List<Version> = [],
+  future: List<Version> = [],
   pub mode: Mode = :walking,
+  pub typed: Text = "",              // the answer to a question, so far
+  pub notice: Text = "",             // This is shown until the next key.
   pub shows_all_links: Bool = true,  // Otherwise only the selected control's are drawn.
 }
 
@@ -78,4 +91,88 @@ pub fn App.toggle_mirror(edit self) {
 pub fn App.show(edit self, situation_index: Size, layout: Layout) {
   @preview = Preview(@preview.design, situation_index, layout)
   @refresh()
+}
+
+fn App.version(self) -> Version {
+  Version {
+    design: @preview.design,
+    situation_index: @preview.situation_index,
+    layout: @preview.layout,
+    selected: @selected,
+  }
+}
+
+// Where the version's situation or control has been removed, the last one takes its place.
+fn App.restore(edit self, version: Version) {
+  design = version.design
+  @preview =
+    Preview(design, min(version.situation_index, design.situations.size - 1), version.layout)
+  @selected = Size.of(min(version.selected else 0, design.controls.size - 1))
+  @refresh()
+}
+
+// Every edit comes through here. One that would leave the design invalid changes nothing, and is
+// explained in the notice. Returns whether it was accepted.
+pub fn App.change(edit self, apply: fn(edit Design)) -> ignorable Bool {
+  var design = copy @design()
+  apply(edit design)
+  design.check() catch e {
+    @notice = "Not done: {e.message}."
+    return false
+  }
+
+  if design != @design() {
+    before = @version()
+    @past.push(before)
+    @future.clear()
+    @restore(Version { ..before, design: Frozen.of(design) })
+  }
+
+  true
+}
+
+pub fn App.undo(edit self) {
+  version = @past.pop() else {
+    @notice = "There's nothing to undo."
+    return
+  }
+
+  @future.push(@version())
+  @restore(version)
+}
+
+pub fn App.redo(edit self) {
+  version = @future.pop() else {
+    @notice = "There's nothing to redo."
+    return
+  }
+
+  @past.push(@version())
+  @restore(version)
+}
+
+// Controls are placed from left to right, since the mirrored version follows from that.
+pub fn App.start_placing(edit self, handle: Handle) {
+  if @preview.layout is :right_to_left { @toggle_mirror() }
+  @mode = :placing(handle, has_moved: false)
+}
+
+// All the steps of one placing are undone together.
+pub fn App.drag(edit self, arrow: Arrow, cells: Int) {
+  :placing(handle, has_moved) = @mode else panic("only placing drags")
+  (selected, undo_count) = (@selected, @past.size)
+  @change((edit design) => edits.drag(edit design, handle, selected, arrow, cells))
+  if @past.size > undo_count {
+    if has_moved { @past.truncate(undo_count) }
+    @mode = :placing(handle, has_moved: true)
+  }
+}
+
+pub fn App.cancel_placing(edit self) {
+  if @mode is :placing(_, true) {
+    @undo()
+    @future.clear()
+  }
+
+  @mode = :walking
 }

@@ -1,11 +1,10 @@
-// What the screen shows, and what each key does.
+// What the terminal shows.
 import extra/term_ui as ui
 import extra/tui { Style }
 import ./app { App }
 import ./dialogs
-import ./geometry { Arrow }
+import ./keys
 import ./picture
-import ./report
 import ./side_panel
 
 const min_panel_width = 26
@@ -13,14 +12,32 @@ const max_panel_width = 44
 
 // This runs again after every key, so the state may only change inside a handler.
 pub fn show(edit app: App) {
-  if app.mode is :reading(heading, rows) { return dialogs.page(edit app, heading, rows.value) }
+  ui.intercept_keys(_ => {
+    app.notice.clear()
+    false
+  })
+
+  mode = copy app.mode
+  if mode is :reading(heading, rows) { return dialogs.page(edit app, heading, rows.value) }
   title(app)
   workspace(app)
-  ui.label(
-    "arrows walk  Tab select  [ ] situation  m mirror  c check  q quit",
-    style: picture.faint,
-  )
-  handle_keys(edit app)
+  ui.label(if app.mode is :asking(_) { "" } else { app.notice }, style: Style { color: :yellow })
+  ui.label(hint(app), style: picture.faint)
+  match mode {
+    :walking => keys.walking(edit app)
+    :placing(_, _) => keys.placing(edit app)
+    :asking(question) => dialogs.ask(edit app, question)
+    :reading(_, _) => {}
+  }
+}
+
+fn hint(app: App) -> Text {
+  if app.mode is :placing(handle, _) {
+    return "{handle.title}: arrows, or Shift for {keys.long_step} cells  Enter done  Esc put back"
+  }
+
+  if app.selected is none { return "a add a control  q quit" }
+  "arrows walk  Tab select  [ ] situation  m mirror  c check  q quit"
 }
 
 fn title(app: App) {
@@ -38,38 +55,4 @@ fn workspace(app: App) {
     spare = columns - (app.design().screen.width + 2)
     side_panel.show(app, spare.clamp(min_panel_width, max_panel_width), rows)
   }))
-}
-
-table key_of(arrow: Arrow) -> tui.Key {
-  :up    => :up
-  :down  => :down
-  :left  => :left
-  :right => :right
-}
-
-fn pressed_arrow() -> Arrow? {
-  var pressed: Arrow? = none
-  for arrow in Arrow.all {
-    if ui.is_pressed(key_of(arrow)) { pressed = arrow }
-  }
-
-  pressed
-}
-
-fn is_typed(char: Char) -> Bool { ui.is_pressed(:char(char)) }
-
-fn handle_keys(edit app: App) {
-  if pressed_arrow() is some(arrow) { app.press(arrow) }
-  if ui.is_pressed(:home) { app.go_to_start() }
-  if ui.is_pressed(:tab) { app.select_next(1) }
-  if ui.is_pressed(:tab, mods: :shift) { app.select_next(-1) }
-  if is_typed(']') { app.show_next_situation(1) }
-  if is_typed('[') { app.show_next_situation(-1) }
-  if is_typed('m') { app.toggle_mirror() }
-  if is_typed('l') { app.shows_all_links = not app.shows_all_links }
-  if is_typed('c') {
-    app.mode = :reading("Check", Frozen.of(report.rows(app.design())))
-  }
-
-  if is_typed('q') { ui.quit() }
 }

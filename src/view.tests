@@ -1,12 +1,13 @@
 // A Session runs the view with no terminal.
 import ./design { Control, Design, Override }
-import ./geometry { Rect }
+import ./geometry { Rect, Screen }
 import ./samples { station }
 
 const up = "\x1b[A"
 const down = "\x1b[B"
 const right = "\x1b[C"
 const left = "\x1b[D"
+const shift_down = "\x1b[1;2B"
 const page_down = "\x1b[6~"
 const escape = "\x1b"
 const back_tab = "\x1b[Z"
@@ -137,4 +138,40 @@ test "the check lists every unreachable control, however many there are" {
   var seen = desk.press("c")
   for _ in 0..3 { seen.add(desk.press(page_down)) }
   for at in 1..60 { expect seen.contains("<{at}>") }
+}
+
+fn Desk.rect(self) -> Rect? { @app.selected_control()?.rect }
+
+test "a control is added, moved and resized" {
+  var desk = Desk(Design {})
+  desk.press("aPay\r{right}{shift_down}\rz{right}{down}\r")
+  expect desk.highlighted() == "Pay"
+    and desk.rect() == Rect { column: 1, row: 5, width: 8, height: 4 }
+  desk.press("Z{right}\r")
+  expect desk.app.design().screen == Screen { width: 53, height: 19 }
+}
+
+test "a name that's taken or blank is refused, and can be corrected" {
+  var desk = Desk(station())
+  expect desk.press("a \r").contains("can't be blank")
+  expect desk.press("Help\r").contains("there's already a control")
+  expect not desk.press("!").contains("Not done")
+  desk.press("\r\r")
+  expect desk.app.selected_control()?.name == "Help!"
+}
+
+test "a whole placing is undone by u, redone by U and canceled by Esc" {
+  var desk = Desk(station())
+  desk.press("p{up}{right}{right}\ru")
+  expect desk.app.design() == station()
+  expect desk.press("u").contains("nothing to undo")
+  desk.press("U")
+  desk.press("p{down}{down}{escape}")
+  desk.press("p{escape}")
+  expect desk.rect() == Rect { column: 3, row: 0, width: 10, height: 3 }
+}
+
+test "placing a control leaves the mirrored version" {
+  var desk = Desk(station())
+  expect desk.press("mp{right}").contains("left to right") and desk.rect()?.column == 2
 }

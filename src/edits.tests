@@ -1,0 +1,24 @@
+import ./samples { station }
+
+test "new controls fill the screen in reading order, with room between them" {
+  var design = Design { screen: Screen { width: 20, height: 8 } }
+  for name in ["One", "Two", "Three", "A name that's too long"] { add_control(edit design, name) }
+  expect design.controls.map(control => (control.rect.column, control.rect.row, control.rect.width))
+    == [(0, 0, 7), (11, 0, 7), (0, 5, 9), (0, 0, 20)]
+}
+
+test "a control stops at the screen's edges, and at its smallest size" {
+  var design = station()
+  drag(edit design, :position, 0, :left, 5)
+  drag(edit design, :position, 0, :down, 99)
+  drag(edit design, :size, 0, :down, 1)
+  drag(edit design, :size, 0, :left, 99)
+  expect design.controls[0].rect == Rect { column: 0, row: 16, width: 3, height: 3 }
+}
+
+test "the screen doesn't shrink past a control" {
+  var design = station()
+  drag(edit design, :screen, none, :left, 5)
+  drag(edit design, :screen, none, :down, 999)
+  expect design.screen == Screen { width: 50, height: 500 }
+}

@@ -1,0 +1,65 @@
+// What each key does.
+import extra/term_ui as ui
+import extra/tui
+import ./app { App }
+import ./geometry { Arrow }
+import ./questions
+import ./report
+
+// How many cells an arrow drags while Shift is held.
+pub const long_step = 5
+
+table key_of(arrow: Arrow) -> tui.Key {
+  :up    => :up
+  :down  => :down
+  :left  => :left
+  :right => :right
+}
+
+fn pressed_arrow(mods: tui.Mods = :plain) -> Arrow? {
+  var pressed: Arrow? = none
+  for arrow in Arrow.all {
+    if ui.is_pressed(key_of(arrow), mods: mods) { pressed = arrow }
+  }
+
+  pressed
+}
+
+fn is_typed(char: Char) -> Bool { ui.is_pressed(:char(char)) }
+
+pub fn walking(edit app: App) {
+  if pressed_arrow() is some(arrow) { app.press(arrow) }
+  if ui.is_pressed(:home) { app.go_to_start() }
+  if ui.is_pressed(:tab) { app.select_next(1) }
+  if ui.is_pressed(:tab, mods: :shift) { app.select_next(-1) }
+  if is_typed(']') { app.show_next_situation(1) }
+  if is_typed('[') { app.show_next_situation(-1) }
+  if is_typed('m') { app.toggle_mirror() }
+  if is_typed('l') { app.shows_all_links = not app.shows_all_links }
+  if is_typed('c') {
+    app.mode = :reading("Check", Frozen.of(report.rows(app.design())))
+  }
+
+  if is_typed('q') { ui.quit() }
+  design_keys(edit app)
+  if app.selected is not none { control_keys(edit app) }
+}
+
+fn design_keys(edit app: App) {
+  if is_typed('a') { questions.ask(edit app, :new_control) }
+  if is_typed('Z') { app.start_placing(:screen) }
+  if is_typed('u') { app.undo() }
+  if is_typed('U') { app.redo() }
+}
+
+fn control_keys(edit app: App) {
+  if is_typed('p') { app.start_placing(:position) }
+  if is_typed('z') { app.start_placing(:size) }
+}
+
+pub fn placing(edit app: App) {
+  if pressed_arrow() is some(arrow) { app.drag(arrow, 1) }
+  if pressed_arrow(:shift) is some(arrow) { app.drag(arrow, long_step) }
+  if ui.is_pressed(:enter) { app.mode = :walking }
+  if ui.is_pressed(:escape) { app.cancel_placing() }
+}
