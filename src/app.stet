@@ -35,6 +35,7 @@ pub type App {
   pub mode: Mode = :walking,
   pub typed: Text = "",              // the answer to a question, so far
   pub notice: Text = "",             // This is shown until the next key.
+  pub save_problem: Text = "",       // This is shown until a save succeeds.
   pub shows_all_links: Bool = true,  // Otherwise only the selected control's are drawn.
 }
 

@@ -1,16 +1,17 @@
 // kiosk-paths DESIGN
 //
-// Opens a design, and shows it on the terminal until the user quits.
+// Opens a design on the terminal, and saves it as it changes.
 import cli
 import io
 import screen_io { ScreenIo }
 import terminal
 import extra/term_ui as ui
 import ./app { App }
-import ./storage
+import ./storage { Storage }
 import ./view
 
-// Shows where each arrow key moves the highlight on a kiosk's screen.
+// Shows where each arrow key moves the highlight on a kiosk's screen. The design is saved in DESIGN
+// as it changes.
 data Options { design: cli.File }
 
 Options is cli.Cli { design as "DESIGN" }
@@ -18,14 +19,34 @@ Options is cli.Cli { design as "DESIGN" }
 // How long the program has to finish after a signal such as SIGTERM.
 const time_to_stop = 5s
 
+const save_interval = 300ms
+
+type State { app: App, storage: Storage }
+
+fn State.is_saved(self) -> Bool { @app.design() == @storage.saved.value }
+
+// Work goes on after a failure, and the save is tried again.
+fn autosave(path: Path, edit state: State) {
+  if state.is_saved() { return state.app.save_problem.clear() }
+  overwrites = state.app.mode is :walking and ui.is_pressed(:char('W'))
+  if ui.every("save", save_interval) or overwrites {
+    state.storage.save(path, state.app.preview.design, overwrites) catch e {
+      state.app.save_problem = match e {
+        storage.Conflict(conflict) => "Not saved: {conflict}. W overwrites it."
+        io.Error(problem) => "Not saved: {problem}"
+      }
+    }
+  }
+}
+
 // Takes over the terminal, runs the view until it ends, and then puts the terminal back.
-fn run_on_screen(edit app: App) -> ui.Ending {
+fn run_on_screen(path: Path, edit state: State) -> ui.Ending {
+  options = ui.Options { uses_mouse: false, uses_alt: false }
   (ending, received) = terminal.full_screen(time_to_stop, screen => with ScreenIo = screen.io() {
-    ui.run(
-      edit app,
-      ui.Options { uses_mouse: false, uses_alt: false },
-      (edit draft, edit provider) => with ui.View = edit provider { view.show(edit draft) },
-    )
+    ui.run(edit state, options, (edit draft, edit provider) => with ui.View = edit provider {
+      autosave(path, edit draft)  // This comes first, so that the view shows how it went.
+      view.show(edit draft.app)
+    })
   })
 
   // If a signal stopped the program, it exits by that signal once main has returned.
@@ -35,17 +56,26 @@ fn run_on_screen(edit app: App) -> ui.Ending {
 
 fn main() -> u8 {
   options = cli.read<Options>("kiosk-paths") catch e { return cli.report(e) }
-  design = storage.load(options.design.path()) catch e {
+  path = options.design.path()
+  opened = storage.open(path) catch e {
     return io.report(1, "kiosk-paths: can't open the design: {e}")
   }
 
-  var app = App(design)
-  ending = run_on_screen(edit app) catch e {
-    return io.report(1, "kiosk-paths: can't use the terminal: {e}")
-  }
-
-  match ending {
+  var state = State { app: App(opened.saved.value), storage: opened }
+  exit_code: u8 = match run_on_screen(path, edit state) {
     :quit => 0
     :interrupted => 130  // as a shell reports Ctrl-C
+  } catch e {
+    io.report(1, "kiosk-paths: can't use the terminal: {e}")
   }
+
+  // However it ended, the design is either saved or printed.
+  if not state.is_saved() {
+    state.storage.save(path, state.app.preview.design) catch e {
+      Console.print(state.app.design().to_json().trim_end())
+      return io.report(1, "kiosk-paths: the design was printed, because it couldn't be saved: {e}")
+    }
+  }
+
+  exit_code
 }

@@ -1,45 +1,133 @@
-// These tests run the real main on a fake terminal. Time is simulated, so waiting takes no time.
-import sockets { FakeSignals }
-import system { FakeDisk, FakeEnv, FakeLog, FakeStdin, FakeStdout }
-import unix { FakeTerminal }
+// These tests run the real main on a simulated machine, where waiting takes no time.
+import extra/tui
+import server/scenarios {
+  HostProcess, becomes_true, main_host, read_file, run_command, start_command, write_file,
+}
+import ./design { Design }
 
-with Env = FakeEnv { vars: Map(), arguments: ["kiosk.json"] },
-  Fs, Disk = FakeDisk.new(),
-  Log = FakeLog.new(),
-  Signals = FakeSignals.new(),
-  Stdin = FakeStdin { input: [], stays_open: true },
-  Stdout, Console = FakeStdout.new(),
-  Terminal = FakeTerminal.new()
+const leave_full_screen = "\x1b[?1049l"
 
-test "q quits, and the terminal is put back" {
-  // If the q were lost, the program would rightly keep running.
-  run_as_written()
-  Stdin.after(2s, "q")
-  expect main() == 0 and Terminal.mode is :normal
-  expect Stdout.out.contains("Situation 1/1")
+fn screen(program: HostProcess) -> Text {
+  var pane = tui.Pane.new(80, 24, 0)
+  _ = pane.push(program.terminal_output().bytes)
+  pane.frame(0).text()
 }
 
-test "Ctrl-C isn't a success" {
-  run_as_written()
-  Stdin.after(1s, "\x03")
-  expect main() == 130
+// Types the keys, and waits for the screen to show the text.
+fn press(program: HostProcess, keys: Str, expected: Str) {
+  program.type_text(keys)
+  expect becomes_true(5s, () => screen(program).contains(expected))
 }
 
-test "the terminal is put back after SIGTERM" {
-  run_as_written()  // If the signal were lost, the program would rightly keep running.
-  Signals.after(1s, :term)
-  _ = main()
-  expect Terminal.mode is :normal and Signals.exit_signal == :term
+fn start(arguments: Str = "kiosk.json") -> HostProcess {
+  program = start_command(arguments, has_terminal: true)
+  press(program, "", "Situation")
+  program
 }
 
-test "it says so if there's no terminal" {
-  Terminal.attached = false
-  expect main() == 1 and Log.lines.any(line => line.contains("can't use the terminal"))
+fn saved_names() -> List<Text> {
+  design = Design.from_json(read_file("kiosk.json") else return []) catch e {
+    panic("damaged: {e}")
+  }
+
+  design.controls.map(control => control.name)
 }
 
-test "a file that isn't a design is refused, and left alone" {
-  run_as_written()
-  Fs.files["kiosk.json"] = copy "shopping list".bytes
-  expect main() == 1 and Fs.files["kiosk.json"] == "shopping list"
-  expect Log.lines.any(line => line.contains("can't open the design"))
+test "a design is saved as it changes, and is there the next time" with scenarios {
+  scenarios.run(main, autostart: false, () => {
+    first = start()
+    press(first, "aPay\r\r", "7x3")
+    expect becomes_true(1s, () => saved_names() == ["Pay"])
+    first.signal(:kill)
+    press(start(), "", "Pay")
+  })
+}
+
+test "the last change is saved, and the terminal put back, however the program ends"
+    with scenarios {
+  ending = each("q", "\x03", "signal")
+  scenarios.run(main, autostart: false, () => {
+    program = start()
+    press(program, "aPay\r\r", "7x3")
+    if ending == "signal" { program.signal(:term) } else { program.type_text(ending) }
+    code = program.wait_for_exit(5s)
+    expect saved_names() == ["Pay"] and program.terminal_output().contains(leave_full_screen)
+    expect code == match ending {
+      "q" => 0
+      "signal" => 143
+      else => 130
+    }
+  })
+}
+
+test "looking at a design doesn't rewrite its file" with scenarios {
+  scenarios.run(main, autostart: false, () => {
+    write_file("kiosk.json", `{ }`)
+    program = start()
+    program.type_text("m]q")
+    expect program.wait_for_exit(5s) == 0 and read_file("kiosk.json") == `{ }`
+  })
+}
+
+test "of two runs on one file, the second doesn't overwrite the first until it's told to"
+    with scenarios {
+  scenarios.run(main, autostart: false, () => {
+    (first, second) = (start(), start())
+    press(first, "aOne\r\r", "7x3")
+    expect becomes_true(1s, () => saved_names() == ["One"])
+    press(second, "aTwo\r\r", "another program has changed the file")
+    expect saved_names() == ["One"]
+
+    second.type_text("W")
+    expect becomes_true(
+      1s,
+      () => saved_names() == ["Two"] and not screen(second).contains("Not saved"),
+    )
+  })
+}
+
+test "when two runs save at once, one wins and the other says so" with scenarios {
+  scenarios.run(main, autostart: false, () => {
+    (first, second) = (start(), start())
+    first.type_text("aOne\r\rq")
+    second.type_text("aTwo\r\rq")
+    codes = [first.wait_for_exit(5s), second.wait_for_exit(5s)]
+    expect (codes == [0, 1] and saved_names() == ["One"])
+      or (codes == [1, 0] and saved_names() == ["Two"])
+  })
+}
+
+test "a full disk is reported, and the design is saved once there's room" with scenarios {
+  scenarios.run(main, autostart: false, () => {
+    program = start()
+    main_host().edit_disk(disk => disk.free_bytes = 0)
+    press(program, "aPay\r\r", "Not saved")
+    main_host().edit_disk(disk => disk.free_bytes = 1_000_000)
+    expect becomes_true(1s, () => saved_names() == ["Pay"])
+  })
+}
+
+test "a design that can't be saved is printed at the end" with scenarios {
+  scenarios.run(main, autostart: false, () => {
+    program = start()
+    main_host().edit_disk(disk => disk.free_bytes = 0)
+    program.type_text("aPay\r\rq")
+    expect program.wait_for_exit(5s) == 1 and program.terminal_output().contains(`"name": "Pay"`)
+  })
+}
+
+test "a file that isn't a design is refused, and left alone" with scenarios {
+  scenarios.run(main, autostart: false, () => {
+    write_file("kiosk.json", "shopping list")
+    result = run_command("kiosk.json")
+    expect result.exit_code == 1 and result.stderr.contains("can't open the design")
+    expect read_file("kiosk.json") == "shopping list"
+  })
+}
+
+test "it says so if there's no terminal" with scenarios {
+  scenarios.run(main, autostart: false, () => {
+    result = run_command("kiosk.json")
+    expect result.exit_code == 1 and result.stderr.contains("can't use the terminal")
+  })
 }

@@ -2,8 +2,46 @@
 import io
 import ./design { Design }
 
+// How long a save waits for another run's, while the screen is frozen.
+const max_wait = 2s
+
+// `contents` is what the file was last seen to hold, and `attempt` is what was last written to it.
+// A save that fails may have left either.
+pub type Storage {
+  pub readonly saved: Frozen<Design>,
+  contents: Frozen<List<u8>> = Frozen.of([]),
+  attempt: Frozen<List<u8>>? = none,
+}
+
+// Someone else has saved the file, and saving now would lose their work.
+pub data Conflict {}
+
+pub Conflict is Shown {
+  fn text(self) -> LogLine { "another program has changed the file" }
+}
+
 // A file that doesn't exist yet is an empty design.
-pub fn load(path: Path) -> Design {
-  bytes = io.read(path) catch io.Error { reason: :missing, .. } { return Design {} }
-  Design.from_json(bytes)
+pub fn open(path: Path) -> Storage {
+  bytes = io.read(path) catch io.Error { reason: :missing, .. } {
+    return Storage { saved: Frozen.of(Design {}) }
+  }
+
+  Storage { saved: Frozen.of(Design.from_json(bytes)), contents: Frozen.of(bytes) }
+}
+
+pub fn Storage.save(edit self, path: Path, design: Frozen<Design>, overwrites: Bool = false) {
+  bytes = Frozen.of(design.value.to_json().into_bytes())
+  io.update(path, wait: max_wait, found => {
+    if found is some(current) {
+      is_ours =
+        current == @contents.value or (@attempt is some(attempt) and current == attempt.value)
+      if not is_ours and not overwrites { fail Conflict {} }
+      @contents = Frozen.of(copy current)
+    }
+
+    @attempt = bytes
+    copy bytes.value
+  })
+
+  self = Storage { saved: design, contents: bytes }
 }

@@ -20,6 +20,7 @@ pub fn show(edit app: App) {
   mode = copy app.mode
   if mode is :reading(heading, rows) { return dialogs.page(edit app, heading, rows.value) }
   title(app)
+  if not app.save_problem.is_empty() { ui.text(app.save_problem, style: picture.fault) }
   workspace(app)
   ui.label(if app.mode is :asking(_) { "" } else { app.notice }, style: Style { color: :yellow })
   ui.label(hint(app), style: picture.faint)
