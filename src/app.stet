@@ -5,6 +5,7 @@ import ./edits { Handle }
 import ./findings { Finding }
 import ./geometry { Arrow }
 import ./links { Line }
+import ./menus { Menu }
 import ./preview { Preview }
 import ./questions { Question }
 import ./report { Row }
@@ -15,6 +16,7 @@ pub type Mode =
   | walking
   | placing(Handle, has_moved: Bool)
   | asking(Question)
+  | choosing(Menu)
   | reading(title: Text, rows: Frozen<List<Row>>)
 
 // What to go back to after an undo.
@@ -34,6 +36,7 @@ pub type App {
   future: List<Version> = [],
   pub mode: Mode = :walking,
   pub typed: Text = "",              // the answer to a question, so far
+  pub choice: Size = 0,              // the row of a menu that Enter would choose
   pub notice: Text = "",             // This is shown until the next key.
   pub save_problem: Text = "",       // This is shown until a save succeeds.
   pub shows_all_links: Bool = true,  // Otherwise only the selected control's are drawn.
@@ -56,6 +59,9 @@ fn App.refresh(edit self) {
 pub fn App.design(self) -> read Design { @preview.design.value }
 
 pub fn App.selected_control(self) -> read Control? { @design().controls[try @selected] }
+
+// For the commands that are only offered while there's a selection.
+pub fn App.selected_index(self) -> Size { @selected else panic("a control is selected") }
 
 pub fn App.select(edit self, index: Size) {
   require index < @design().controls.size

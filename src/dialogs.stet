@@ -2,9 +2,12 @@
 import extra/term_ui as ui
 import extra/tui { Style }
 import ./app { App }
+import ./menus { Menu }
 import ./picture
 import ./questions { Question }
 import ./report { Row, Tone }
+
+const menu_height = 12
 
 table style_of(tone: Tone) -> Style {
   :plain   => Style {}
@@ -30,6 +33,29 @@ pub fn ask(edit app: App, question: Question) {
       ui.label("Enter accept  Esc cancel", style: picture.faint)
     } else {
       ui.text(app.notice, style: picture.fault)
+    }
+
+    if ui.is_pressed(:escape) { app.mode = :walking }
+  })
+}
+
+pub fn choose(edit app: App, menu: Menu) {
+  ui.dialog("menu", menus.title(menu), () => {
+    is_entered = ui.text_input("filter", edit app.typed, placeholder: "type a name")
+    if ui.has_changed("filter", app.typed) { app.choice = 0 }
+    entries = menus.entries(app, menu)
+    app.choice = ui.list(
+      "entries",
+      entries.size,
+      app.choice,
+      takes_focus: false,
+      height: :fixed(menu_height),
+      at => { ui.label(entries[at].text) },
+    )
+
+    ui.label("↑ ↓ select  Enter choose  Esc cancel", style: picture.faint)
+    if is_entered and entries.get(app.choice) is some(entry) {
+      menus.choose(edit app, entry.action)
     }
 
     if ui.is_pressed(:escape) { app.mode = :walking }

@@ -34,6 +34,60 @@ fn first_clear_place(design: Design, wanted: Rect) -> Rect? {
   none
 }
 
+// Renames a control wherever it's named.
+pub fn rename_control(edit design: Design, index: Size, name: Name) {
+  former = replace(edit design.controls[index].name, name)
+  for edit control in design.controls {
+    for edit override in control.overrides {
+      if override.to == former { override.to = name }
+    }
+  }
+
+  for edit situation in design.situations {
+    if situation.start == former { situation.start = name }
+    rename_in(edit situation.hidden.controls, former, name)
+    rename_in(edit situation.disabled.controls, former, name)
+  }
+}
+
+fn rename_in(edit names: List<Name>, former: Name, name: Name) {
+  for edit listed in names {
+    if listed == former { listed = name }
+  }
+}
+
+// The overrides that lead to it go too, so those arrows go by position again.
+pub fn remove_control(edit design: Design, index: Size) {
+  name = design.controls.remove(index).name
+  for edit control in design.controls { control.overrides.retain(override => override.to != name) }
+  for edit situation in design.situations {
+    if situation.start == name { situation.start = none }
+    situation.hidden.controls.retain(listed => listed != name)
+    situation.disabled.controls.retain(listed => listed != name)
+  }
+
+  forget_empty_groups(edit design)
+}
+
+pub fn set_group(edit design: Design, index: Size, group: Name?) {
+  design.controls[index].group = group
+  forget_empty_groups(edit design)
+}
+
+fn forget_empty_groups(edit design: Design) {
+  groups = Set.of(design.groups())
+  design.unmirrored_groups.retain(group => groups.has(group))
+  for edit situation in design.situations {
+    situation.hidden.groups.retain(group => groups.has(group))
+    situation.disabled.groups.retain(group => groups.has(group))
+  }
+}
+
+// Takes the name out of the list if it's there, and otherwise puts it in.
+pub fn toggle(edit names: List<Name>, name: Name) {
+  if names.has(name) { names.retain(listed => listed != name) } else { names.push(name) }
+}
+
 // What the arrows change while a control is being placed.
 pub table Handle | title: Str {
   position       | "Move the control"

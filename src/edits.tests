@@ -22,3 +22,30 @@ test "the screen doesn't shrink past a control" {
   drag(edit design, :screen, none, :down, 999)
   expect design.screen == Screen { width: 50, height: 500 }
 }
+
+test "a renamed control keeps its overrides and its place in every situation" {
+  var design = station()
+  for (index, name) in [(0, "Unleaded"), (6, "Coins"), (7, "Bill")] {
+    rename_control(edit design, index, name)
+  }
+
+  expected = station().to_json().replace("Petrol", "Unleaded").replace("Cash", "Coins")
+  expect design.to_json() == expected.replace("Receipt", "Bill")
+}
+
+test "nothing names a control that's been removed" {
+  index = each(0, 6, 7)
+  var design = station()
+  remove_control(edit design, index)
+  expect design.controls.size == 10
+    and not design.to_json().contains(station().controls[index].name)
+}
+
+test "a group is forgotten when its last member leaves" {
+  var design = station()
+  set_group(edit design, 2, none)
+  set_group(edit design, 3, "Fuel")
+  expect design.unmirrored_groups == ["Amounts"]
+  remove_control(edit design, 4)
+  expect design.unmirrored_groups == [] and design.situations[3].hidden.groups == ["Payment"]
+}

@@ -2,7 +2,10 @@
 import extra/term_ui as ui
 import extra/tui
 import ./app { App }
+import ./design { Control, Design, Name }
+import ./edits
 import ./geometry { Arrow }
+import ./menus
 import ./questions
 import ./report
 
@@ -42,7 +45,7 @@ pub fn walking(edit app: App) {
 
   if is_typed('q') { ui.quit() }
   design_keys(edit app)
-  if app.selected is not none { control_keys(edit app) }
+  if app.selected is some(index) { control_keys(edit app, index) }
 }
 
 fn design_keys(edit app: App) {
@@ -52,9 +55,33 @@ fn design_keys(edit app: App) {
   if is_typed('U') { app.redo() }
 }
 
-fn control_keys(edit app: App) {
+fn control_keys(edit app: App, index: Size) {
+  control = copy app.design().controls[index]
   if is_typed('p') { app.start_placing(:position) }
   if is_typed('z') { app.start_placing(:size) }
+  if is_typed('/') { menus.open(edit app, :find) }
+  if is_typed('r') { questions.ask(edit app, :control_name, control.name) }
+  if is_typed('g') { menus.open(edit app, :group) }
+  if is_typed('k') {
+    change_group(
+      edit app,
+      control,
+      (edit design, group) => edits.toggle(edit design.unmirrored_groups, group),
+    )
+  }
+
+  if is_typed('x') or ui.is_pressed(:delete) {
+    app.change((edit design) => edits.remove_control(edit design, index))
+    app.notice = "Removed {control.name}. u brings it back."
+  }
+}
+
+fn change_group(edit app: App, member: Control, apply: fn(edit Design, Name)) {
+  if member.group is some(group) {
+    app.change((edit design) => apply(edit design, group))
+  } else {
+    app.notice = "{member.name} isn't in a group. g puts it in one."
+  }
 }
 
 pub fn placing(edit app: App) {

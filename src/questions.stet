@@ -6,6 +6,7 @@ import ./edits
 
 pub table Question | title: Str {
   new_control      | "Name of the new control"
+  control_name     | "Rename the control"
 }
 
 pub fn ask(edit app: App, question: Question, suggestion: Str = "") {
@@ -24,6 +25,12 @@ pub fn answer(edit app: App, question: Question) {
     :new_control => if app.change((edit design) => edits.add_control(edit design, name)) {
       app.select(app.design().controls.size - 1)
       app.start_placing(:position)
+    }
+    :control_name => {
+      index = app.selected_index()
+      if app.change((edit design) => edits.rename_control(edit design, index, name)) {
+        app.mode = :walking
+      }
     }
   }
 }

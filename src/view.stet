@@ -28,6 +28,7 @@ pub fn show(edit app: App) {
     :walking => keys.walking(edit app)
     :placing(_, _) => keys.placing(edit app)
     :asking(question) => dialogs.ask(edit app, question)
+    :choosing(menu) => dialogs.choose(edit app, menu)
     :reading(_, _) => {}
   }
 }

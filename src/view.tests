@@ -175,3 +175,32 @@ test "placing a control leaves the mirrored version" {
   var desk = Desk(station())
   expect desk.press("mp{right}").contains("left to right") and desk.rect()?.column == 2
 }
+
+test "/ finds a control by part of its name" {
+  var desk = Desk(station())
+  desk.press("/ca{down}\r")
+  expect desk.highlighted() == "Cash"
+  desk.press("/{down}{down}ca\r")
+  expect desk.highlighted() == "Card"
+  expect desk.press("/nothing\r").contains("Find a control")
+}
+
+test "a control is renamed, removed and brought back" {
+  var desk = Desk(station())
+  desk.press("r 95\r")
+  expect desk.highlighted() == "Petrol …"
+  expect desk.press("x").contains("Removed Petrol 95") and desk.highlighted() == "Diesel"
+  desk.press("uu")
+  expect desk.app.design() == station() and desk.highlighted() == "Petrol"
+}
+
+test "g puts a control in a new group, an old one or none" {
+  var desk = Desk(station())
+  desk.press("gPay\r")
+  expect desk.app.selected_control()?.group == "Payment"
+  desk.press("gPay{down}\r")
+  expect desk.app.selected_control()?.group == "Pay"
+  expect desk.panel("k").has("a Pay (unflipped)")
+  desk.press("gno group\r")
+  expect desk.press("k").contains("Petrol isn't in a group")
+}
