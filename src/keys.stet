@@ -2,8 +2,7 @@
 import extra/term_ui as ui
 import extra/tui
 import ./app { App }
-import ./design { Control, Design, Name }
-import ./edits
+import ./commands
 import ./geometry { Arrow }
 import ./menus
 import ./questions
@@ -45,7 +44,8 @@ pub fn walking(edit app: App) {
 
   if is_typed('q') { ui.quit() }
   design_keys(edit app)
-  if app.selected is some(index) { control_keys(edit app, index) }
+  situation_keys(edit app)
+  if app.selected is not none { control_keys(edit app) }
 }
 
 fn design_keys(edit app: App) {
@@ -55,33 +55,31 @@ fn design_keys(edit app: App) {
   if is_typed('U') { app.redo() }
 }
 
-fn control_keys(edit app: App, index: Size) {
-  control = copy app.design().controls[index]
+fn situation_keys(edit app: App) {
+  if is_typed('n') { questions.ask(edit app, :new_situation) }
+  if is_typed('R') {
+    questions.ask(edit app, :situation_name, app.preview.situation().name)
+  }
+
+  if is_typed('X') { commands.remove_situation(edit app) }
+}
+
+fn control_keys(edit app: App) {
   if is_typed('p') { app.start_placing(:position) }
   if is_typed('z') { app.start_placing(:size) }
   if is_typed('/') { menus.open(edit app, :find) }
-  if is_typed('r') { questions.ask(edit app, :control_name, control.name) }
+  if is_typed('r') {
+    questions.ask(edit app, :control_name, app.design().controls[app.selected_index()].name)
+  }
+
+  if is_typed('x') or ui.is_pressed(:delete) { commands.remove_control(edit app) }
   if is_typed('g') { menus.open(edit app, :group) }
-  if is_typed('k') {
-    change_group(
-      edit app,
-      control,
-      (edit design, group) => edits.toggle(edit design.unmirrored_groups, group),
-    )
-  }
-
-  if is_typed('x') or ui.is_pressed(:delete) {
-    app.change((edit design) => edits.remove_control(edit design, index))
-    app.notice = "Removed {control.name}. u brings it back."
-  }
-}
-
-fn change_group(edit app: App, member: Control, apply: fn(edit Design, Name)) {
-  if member.group is some(group) {
-    app.change((edit design) => apply(edit design, group))
-  } else {
-    app.notice = "{member.name} isn't in a group. g puts it in one."
-  }
+  if is_typed('k') { commands.toggle_group_order(edit app) }
+  if is_typed('s') { commands.start_here(edit app) }
+  if is_typed('h') { commands.toggle_control(edit app, :hidden) }
+  if is_typed('d') { commands.toggle_control(edit app, :disabled) }
+  if is_typed('H') { commands.toggle_group(edit app, :hidden) }
+  if is_typed('D') { commands.toggle_group(edit app, :disabled) }
 }
 
 pub fn placing(edit app: App) {

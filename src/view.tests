@@ -10,6 +10,7 @@ const left = "\x1b[D"
 const shift_down = "\x1b[1;2B"
 const page_down = "\x1b[6~"
 const escape = "\x1b"
+const tab = "\t"
 const back_tab = "\x1b[Z"
 
 type Desk { app: App, session: ui.Session }
@@ -203,4 +204,35 @@ test "g puts a control in a new group, an old one or none" {
   expect desk.panel("k").has("a Pay (unflipped)")
   desk.press("gno group\r")
   expect desk.press("k").contains("Petrol isn't in a group")
+}
+
+test "a new situation starts as a copy, and changes by itself" {
+  var desk = Desk(station())
+  expect desk.press("]nNo fuel\rhd{tab}ds").contains("Situation 3/5: No fuel")
+  expect desk.app.design().situations[1] == station().situations[1]
+  situation = desk.app.preview.situation()
+  expect situation.hidden.controls == ["Petrol"] and situation.start == "Diesel"
+  expect situation.disabled.controls == ["Receipt", "Petrol", "Diesel"]
+}
+
+test "hiding or disabling the highlighted control moves the highlight off it" {
+  key = each("h", "d", "H", "D")
+  var desk = Desk(station())
+  desk.press("{right}{key}")
+  expect desk.highlighted() == "Petrol"
+  desk.press(key)
+  expect desk.highlighted() == "10" and desk.app.design() == station()
+}
+
+test "it says so when a control stays hidden because its group is" {
+  var desk = Desk(station())
+  expect desk.press("Hhh").contains("Its group is hidden here")
+}
+
+test "situations are renamed and removed, but one always stays" {
+  var desk = Desk(station())
+  expect desk.press("[R card\r").contains("4/4: Prepaid card")
+  expect desk.press("XXX").contains("1/1: Normal")
+  expect desk.press("X").contains("at least one")
+  expect desk.press("uuu").contains("4/4: Prepaid card")
 }

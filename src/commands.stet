@@ -1,0 +1,83 @@
+// The edits that take one key. Most act on the selected control, in the situation that's shown.
+import ./app { App }
+import ./design { Control, Name, Selection, Situation }
+import ./edits
+
+// The two ways in which a situation takes controls out of use.
+pub table Withdrawal | group_key: Str {
+  hidden             | "H"
+  disabled           | "D"
+}
+
+fn selection(situation: Situation, withdrawal: Withdrawal) -> edit Selection {
+  if withdrawal is :hidden { situation.hidden } else { situation.disabled }
+}
+
+fn selected_control(app: App) -> Control { app.design().controls[app.selected_index()] }
+
+// If the selected control has no group, this tells the designer.
+fn selected_group(edit app: App) -> Name? {
+  control = selected_control(app)
+  if control.group is none {
+    app.notice = "{control.name} isn't in a group. g puts it in one."
+  }
+
+  control.group
+}
+
+fn change_situation(edit app: App, apply: fn(edit Situation)) {
+  index = app.preview.situation_index
+  app.change((edit design) => apply(edit design.situations[index]))
+}
+
+pub fn remove_control(edit app: App) {
+  index = app.selected_index()
+  app.notice = "Removed {selected_control(app).name}. u brings it back."
+  app.change((edit design) => edits.remove_control(edit design, index))
+}
+
+pub fn remove_situation(edit app: App) {
+  if app.design().situations.size == 1 {
+    app.notice = "A design needs at least one situation."
+    return
+  }
+
+  index = app.preview.situation_index
+  app.notice = "Removed {app.preview.situation().name}. u brings it back."
+  app.change((edit design) => _ = design.situations.remove(index))
+}
+
+pub fn start_here(edit app: App) {
+  name = selected_control(app).name
+  change_situation(edit app, (edit situation) => situation.start = name)
+}
+
+pub fn toggle_control(edit app: App, withdrawal: Withdrawal) {
+  control = selected_control(app)
+  change_situation(
+    edit app,
+    (edit situation) => edits.toggle(
+      edit selection(edit situation, withdrawal).controls,
+      control.name,
+    ),
+  )
+  if control.group is some(group)
+      and selection(app.preview.situation(), withdrawal).groups.has(group) {
+    app.notice = "Its group is {withdrawal.name} here, until you press {withdrawal.group_key}."
+  }
+}
+
+pub fn toggle_group(edit app: App, withdrawal: Withdrawal) {
+  group = selected_group(edit app) else return
+  change_situation(
+    edit app,
+    (edit situation) => edits.toggle(edit selection(edit situation, withdrawal).groups, group),
+  )
+}
+
+pub fn toggle_group_order(edit app: App) {
+  group = selected_group(edit app) else return
+  app.change((edit design) => edits.toggle(edit design.unmirrored_groups, group))
+  outcome = if app.design().unmirrored_groups.has(group) { "keeps its order" } else { "is flipped" }
+  app.notice = "{group} {outcome} in the mirrored version."
+}
