@@ -15,6 +15,7 @@ import ./scene { Layout }
 pub type Mode =
   | walking
   | placing(Handle, has_moved: Bool)
+  | awaiting_arrow  // to override
   | asking(Question)
   | choosing(Menu)
   | reading(title: Text, rows: Frozen<List<Row>>)
@@ -58,6 +59,8 @@ fn App.refresh(edit self) {
 
 pub fn App.design(self) -> read Design { @preview.design.value }
 
+pub fn App.is_mirrored(self) -> Bool { @preview.layout is :right_to_left }
+
 pub fn App.selected_control(self) -> read Control? { @design().controls[try @selected] }
 
 // For the commands that are only offered while there's a selection.
@@ -90,8 +93,7 @@ pub fn App.show_next_situation(edit self, step: Int) {
 }
 
 pub fn App.toggle_mirror(edit self) {
-  is_mirrored = @preview.layout is :right_to_left
-  @show(@preview.situation_index, if is_mirrored { :left_to_right } else { :right_to_left })
+  @show(@preview.situation_index, if @is_mirrored() { :left_to_right } else { :right_to_left })
 }
 
 // The selection stays, so that one control can be compared across situations.
@@ -160,7 +162,7 @@ pub fn App.redo(edit self) {
 
 // Controls are placed from left to right, since the mirrored version follows from that.
 pub fn App.start_placing(edit self, handle: Handle) {
-  if @preview.layout is :right_to_left { @toggle_mirror() }
+  if @is_mirrored() { @toggle_mirror() }
   @mode = :placing(handle, has_moved: false)
 }
 

@@ -40,7 +40,7 @@ pub fn ask(edit app: App, question: Question) {
 }
 
 pub fn choose(edit app: App, menu: Menu) {
-  ui.dialog("menu", menus.title(menu), () => {
+  ui.dialog("menu", menus.title(app, menu), () => {
     is_entered = ui.text_input("filter", edit app.typed, placeholder: "type a name")
     if ui.has_changed("filter", app.typed) { app.choice = 0 }
     entries = menus.entries(app, menu)

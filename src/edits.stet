@@ -1,7 +1,7 @@
 // Changes to a design's controls. Each may leave the design invalid, so the caller makes it on a
 // copy, and checks that.
 import extra/tui
-import ./design { Control, Design, Name }
+import ./design { Control, Design, Name, Override }
 import ./geometry { Arrow, Rect, Screen, max_length, min_length }
 
 // The room that's left around a new control, for its links.
@@ -81,6 +81,15 @@ fn forget_empty_groups(edit design: Design) {
     situation.hidden.groups.retain(group => groups.has(group))
     situation.disabled.groups.retain(group => groups.has(group))
   }
+}
+
+pub fn clear_override(edit design: Design, index: Size, arrow: Arrow, mirrored_only: Bool) {
+  design.controls[index].overrides.retain(override => not override.is_for(arrow, mirrored_only))
+}
+
+pub fn set_override(edit design: Design, index: Size, take override: Override) {
+  clear_override(edit design, index, override.arrow, override.mirrored_only)
+  design.controls[index].overrides.push(override)
 }
 
 // Takes the name out of the list if it's there, and otherwise puts it in.

@@ -73,6 +73,7 @@ fn control_keys(edit app: App) {
   }
 
   if is_typed('x') or ui.is_pressed(:delete) { commands.remove_control(edit app) }
+  if is_typed('o') { app.mode = :awaiting_arrow }
   if is_typed('g') { menus.open(edit app, :group) }
   if is_typed('k') { commands.toggle_group_order(edit app) }
   if is_typed('s') { commands.start_here(edit app) }
@@ -87,4 +88,9 @@ pub fn placing(edit app: App) {
   if pressed_arrow(:shift) is some(arrow) { app.drag(arrow, long_step) }
   if ui.is_pressed(:enter) { app.mode = :walking }
   if ui.is_pressed(:escape) { app.cancel_placing() }
+}
+
+pub fn awaiting_arrow(edit app: App) {
+  if pressed_arrow() is some(arrow) { menus.open(edit app, :override(arrow)) }
+  if ui.is_pressed(:escape) { app.mode = :walking }
 }

@@ -27,6 +27,7 @@ pub fn show(edit app: App) {
   match mode {
     :walking => keys.walking(edit app)
     :placing(_, _) => keys.placing(edit app)
+    :awaiting_arrow => keys.awaiting_arrow(edit app)
     :asking(question) => dialogs.ask(edit app, question)
     :choosing(menu) => dialogs.choose(edit app, menu)
     :reading(_, _) => {}
@@ -38,6 +39,7 @@ fn hint(app: App) -> Text {
     return "{handle.title}: arrows, or Shift for {keys.long_step} cells  Enter done  Esc put back"
   }
 
+  if app.mode is :awaiting_arrow { return "Press the arrow that you want to override, or Esc" }
   if app.selected is none { return "a add a control  q quit" }
   "arrows walk  Tab select  [ ] situation  m mirror  c check  q quit"
 }

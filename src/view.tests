@@ -236,3 +236,26 @@ test "situations are renamed and removed, but one always stays" {
   expect desk.press("X").contains("at least one")
   expect desk.press("uuu").contains("4/4: Prepaid card")
 }
+
+test "an override makes the receipt reachable, and is passed over when there's no paper" {
+  var desk = Desk(station())
+  expect desk.panel("/pump\ro{left}rec\r").has("← Receipt * one-way")
+  expect desk.panel(left).has("All can be reached") and desk.highlighted() == "Receipt"
+  desk.press("]/pump\r{left}")
+  expect desk.highlighted() == "Help"
+}
+
+test "an arrow is stopped by an override, and freed again" {
+  var desk = Desk(station())
+  expect desk.press("o{right}stay\r{right}").contains("Petrol *") and desk.highlighted() == "Petrol"
+  desk.press("o{right}\r")
+  expect desk.app.design() == station()
+}
+
+test "an override that's made in the mirrored version applies only there" {
+  var desk = Desk(station())
+  expect desk.panel("mo{down}help\r").has("↓ Help * one-way")
+  expect desk.panel("m").has("↓ Diesel")
+  desk.press("mo{down}\r")
+  expect desk.app.design() == station()
+}
