@@ -1,7 +1,7 @@
 // Puts into words what a designer should know about a table.
 import ./geometry { Arrow }
 import ./navigation { Navigation }
-import ./scene { Scene, State }
+import ./scene { Scene }
 
 pub data Finding { title: Text, entries: List<Text>, is_fault: Bool = false }
 
@@ -23,8 +23,8 @@ pub fn of(navigation: Navigation) -> List<Finding> {
         (from, arrow) => navigation.move(from, arrow).reason is :set_aside,
       ),
     },
-    Finding { title: "Hidden", entries: names_in_state(scene, :hidden) },
-    Finding { title: "Disabled", entries: names_in_state(scene, :disabled) },
+    Finding { title: "Hidden", entries: scene.names_in_state(:hidden) },
+    Finding { title: "Disabled", entries: scene.names_in_state(:disabled) },
     Finding {
       title: "One-way moves",
       entries: moves_where(navigation, (from, arrow) => navigation.is_one_way(from, arrow)),
@@ -51,10 +51,6 @@ fn moves_where(navigation: Navigation, test: fn(Size, Arrow) -> Bool) -> List<Te
   }
 
   entries
-}
-
-fn names_in_state(scene: Scene, state: State) -> List<Text> {
-  scene.items.filter(item => item.state == state).map(item => item.name)
 }
 
 fn replaced_start(navigation: Navigation) -> List<Text> {

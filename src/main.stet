@@ -1,4 +1,4 @@
-// kiosk-paths DESIGN
+// kiosk-paths DESIGN [--tables FILE]
 //
 // Opens a design on the terminal, and saves it as it changes.
 import cli
@@ -7,14 +7,19 @@ import screen_io { ScreenIo }
 import terminal
 import extra/term_ui as ui
 import ./app { App }
+import ./design { Design }
+import ./export
 import ./storage { Storage }
 import ./view
 
 // Shows where each arrow key moves the highlight on a kiosk's screen. The design is saved in DESIGN
 // as it changes.
-data Options { design: cli.File }
+data Options {
+  design: cli.File,
+  tables: cli.File?,  // where to export, in place of NAME.tables.json in the current folder
+}
 
-Options is cli.Cli { design as "DESIGN" }
+Options is cli.Cli { design as "DESIGN", tables as "--tables FILE" }
 
 // How long the program has to finish after a signal such as SIGTERM.
 const time_to_stop = 5s
@@ -39,13 +44,37 @@ fn autosave(path: Path, edit state: State) {
   }
 }
 
+fn export_tables(design_path: Path, tables_path: Path, design: Design) -> Text {
+  if io.is_same_file(design_path, tables_path) {
+    return "Not exported: that would overwrite the design."
+  }
+
+  io.save(tables_path, export.to_json(design))
+  "Exported {design.situations.size.with_noun("situation", "situations")} to {tables_path.display()}"
+}
+
+fn export_on_request(design_path: Path, tables_path: Path, edit app: App) {
+  if app.mode is :walking and ui.is_pressed(:char('e')) {
+    app.notice = export_tables(design_path, tables_path, app.design()) catch e {
+      "Not exported: {e}"
+    }
+  }
+}
+
+fn tables_path_for(options: Options) -> Path {
+  if options.tables is some(file) { return file.path() }
+  (before, after) = options.design.text().cut_last('/')
+  "./{(after else before).trim_suffix(".json")}.tables.json"
+}
+
 // Takes over the terminal, runs the view until it ends, and then puts the terminal back.
-fn run_on_screen(path: Path, edit state: State) -> ui.Ending {
+fn run_on_screen(path: Path, tables_path: Path, edit state: State) -> ui.Ending {
   options = ui.Options { uses_mouse: false, uses_alt: false }
   (ending, received) = terminal.full_screen(time_to_stop, screen => with ScreenIo = screen.io() {
     ui.run(edit state, options, (edit draft, edit provider) => with ui.View = edit provider {
       autosave(path, edit draft)  // This comes first, so that the view shows how it went.
       view.show(edit draft.app)
+      export_on_request(path, tables_path, edit draft.app)
     })
   })
 
@@ -62,7 +91,7 @@ fn main() -> u8 {
   }
 
   var state = State { app: App(opened.saved.value), storage: opened }
-  exit_code: u8 = match run_on_screen(path, edit state) {
+  exit_code: u8 = match run_on_screen(path, tables_path_for(options), edit state) {
     :quit => 0
     :interrupted => 130  // as a shell reports Ctrl-C
   } catch e {

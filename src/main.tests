@@ -3,7 +3,7 @@ import extra/tui
 import server/scenarios {
   HostProcess, becomes_true, main_host, read_file, run_command, start_command, write_file,
 }
-import ./design { Design }
+import ./samples { station, station_json }
 
 const leave_full_screen = "\x1b[?1049l"
 
@@ -129,5 +129,25 @@ test "it says so if there's no terminal" with scenarios {
   scenarios.run(main, autostart: false, () => {
     result = run_command("kiosk.json")
     expect result.exit_code == 1 and result.stderr.contains("can't use the terminal")
+  })
+}
+
+test "e exports the tables, to a file named after the design or to the one that was asked for"
+    with scenarios {
+  (arguments, output) =
+    each(("kiosk.json", "kiosk.tables.json"), ("kiosk.json --tables out", "out"))
+  scenarios.run(main, autostart: false, () => {
+    write_file("kiosk.json", station_json)
+    press(start(arguments), "e", "Exported 4 situations")
+    expect read_file(output) == export.to_json(station())
+  })
+}
+
+test "an export that fails says so, and none overwrites the design" with scenarios {
+  output = each("./kiosk.json", "missing/out.json")
+  scenarios.run(main, autostart: false, () => {
+    write_file("kiosk.json", `{ }`)
+    press(start("kiosk.json --tables {output}"), "e", "Not exported")
+    expect read_file("kiosk.json") == `{ }`
   })
 }

@@ -56,3 +56,7 @@ pub fn Scene.usable(self) -> List<Size> {
 
   List.filled_by(@items.size, index => Size(index)).filter(index => @is_usable(index))
 }
+
+pub fn Scene.names_in_state(self, state: State) -> List<Text> {
+  @items.filter(item => item.state == state).map(item => item.name)
+}
