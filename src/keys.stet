@@ -4,6 +4,7 @@ import extra/tui
 import ./app { App }
 import ./commands
 import ./geometry { Arrow }
+import ./help
 import ./menus
 import ./questions
 import ./report
@@ -42,6 +43,7 @@ pub fn walking(edit app: App) {
     app.mode = :reading("Check", Frozen.of(report.rows(app.design())))
   }
 
+  if is_typed('?') { app.mode = :reading("Keys", Frozen.of(help.rows())) }
   if is_typed('q') { ui.quit() }
   design_keys(edit app)
   situation_keys(edit app)

@@ -22,8 +22,7 @@ pub fn show(edit app: App) {
   title(app)
   if not app.save_problem.is_empty() { ui.text(app.save_problem, style: picture.fault) }
   workspace(app)
-  ui.label(if app.mode is :asking(_) { "" } else { app.notice }, style: Style { color: :yellow })
-  ui.label(hint(app), style: picture.faint)
+  footer(app)
   match mode {
     :walking => keys.walking(edit app)
     :placing(_, _) => keys.placing(edit app)
@@ -34,14 +33,32 @@ pub fn show(edit app: App) {
   }
 }
 
-fn hint(app: App) -> Text {
-  if app.mode is :placing(handle, _) {
-    return "{handle.title}: arrows, or Shift for {keys.long_step} cells  Enter done  Esc put back"
+// The last two rows say what the keys do now. A notice takes the place of the first.
+fn footer(app: App) {
+  (first, second) = hints(app)
+  if app.notice.is_empty() or app.mode is :asking(_) {
+    ui.label(first, style: Style { dim: app.mode is :walking })
+  } else {
+    ui.text(app.notice, style: Style { color: :yellow })
   }
 
-  if app.mode is :awaiting_arrow { return "Press the arrow that you want to override, or Esc" }
-  if app.selected is none { return "a add a control  q quit" }
-  "arrows walk  Tab select  [ ] situation  m mirror  c check  q quit"
+  ui.label(second, style: picture.faint)
+}
+
+fn hints(app: App) -> (Text, Text) {
+  match app.mode {
+    :walking if app.selected is none => ("", "a add the first control  ? all keys  q quit")
+    :walking => (
+      "a add  p place  g group  o override  h hide  d disable  n new situation  u undo",
+      "←↑↓→ walk  Tab select  [] situation  m mirror  c check  e export  ? keys  q quit",
+    )
+    :placing(handle, _) => (
+      "{handle.title} with the arrows",
+      "Shift-arrow {keys.long_step} cells  Enter done  Esc put back",
+    )
+    :awaiting_arrow => ("Press the arrow that you want to override", "Esc cancel")
+    :asking(_) | :choosing(_) | :reading(_, _) => ("", "")
+  }
 }
 
 fn title(app: App) {

@@ -1,6 +1,7 @@
 // A Session runs the view with no terminal.
 import ./design { Control, Design, Override }
 import ./geometry { Rect, Screen }
+import ./help
 import ./samples { station }
 
 const up = "\x1b[A"
@@ -258,4 +259,31 @@ test "an override that's made in the mirrored version applies only there" {
   expect desk.panel("m").has("↓ Diesel")
   desk.press("mo{down}\r")
   expect desk.app.design() == station()
+}
+
+test "? lists the keys, and each line fits in 80 columns" {
+  var desk = Desk(station())
+  expect desk.press("").contains("? keys  q quit")
+  expect desk.press("?").contains("override that move")
+  expect help.rows().all(row => row.text.char_count() <= 75)
+}
+
+test "no keys break the design, or put the highlight on a control that's out of use" (
+  choices: List<u8>,
+) {
+  var desk = Desk(station())
+  desk.press("")
+  for choice in choices.first_items(60) {
+    events = desk.session.active_events().filter(event => event != :key(:char('q'), :plain))
+    desk.session.send_event(events[choice % events.size])
+    desk.press("")
+    design = desk.app.design()
+    expect Design.from_json(design.to_json()) == design
+    expect (desk.app.selected is none) == design.controls.is_empty()
+    expect not desk.app.notice.contains("there's no")
+
+    situation = desk.app.preview.situation()
+    control = design.controls[desk.app.preview.highlight else continue]
+    expect not situation.hidden.covers(control) and not situation.disabled.covers(control)
+  }
 }
