@@ -1,5 +1,5 @@
-// Draws the kiosk's screen. Whatever a color says is also said by a character, for terminals and
-// people that can't tell colors apart.
+// Draws the kiosk's screen. Whatever a color says is also said by a character, here or in the side
+// panel, for terminals and people that can't tell colors apart.
 import extra/tui { Frame, Style }
 import ./app { App }
 import ./line_art

@@ -31,7 +31,12 @@ pub fn Sheet.put(edit self, column: Int, row: Int, text: Str, style: Style) {
   @frame.put(@column + column, @row + row, text, style)
 }
 
+// Most cells of a large kiosk are out of sight, and it's quicker to leave them out here.
 pub fn Sheet.mark(edit self, cell: Cell, text: Str, style: Style) {
+  if not (0 <= @column + cell.column < @frame.columns and 0 <= @row + cell.row < @frame.rows) {
+    return
+  }
+
   @put(cell.column, cell.row, text, style)
 }
 

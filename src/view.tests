@@ -287,3 +287,9 @@ test "no keys break the design, or put the highlight on a control that's out of 
     expect not situation.hidden.covers(control) and not situation.disabled.covers(control)
   }
 }
+
+test "a notice outlasts a redraw, but not another key" {
+  var desk = Desk(station())
+  expect desk.press("u\x0c").contains("nothing to undo")
+  expect not desk.press(down).contains("nothing to undo")
+}

@@ -29,6 +29,10 @@ fn main() {
   terminal = Exec.stream(child, :input) else panic("it has no terminal")
   var screen = tui.Pane.new(80, 24, 0)
   wait_for(terminal, edit screen, "Situation")
+  terminal.add("aPay\r\raReceipt\r\r".bytes)
+  wait_for(terminal, edit screen, "Pay ├◄──►┤ Receipt")
+  terminal.add("o\x1b[Dstay\r".bytes)
+  wait_for(terminal, edit screen, "Pay !╌╌╌►* Receipt")
   terminal.add("q".bytes)
 
   // Read to the end, since it can't end while the terminal's buffer is full.
