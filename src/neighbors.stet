@@ -95,11 +95,21 @@ pub fn nearest(scene: Scene, from: Item, arrow: Arrow) -> Size? {
   best
 }
 
+// Overrides are left out, since they hold indexes, which change with the order.
+spec fn has_alike(items: [Item], item: Item) -> Bool {
+  any other in items {
+    other.name == item.name
+      and other.rect == item.rect
+      and other.group == item.group
+      and other.state == item.state
+  }
+}
+
 // **Ties.** The same controls give the same neighbor, in whatever order they're listed.
 pub proof fn order_is_ignored(first: Scene, second: Scene, from: Item, arrow: Arrow) {
   require first.layout == second.layout
-  require every item in first.items { second.items.has(item) }
-  require every item in second.items { first.items.has(item) }
+  require every item in first.items { has_alike(second.items, item) }
+  require every item in second.items { has_alike(first.items, item) }
 
   claim (nearest(first, from, arrow) is none) == (nearest(second, from, arrow) is none)
   claim if nearest(first, from, arrow) is some(one)
