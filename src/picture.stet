@@ -17,8 +17,9 @@ pub fn draw(size: (Int, Int), app: App) -> Frame {
 
   groups = app.design().groups()
   for index in drawing_order(app) {
-    group =
-      items[index].group.map(name => groups.find(name) else panic("a control's group is listed"))
+    group = items[index].group.map(
+      name => groups.find_where(listed => listed == name) else panic("a control's group is listed")
+    )
     draw_item(edit sheet, items[index], Marks {
       is_selected: index == app.selected,
       is_highlighted: index == app.preview.highlight,
