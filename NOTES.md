@@ -18,3 +18,22 @@
 4. A move is marked exactly when the opposite key doesn't undo it.
 5. An exported table has the same moves as the screen shows.
 6. My design is never lost or damaged without my being told.
+
+## Other rules
+- Positions are in character cells. A control is at least 3 by 3, and the screen at most 500 by 500.
+  A screen that doesn't fit in the terminal scrolls with the selection.
+- A control's name is also its label, so no two controls share one. Case matters.
+- A control is in at most one group, and a group ends when its last member leaves.
+- The highlight doesn't wrap around at an edge, unless an override says so.
+- Controls may overlap, as alternatives for different situations. A situation that shows both lists
+  them as overlapping, and position never links one to the other.
+- Each situation has its own start. Overrides are shared by all situations.
+- A control that's both hidden and disabled is hidden.
+- Mirroring swaps an override's left and right, except on a control whose group keeps its order.
+- An override that's made in the mirrored version applies only there, and comes before a mirrored one.
+- Placing or resizing switches back to left to right.
+- Removing a control removes the overrides that lead to it. Undo lasts until the program ends.
+- If another program has changed the design's file, saving stops and says so, until `W` overwrites it.
+- A design that can't be saved at the end is printed, and the exit code is 1.
+- A file that isn't a valid design, or that has an unknown field, is refused and left alone.
+- An export replaces the last one, and is written even if some controls can't be reached.

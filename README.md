@@ -1,3 +1,87 @@
 # Kiosk Arrow Key Paths
 
-Place the buttons of a kiosk screen, and see where each arrow key will move the highlight.
+Place the buttons of a kiosk screen, and see where each arrow key will move the highlight, including
+when some buttons are hidden. It's a full-screen terminal program that needs 80 by 24 cells.
+
+```
+· ┌───┴────┐             ┌──┴──────┐    ┌─────┴───┐  ·
+· │ Diesel ├◄───────────►┤  Card   ├◄──►┤  Cash   │  ·
+· a───┬────┘             c────┬────┘    c────┬────┘  · Can't be reached: 1
+·     ▲  ▲▲╌╌╌╌╮          ▲   ▲              ▲       ·  Receipt
+·     │  ╎     ╎          ╎   │              │       ·
+·     │  ╎    ┌!──────✗   ╎   │              │       ·
+·     │  ╰╌╌╌╌!Receipt!╌╌╌╯   │              │       ·
+```
+
+A solid line is two moves that undo each other. A dashed line from a `!` is a move that the opposite
+key doesn't undo, and `✗` is a control that can't be reached.
+
+## Run it
+
+    stet build
+    cp examples/fuel-station.json tmp/station.json
+    tmp/main tmp/station.json --tables tmp/tables.json
+
+The design is saved as it changes, and a name that doesn't exist yet starts an empty one. In the
+example, no key leads to Receipt. To mend that, type `/pump` and Enter to select Start pump, `o` and
+← to override that arrow, and `rec` and Enter to choose Receipt. Then `c` checks every situation,
+and `e` exports.
+
+| Keys | What they do |
+|-|-|
+| arrows, Home | Move the highlight as a customer would, or back to the start |
+| Tab, Shift-Tab, `/` | Select any control, even a hidden one |
+| `a` `r` `x` | Add, rename or remove a control |
+| `p` `z` `Z` | Place it, resize it, or resize the kiosk's screen |
+| `g` `k` | Group it, or make its group keep its order when mirrored |
+| `o` and an arrow | Override a move, or take the override off |
+| `[` `]` `n` `R` `X` | Switch, add, rename or remove a situation |
+| `h` `d` `H` `D` `s` | In this situation: hide or disable the control or its group, or start on it |
+| `m` `l` `c` | Mirror the screen, draw only the selection's links, or check everything |
+| `u` `U` `e` `?` `q` | Undo, redo, export, help, quit |
+
+## How a neighbor is picked
+
+An override comes first, if its target is usable. Otherwise the candidates are the usable controls
+that lie wholly past the edge that the arrow points at. Each of these settles what the last left:
+
+1. One in the same group.
+2. One that's in line, sharing a row or a column.
+3. The nearest. A row counts as two columns, and distance sideways counts double.
+4. The best centered.
+5. The first in reading order: topmost, then leftmost (rightmost when mirrored), then by name.
+
+## The export
+
+`e` writes one JSON file, with a table for each situation in each layout. Without `--tables`, the
+file for `station.json` is `station.tables.json` in the current folder. Only usable controls have
+moves, and `null` means that the highlight stays.
+
+```json
+{"tables": [{
+  "situation": "Normal", "layout": "left_to_right", "start": "Petrol",
+  "unreachable": ["Receipt"], "hidden": [], "disabled": [],
+  "moves": [{"control": "Petrol", "up": null, "down": "Diesel", "left": null, "right": "10", "one_way": []}]
+}]}
+```
+
+## What's proved, and what isn't
+
+Proved, for every design, situation and layout:
+- The highlight is never on a control that the situation hides or disables, by name or by group,
+  and no move in a table leads to one, even through an override.
+- A table's list of unreachable controls has exactly the usable ones that no presses of the arrows
+  lead to from the start.
+- The neighbor that's picked by position doesn't depend on the order in which controls are listed,
+  so a tie is always settled the same way. There is one whenever there's a candidate.
+- A table calls a move one-way exactly when the opposite key doesn't lead back.
+
+Only tested: the five steps above (against a separate model), mirroring, turning the file's overrides
+and start into a table's, the editing keys, drawing and listing what a table says, the export, and
+saving, which is also tried with a failing disk and with two runs at once.
+
+Checked at run time, on opening and after every edit: names are distinct, whatever is named exists,
+and every control is on the screen.
+
+An edit takes about a millisecond with 50 controls, and most of a second with 1,000 scattered over the
+largest screen.
