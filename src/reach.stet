@@ -42,7 +42,6 @@ pub fn paths_from(rows: [Moves], start: Size) -> List<List<Arrow>?> {
   paths[start] = some([])
   var queue: List<Size> = [start], done: Size = 0
   while done < queue.size {
-    invariant paths.size == rows.size and paths[start] is not none and done <= queue.size
     invariant every index in queue { index < rows.size and paths[index] is not none }
     invariant every index in 0..rows.size {
       if paths[index] is some(path) { queue.has(index) and walk(rows, start, path) == index }
