@@ -1,5 +1,6 @@
 import ./app { App }
-import ./samples { Sketch, Step, sketched, station }
+import ./model
+import ./samples { Sketch, sketched, station }
 
 fn exported(design: Design) -> List<Table> { json.decode<Export>(to_json(design)).tables }
 
@@ -18,20 +19,39 @@ test "an arrow that does nothing is written as null" {
   expect to_json(station()).contains(`"up": null`) and to_json(Design {}).contains(`"start": null`)
 }
 
+test "the exported file has the model's tables" (sketch: Sketch) {
+  design = sketched(sketch)
+  expect exported(design) == model.kiosks(design).map(kiosk => Table {
+    situation: kiosk.situation().name,
+    layout: kiosk.layout,
+    start: kiosk.start(),
+    unreachable: kiosk.unreachable(),
+    hidden: kiosk.names(:hidden),
+    disabled: kiosk.names(:disabled),
+    moves: kiosk.names().map(name => Row {
+      control: name,
+      up: kiosk.target(name, :up),
+      down: kiosk.target(name, :down),
+      left: kiosk.target(name, :left),
+      right: kiosk.target(name, :right),
+      one_way: Arrow.all.filter(arrow => kiosk.is_one_way(name, arrow)),
+    }),
+  })
+}
+
 test "a kiosk that follows a table moves as the screen does, and never onto a withdrawn control" (
-  sketches: List<Sketch>,
-  start: Step,
-  is_mirrored: Bool,
+  sketch: Sketch,
+  choice: u8,
   presses: List<Arrow>,
 ) {
-  design = sketched(sketches.first_items(10), start)
-  table = exported(design)[if is_mirrored { 1 } else { 0 }]
+  design = sketched(sketch)
+  kiosks = model.kiosks(design)
+  (kiosk, table) = (kiosks[choice % kiosks.size], exported(design)[choice % kiosks.size])
   var app = App(design)
-  if is_mirrored { app.toggle_mirror() }
+  app.show(kiosk.situation_index, kiosk.layout)
   app.go_to_start()
   expect table.start == name_at(app.preview.navigation.value, app.preview.highlight)
 
-  situation = design.situations[0]
   var at = table.start else return
   for arrow in presses {
     row = table.moves.first_where(found => found.control == at) else panic("{at} has no row")
@@ -44,7 +64,6 @@ test "a kiosk that follows a table moves as the screen does, and never onto a wi
 
     app.press(arrow)
     expect at == name_at(app.preview.navigation.value, app.preview.highlight)
-    expect not (situation.hidden.controls + situation.disabled.controls).any(name => name == at)
-    expect not table.unreachable.has(at)
+    expect kiosk.state(at) is :usable and not table.unreachable.has(at)
   }
 }

@@ -1,7 +1,8 @@
 // Scenes and designs for the tests of several modules.
-import ./design { Control, Design, Override }
-import ./geometry { Arrow, Rect }
-import ./scene { Item, State }
+import random { Rng }
+import ./design { Control, Design, Name, Override, Selection, Situation }
+import ./geometry { Arrow, Rect, Screen }
+import ./scene { Item }
 
 pub fn button(name: Str, column: Int, row: Int, width: Int = 6) -> Item {
   Item { name, rect: Rect { column, row, width, height: 3 } }
@@ -11,44 +12,75 @@ pub const station_json: [u8] = embed "../examples/fuel-station.json"
 
 pub fn station() -> Design { Design.from_json(station_json) }
 
-pub type Step = Int where 0 <= it <= 4
+pub type ControlCount = Int where 0 <= it <= 16
 
-// A control on a coarse grid, so that generated designs often have ties and overlaps.
-pub data Sketch {
-  column: Step,
-  row: Step,
-  extra_width: Step,
-  group: Bool?,
-  state: State,
-  override: (Arrow, Step?)?,
-}
+// Stands for a generated design. The seed draws the details, so that every feature is common.
+pub data Sketch { controls: ControlCount, seed: u64 }
 
-pub fn sketched(sketches: [Sketch], start: Step) -> Design {
-  var design = Design {}
-  for index, sketch in sketches {
-    name = "c{index}"
-    var control = Control {
+pub fn sketched(sketch: Sketch) -> Design {
+  var rng = random.new(sketch.seed)
+  names = List.filled_by(sketch.controls, index => Name("c{index}"))
+  is_on_grid = rng.chance(0.7)
+  var design = Design {
+    screen: Screen { width: rng.between(48, 52), height: 19 },
+    controls: names.map(name => Control {
       name,
-      rect: Rect {
-        column: sketch.column * 6,
-        row: sketch.row * 3,
-        width: 4 + sketch.extra_width * 2,
-        height: 3,
-      },
-      group: sketch.group.map(is_first => if is_first { "first" } else { "second" }),
-    }
-
-    if sketch.override is some((arrow, step)) {
-      to = step.map(ahead => "c{(index + ahead) % sketches.size}")
-      if to != name { control.overrides.push(Override { arrow, to }) }
-    }
-
-    design.controls.push(control)
-    if index == start { design.situations[0].start = name }
-    if sketch.state is :hidden { design.situations[0].hidden.controls.push(name) }
-    if sketch.state is :disabled { design.situations[0].disabled.controls.push(name) }
+      rect: random_rect(edit rng, is_on_grid),
+      group: rng.choice(some_of(edit rng, ["first", "second", "third"], 0.3)),
+      overrides: random_overrides(edit rng, names.filter(other => other != name)),
+    }),
   }
+
+  rng.shuffle(edit design.controls)  // so that the order of the list isn't that of the names
+  groups = design.groups()
+  design.unmirrored_groups = some_of(edit rng, groups, 0.4)
+  design.situations = List.filled_by(rng.between(1, 3), index => Situation {
+    name: "s{index}",
+    start: if rng.chance(0.7) { rng.choice(names) } else { none },
+    hidden: random_selection(edit rng, names, groups),
+    disabled: random_selection(edit rng, names, groups),
+  })
 
   design.check()
   design
+}
+
+fn some_of(edit rng: Rng, names: [Name], share: F64) -> List<Name> {
+  names.filter(_ => rng.chance(share))
+}
+
+// On a coarse grid, controls often tie, touch or share a place. Off it, they miss by a cell.
+fn random_rect(edit rng: Rng, is_on_grid: Bool) -> Rect {
+  (across, down) = if is_on_grid { (6, 3) } else { (1, 1) }
+  (width, height) = if is_on_grid {
+    (4 + 2 * rng.below(5), 3 + rng.below(2) * rng.below(4))
+  } else {
+    (rng.between(3, 12), rng.between(3, 7))
+  }
+
+  Rect {
+    column: across * rng.between(0, 36 / across),
+    row: down * rng.between(0, 12 / down),
+    width,
+    height,
+  }
+}
+
+// Most controls have none, and a few have many.
+fn random_overrides(edit rng: Rng, others: [Name]) -> List<Override> {
+  share = if rng.chance(0.4) { 0.4 } else { 0.0 }
+  var overrides = List<Override>()
+  for arrow in Arrow.all {
+    for mirrored_only in [false, true] {
+      to = if rng.chance(0.6) { rng.choice(others) } else { none }
+      if rng.chance(share) { overrides.push(Override { arrow, to, mirrored_only }) }
+    }
+  }
+
+  rng.shuffle(edit overrides)
+  overrides
+}
+
+fn random_selection(edit rng: Rng, names: [Name], groups: [Name]) -> Selection {
+  Selection { controls: some_of(edit rng, names, 0.12), groups: some_of(edit rng, groups, 0.12) }
 }

@@ -1,6 +1,7 @@
 import ./design { Override }
-import ./geometry { Arrow, Rect }
-import ./samples { Sketch, Step, sketched, station }
+import ./geometry { Arrow }
+import ./model
+import ./samples { Sketch, sketched, station }
 
 // Returns the name of the control that an arrow leads to.
 fn target(navigation: Navigation, from: Str, arrow: Arrow) -> Text? {
@@ -76,95 +77,38 @@ test "an override for the mirrored version comes first there, and counts nowhere
   expect target(navigate(design, design.situations[0]), "20", :down) == "Cash"
 }
 
-// A plain model of the rules, from left to right. It calls none of the code that it checks.
-
-fn is_in_use(situation: Situation, name: Name) -> Bool {
-  not situation.hidden.controls.has(name) and not situation.disabled.controls.has(name)
-}
-
-// Returns a box's back, front and two sides, as if the arrow pointed right. A row is two units.
-fn turned(rect: Rect, arrow: Arrow) -> (Int, Int, Int, Int) {
-  (left, right) = (rect.column, rect.column + rect.width)
-  (top, bottom) = (rect.row * 2, (rect.row + rect.height) * 2)
-  match arrow {
-    :right => (left, right, top, bottom)
-    :left => (-right, -left, top, bottom)
-    :down => (top, bottom, left, right)
-    :up => (-bottom, -top, left, right)
-  }
-}
-
-fn model_target(design: Design, from: Control, arrow: Arrow) -> Text? {
-  situation = design.situations[0]
-  for override in from.overrides {
-    if override.arrow != arrow { continue }
-    to = try override.to
-    if is_in_use(situation, to) { return to }
-  }
-
-  (_, front, low, high) = turned(from.rect, arrow)
-  var ahead = design.controls.filter(
-    other => is_in_use(situation, other.name) and turned(other.rect, arrow).0 >= front
-  )
-  if from.group is not none and ahead.any(other => other.group == from.group) {
-    ahead.retain(other => other.group == from.group)
-  }
-
-  ranked = ahead.map(other => {
-    (back, _, other_low, other_high) = turned(other.rect, arrow)
-    is_in_line = other_low < high and low < other_high
-    aside = if is_in_line {
-      0
-    } else if other_low >= high {
-      other_low - high
-    } else {
-      low - other_high
+test "every situation agrees with the model, in both layouts" (sketch: Sketch) {
+  for kiosk in model.kiosks(sketched(sketch)) {
+    navigation = navigate(kiosk.design, kiosk.situation(), kiosk.layout)
+    items = navigation.scene.items
+    expect navigation.start.map(index => items[index].name) == kiosk.start()
+    expect unreachable(navigation) == kiosk.unreachable()
+    for item in items {
+      expect item.rect == kiosk.rect(item.name) and item.state == kiosk.state(item.name)
     }
 
-    off_center = (low + high - other_low - other_high).abs()
-    (
-      not is_in_line,
-      back - front + 2 * aside,
-      off_center,
-      other.rect.row,
-      other.rect.column,
-      copy other.name,
-    )
-  })
-
-  (try ranked.sorted().first()).5
-}
-
-test "moves and unreachable controls agree with the model" (sketches: List<Sketch>, start: Step) {
-  design = sketched(sketches.first_items(16), start)
-  navigation = navigate(design, design.situations[0])
-  in_use = design.controls.filter(control => is_in_use(design.situations[0], control.name))
-  var reached = Set<Text>()
-  if navigation.start is some(first) { reached.add(design.controls[first].name) }
-  for _ in in_use {
-    for control in in_use {
+    for name in kiosk.names() {
       for arrow in Arrow.all {
-        expected = model_target(design, control, arrow)
-        expect target(navigation, control.name, arrow) == expected
-        if expected is some(name) and reached.has(control.name) { reached.add(name) }
+        expect target(navigation, name, arrow) == kiosk.target(name, arrow)
       }
     }
   }
-
-  expect unreachable(navigation)
-    == in_use.map(control => copy control.name).filter(name => not reached.has(name))
 }
 
-test "the mirrored table is the exact mirror image, ties included" (
-  sketches: List<Sketch>,
-  start: Step,
-) {
-  design = sketched(sketches.first_items(16), start)
-  (plain, flipped) = (navigate(design, design.situations[0]), mirrored(design))
-  expect flipped.start == plain.start and flipped.unreachable() == plain.unreachable()
-  for index in 0..design.controls.size {
-    for arrow in Arrow.all {
-      expect flipped.move(index, arrow.mirrored()) == plain.move(index, arrow)
+test "the mirrored table is the exact mirror image, ties included" (sketch: Sketch) {
+  // These two features are there to make it differ.
+  var design = Design { ..sketched(sketch), unmirrored_groups: [] }
+  for edit control in design.controls {
+    control.overrides.retain(override => not override.mirrored_only)
+  }
+
+  for situation in design.situations {
+    (plain, flipped) = (navigate(design, situation), navigate(design, situation, :right_to_left))
+    expect flipped.start == plain.start and flipped.unreachable() == plain.unreachable()
+    for index in 0..design.controls.size {
+      for arrow in Arrow.all {
+        expect flipped.move(index, arrow.mirrored()) == plain.move(index, arrow)
+      }
     }
   }
 }

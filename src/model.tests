@@ -1,0 +1,156 @@
+// A plain model of the rules in README.md and NOTES.md. It calls none of the code that it checks.
+import ./design { Control, Design, Situation }
+import ./geometry { Arrow, Rect }
+import ./scene { Layout, State }
+
+// One situation in one layout.
+pub data Kiosk { design: Design, situation_index: Size, layout: Layout }
+
+pub fn kiosks(design: Design) -> List<Kiosk> {
+  var all = List<Kiosk>()
+  for situation_index in 0..design.situations.size {
+    for layout in Layout.all { all.push(Kiosk { design, situation_index, layout }) }
+  }
+
+  all
+}
+
+pub fn Kiosk.situation(self) -> read Situation { @design.situations[@situation_index] }
+
+fn Kiosk.control(self, name: Str) -> read Control {
+  @design.controls.first_where(control => control.name == name) else panic("there's no {name}")
+}
+
+pub fn Kiosk.state(self, name: Str) -> State {
+  situation = @situation()
+  for (listed, state) in [(situation.hidden, State.hidden), (situation.disabled, State.disabled)] {
+    if listed.controls.any(other => other == name) { return state }
+    if listed.groups.any(group => group == @control(name).group) { return state }
+  }
+
+  :usable
+}
+
+pub fn Kiosk.names(self, state: State = :usable) -> List<Text> {
+  @design.controls.map(control => Text(control.name)).filter(name => @state(name) == state)
+}
+
+fn Kiosk.keeps_order(self, name: Str) -> Bool {
+  @design.unmirrored_groups.any(group => group == @control(name).group)
+}
+
+// The whole screen is flipped, and then each group that keeps its order is flipped back in place.
+pub fn Kiosk.rect(self, name: Str) -> Rect {
+  control = @control(name)
+  if @layout is :left_to_right { return control.rect }
+  rect = flipped(control.rect, 0, @design.screen.width)
+  if not @keeps_order(name) { return rect }
+
+  edges = @design.controls
+    .filter(other => other.group == control.group)
+    .map(member => flipped(member.rect, 0, @design.screen.width))
+    .flat_map(member => [member.column, member.column + member.width])
+    .sorted()
+  flipped(rect, edges[0], edges[edges.size - 1])
+}
+
+fn flipped(rect: Rect, left: Int, right: Int) -> Rect {
+  Rect { ..rect, column: left + right - rect.column - rect.width }
+}
+
+fn Kiosk.reading_order(self, name: Str) -> (Int, Int, Text) {
+  rect = @rect(name)
+  is_mirrored = @layout is :right_to_left
+  (rect.row, if is_mirrored { -(rect.column + rect.width) } else { rect.column }, name)
+}
+
+pub fn Kiosk.start(self) -> Text? {
+  if @situation().start is some(chosen) and @state(chosen) is :usable { return chosen }
+  @names().min_by(name => @reading_order(name))
+}
+
+// Returns where the arrow's overrides lead, with the one that counts most first.
+pub fn Kiosk.overrides(self, name: Str, arrow: Arrow) -> List<Text?> {
+  is_mirrored = @layout is :right_to_left
+  is_swapped = is_mirrored and not @keeps_order(name) and arrow is :left | :right
+  var targets = List<Text?>()
+  for override in @control(name).overrides {
+    if override.mirrored_only {
+      if is_mirrored and override.arrow == arrow { targets.insert(0, override.to) }
+    } else if override.arrow == (if is_swapped { opposite(arrow) } else { arrow }) {
+      targets.push(override.to)
+    }
+  }
+
+  targets
+}
+
+pub fn Kiosk.target(self, from: Str, arrow: Arrow) -> Text? {
+  for override in @overrides(from, arrow) {
+    to = try override
+    if @state(to) is :usable { return to }
+  }
+
+  (_, front, low, high) = turned(@rect(from), arrow)
+  var ahead = @names().filter(other => turned(@rect(other), arrow).0 >= front)
+  group = @control(from).group
+  if group is not none and ahead.any(other => @control(other).group == group) {
+    ahead.retain(other => @control(other).group == group)
+  }
+
+  ahead.min_by(other => {
+    (back, _, other_low, other_high) = turned(@rect(other), arrow)
+    is_in_line = other_low < high and low < other_high
+    aside = if is_in_line {
+      0
+    } else if other_low >= high {
+      other_low - high
+    } else {
+      low - other_high
+    }
+
+    off_center = (low + high - other_low - other_high).abs()
+    (not is_in_line, back - front + 2 * aside, off_center, @reading_order(other))
+  })
+}
+
+// Returns a box's back, front and two sides, as if the arrow pointed right. A row is two units.
+fn turned(rect: Rect, arrow: Arrow) -> (Int, Int, Int, Int) {
+  (left, right) = (rect.column, rect.column + rect.width)
+  (top, bottom) = (rect.row * 2, (rect.row + rect.height) * 2)
+  match arrow {
+    :right => (left, right, top, bottom)
+    :left => (-right, -left, top, bottom)
+    :down => (top, bottom, left, right)
+    :up => (-bottom, -top, left, right)
+  }
+}
+
+table opposite(arrow: Arrow) -> Arrow {
+  :up    => :down
+  :down  => :up
+  :left  => :right
+  :right => :left
+}
+
+pub fn Kiosk.is_one_way(self, from: Str, arrow: Arrow) -> Bool {
+  @target(from, arrow) is some(to) and @target(to, opposite(arrow)) != from
+}
+
+// Returns the fewest presses that lead from the start to each control that can be reached.
+pub fn Kiosk.distances(self) -> Map<Text, Int> {
+  var distances = Map<Text, Int>(), edge = List<Text>()
+  if @start() is some(start) { edge.push(start) }
+  for presses in 0..@design.controls.size {
+    for name in edge { distances[name] = presses }
+    next = edge.flat_map(name => Arrow.all.filter_map(arrow => @target(name, arrow)))
+    edge = Set.of(next.filter(name => not distances.has(name))).keys()
+  }
+
+  distances
+}
+
+pub fn Kiosk.unreachable(self) -> List<Text> {
+  distances = @distances()
+  @names().filter(name => not distances.has(name))
+}
