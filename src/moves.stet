@@ -9,7 +9,7 @@ pub type Reason = position | override | set_aside
 // With no target, the highlight stays where it is.
 pub data Move { target: Size?, reason: Reason }
 
-fn can_follow(scene: Scene, jump: Jump, arrow: Arrow) -> Bool {
+pub fn can_follow(scene: Scene, jump: Jump, arrow: Arrow) -> Bool {
   jump.arrow == arrow and (if jump.target is some(target) { scene.is_usable(target) } else { true })
 }
 
@@ -19,14 +19,17 @@ pub fn choose(scene: Scene, from: Size, arrow: Arrow) -> Move {
   // **The highlight.** It never lands on a hidden or disabled control, even through an override.
   claim if result.target is some(target) { scene.is_usable(target) }
 
-  // An override is followed whenever it can be, and otherwise position decides.
+  // The first override that can be followed counts, and otherwise position decides.
   claim (result.reason is :override)
     == scene.items[from].jumps.any(jump => can_follow(scene, jump, arrow))
   claim if result.reason is :override {
-    scene.items[from].jumps.has(Jump { arrow, target: result.target })
+    scene.items[from].jumps.first_where(jump => can_follow(scene, jump, arrow))
+      == Jump { arrow, target: result.target }
   } else {
     result.target == neighbors.nearest(scene, scene.items[from], arrow)
   }
+
+  claim (result.reason is :position) == not scene.items[from].jumps.any(jump => jump.arrow == arrow)
 
   item = scene.items[from]
   if item.jumps.first_where(jump => can_follow(scene, jump, arrow)) is some(followed) {

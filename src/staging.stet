@@ -1,6 +1,10 @@
 // Works out what a customer is shown in one of a design's situations.
-import ./design { Control, Design, Name, Selection, Situation }
+part proofs/staging
+
+import ./design { Control, Design, Name, Override, Selection, Situation }
+import ./geometry { Arrow }
 import ./mirror
+import ./moves { Move }
 import ./navigation { Navigation }
 import ./scene { Item, Jump, Layout, Scene, State }
 
@@ -16,8 +20,7 @@ pub spec fn is_withdrawn(situation: Situation, control: Control) -> Bool {
 }
 
 pub spec fn is_in_use(design: Design, situation: Situation, name: Name) -> Bool {
-  design.controls.first_where(control => control.name == name) is some(control)
-    and not is_withdrawn(situation, control)
+  design.find(name) is some(index) and not is_withdrawn(situation, design.controls[index])
 }
 
 fn state_of(situation: Situation, control: Control) -> State {
@@ -31,25 +34,82 @@ fn index_of(design: Design, name: Name) -> Size {
   design.find(name) else panic("a checked design has every control that it names")
 }
 
+// Whether the override is meant for this arrow of its control, in this layout.
+pub spec fn is_for_arrow(
+  design: Design,
+  layout: Layout,
+  control: Control,
+  override: Override,
+  arrow: Arrow,
+) -> Bool {
+  if layout is :left_to_right {
+    return not override.mirrored_only and override.arrow == arrow
+  }
+
+  is_swapped = not override.mirrored_only and not mirror.is_in_block(design, control, control)
+  match arrow {
+    :left if is_swapped => override.arrow is :right
+    :right if is_swapped => override.arrow is :left
+    else => override.arrow == arrow
+  }
+}
+
+// Returns the overrides that count in this layout, each with the arrow that it's for there.
+fn overrides_in(design: Design, layout: Layout, control: Control) -> List<Override> {
+  claim every override in result {
+    any original in control.overrides {
+      is_for_arrow(design, layout, control, original, override.arrow)
+        and original.to == override.to
+        and original.mirrored_only == override.mirrored_only
+    }
+  }
+
+  claim every original in control.overrides {
+    every arrow: Arrow {
+      if is_for_arrow(design, layout, control, original, arrow) {
+        result.has(Override { ..original, arrow })
+      }
+    }
+  }
+
+  claim every at, override in result {
+    if override.mirrored_only {
+      every earlier in 0..at { result[earlier].mirrored_only }
+    }
+  }
+
+  match layout {
+    :left_to_right => control.overrides.filter(override => not override.mirrored_only)
+    :right_to_left => mirror.overrides(design, control)
+  }
+}
+
+// Whether the jumps are these overrides, with an index in place of each name.
+spec fn are_jumps_for(design: Design, overrides: [Override], jumps: [Jump]) -> Bool {
+  jumps.size == overrides.size and every at, override in overrides {
+    jumps[at].arrow == override.arrow
+      and if override.to is some(name) {
+        jumps[at].target is some(target) and design.find(name) == target
+      } else {
+        jumps[at].target is none
+      }
+  }
+}
+
 fn item_for(design: Design, situation: Situation, layout: Layout, control: Control) -> Item {
   claim result.name == control.name and result.group == control.group
   claim (result.state is :usable) == not is_withdrawn(situation, control)
   claim (result.state is :hidden) == is_listed(situation.hidden, control)
   claim result.rect
     == if layout is :left_to_right { control.rect } else { mirror.rect(design, control) }
-
-  (rect, overrides) = match layout {
-    :left_to_right =>
-      (control.rect, control.overrides.filter(override => not override.mirrored_only))
-    :right_to_left => (mirror.rect(design, control), mirror.overrides(design, control))
-  }
+  claim are_jumps_for(design, overrides_in(design, layout, control), result.jumps)
 
   Item {
     name: control.name,
-    rect,
+    rect: if layout is :left_to_right { control.rect } else { mirror.rect(design, control) },
     group: control.group,
     state: state_of(situation, control),
-    jumps: overrides.map(override => Jump {
+    jumps: overrides_in(design, layout, control).map(override => Jump {
       arrow: override.arrow,
       target: override.to.map(name => index_of(design, name)),
     }),
@@ -74,6 +134,10 @@ pub fn navigate(
   claim every index, control in design.controls {
     result.scene.items[index].rect
       == if layout is :left_to_right { control.rect } else { mirror.rect(design, control) }
+  }
+
+  claim every index, control in design.controls {
+    are_jumps_for(design, overrides_in(design, layout, control), result.scene.items[index].jumps)
   }
 
   // The highlight starts where the designer chose, unless that control is out of use.

@@ -1,0 +1,112 @@
+// Proves that a table's moves follow the overrides as the design has them.
+part of staging
+
+// An override is set aside while its target is out of use.
+pub spec fn is_in_force(
+  design: Design,
+  situation: Situation,
+  layout: Layout,
+  control: Control,
+  override: Override,
+  arrow: Arrow,
+) -> Bool {
+  is_for_arrow(design, layout, control, override, arrow)
+    and (if override.to is some(name) { is_in_use(design, situation, name) } else { true })
+}
+
+// A move follows an override exactly when one is in force, and one that was made for the mirrored
+// version comes first.
+pub spec fn obeys_overrides(
+  design: Design,
+  situation: Situation,
+  layout: Layout,
+  control: Control,
+  arrow: Arrow,
+  move: Move,
+) -> Bool {
+  if move.reason is not :override {
+    return every override in control.overrides {
+      not is_in_force(design, situation, layout, control, override, arrow)
+    }
+  }
+
+  any followed in control.overrides {
+    is_in_force(design, situation, layout, control, followed, arrow)
+      and (if followed.to is some(name) {
+        move.target == design.find(name)
+      } else {
+        move.target is none
+      })
+      and (followed.mirrored_only or every other in control.overrides {
+        not (other.mirrored_only and is_in_force(design, situation, layout, control, other, arrow))
+      })
+  }
+}
+
+// **Overrides.** Every move in a table obeys the design's overrides.
+pub proof fn overrides_are_followed(
+  design: Design,
+  situation: Situation,
+  layout: Layout,
+  from: Size,
+  arrow: Arrow,
+) {
+  require from < design.controls.size
+
+  spec control = design.controls[from]
+  claim if navigate(design, situation, layout) returns table {
+    obeys_overrides(design, situation, layout, control, arrow, table.move(from, arrow))
+  } by {
+    choice_obeys(design, situation, navigate(design, situation, layout).scene, from, arrow)
+  }
+}
+
+proof fn choice_obeys(
+  design: Design,
+  situation: Situation,
+  scene: Scene,
+  from: Size,
+  arrow: Arrow,
+) {
+  require from < design.controls.size and scene.items.size == design.controls.size
+  require every index, control in design.controls {
+    scene.is_usable(index) == not is_withdrawn(situation, control)
+  }
+
+  require are_jumps_for(
+    design,
+    overrides_in(design, scene.layout, design.controls[from]),
+    scene.items[from].jumps,
+  )
+
+  claim obeys_overrides(
+    design,
+    situation,
+    scene.layout,
+    design.controls[from],
+    arrow,
+    moves.choose(scene, from, arrow),
+  )
+
+  spec control = design.controls[from]
+  spec overrides = overrides_in(design, scene.layout, control)
+  spec jumps = scene.items[from].jumps
+  prove every at in 0..jumps.size {
+    moves.can_follow(scene, jumps[at], arrow)
+      == (overrides[at].arrow == arrow
+        and (if overrides[at].to is some(name) {
+          is_in_use(design, situation, name)
+        } else {
+          true
+        }))
+  }
+
+  prove every original in control.overrides {
+    if is_in_force(design, situation, scene.layout, control, original, arrow) {
+      any at in 0..jumps.size {
+        moves.can_follow(scene, jumps[at], arrow)
+          and overrides[at].mirrored_only == original.mirrored_only
+      }
+    }
+  }
+}
