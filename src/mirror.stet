@@ -10,7 +10,7 @@ pub spec fn is_in_block(design: Design, control: Control, other: Control) -> Boo
 // Returns the left and right edges of what changes sides along with the control. That's all of a
 // group that keeps its order, with its hidden members, so that the others don't shift from one
 // situation to the next.
-fn block(design: Design, control: Control) -> (Int, Int) {
+pub fn block(design: Design, control: Control) -> (Int, Int) {
   claim result.0 <= control.rect.column and control.rect.right() <= result.1
   claim every member in design.controls {
     if is_in_block(design, control, member) {

@@ -1,6 +1,6 @@
 // Picks a control's neighbors by position.
 import ./geometry { Arrow, Rect }
-import ./scene { Item, Layout, Scene }
+import ./scene { Item, Layout, Scene, are_alike, is_read_before }
 
 // A terminal's cell is about twice as tall as it's wide, so a row is as far as two columns.
 const row_height = 2
@@ -60,6 +60,10 @@ fn spans(rect: Rect, arrow: Arrow) -> (Span, Span) {
 
 // Equally good neighbors are settled by reading order.
 fn is_better(layout: Layout, from: Item, arrow: Arrow, first: Item, second: Item) -> Bool {
+  claim if cost(from, arrow, first) == cost(from, arrow, second) {
+    result == is_read_before(layout, first, second)
+  }
+
   (first_cost, second_cost) = (cost(from, arrow, first), cost(from, arrow, second))
   if first_cost != second_cost { return first_cost < second_cost }
   layout.reading_order(first) < layout.reading_order(second)
@@ -95,21 +99,9 @@ pub fn nearest(scene: Scene, from: Item, arrow: Arrow) -> Size? {
   best
 }
 
-// Overrides are left out, since they hold indexes, which change with the order.
-spec fn has_alike(items: [Item], item: Item) -> Bool {
-  any other in items {
-    other.name == item.name
-      and other.rect == item.rect
-      and other.group == item.group
-      and other.state == item.state
-  }
-}
-
 // **Ties.** The same controls give the same neighbor, in whatever order they're listed.
 pub proof fn order_is_ignored(first: Scene, second: Scene, from: Item, arrow: Arrow) {
-  require first.layout == second.layout
-  require every item in first.items { has_alike(second.items, item) }
-  require every item in second.items { has_alike(first.items, item) }
+  require are_alike(first, second)
 
   claim (nearest(first, from, arrow) is none) == (nearest(second, from, arrow) is none)
   claim if nearest(first, from, arrow) is some(one)

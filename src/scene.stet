@@ -36,12 +36,29 @@ pub fn Layout.reading_order(self, item: Item) -> (Int, Int, Str) {
   (item.rect.row, leading_edge, item.name)
 }
 
+// The same order, as README.md puts it.
+pub spec fn is_read_before(layout: Layout, first: Item, second: Item) -> Bool {
+  (one, other) = (first.rect, second.rect)
+  if one.row != other.row { return one.row < other.row }
+  if layout is :left_to_right and one.column != other.column { return one.column < other.column }
+  if layout is :right_to_left and one.right() != other.right() {
+    return one.right() > other.right()
+  }
+
+  first.name < second.name
+}
+
 // Returns where the highlight starts. If the designer's choice isn't usable, or she made none,
 // that's the first usable item in reading order.
 pub fn Scene.start(self) -> Size? {
   claim if result is some(start) { @is_usable(start) }
   claim (result is none) == every index in 0..@items.size { not @is_usable(index) }
   claim if @chosen_start is some(chosen) and @is_usable(chosen) { result == chosen }
+  claim if result is some(start) and @chosen_start != start {
+    every index in 0..@items.size {
+      if @is_usable(index) { not is_read_before(@layout, @items[index], @items[start]) }
+    }
+  }
 
   if @chosen_start is some(chosen) and @is_usable(chosen) { return chosen }
   @usable().min_by(index => @layout.reading_order(@items[index]))
@@ -59,4 +76,34 @@ pub fn Scene.usable(self) -> List<Size> {
 
 pub fn Scene.names_in_state(self, state: State) -> List<Text> {
   @items.filter(item => item.state == state).map(item => item.name)
+}
+
+// Overrides are left out, since they hold indexes, which change with the order.
+pub spec fn has_alike(items: [Item], item: Item) -> Bool {
+  any other in items {
+    other.name == item.name
+      and other.rect == item.rect
+      and other.group == item.group
+      and other.state == item.state
+  }
+}
+
+// Whether the scenes have the same controls, in any order.
+pub spec fn are_alike(first: Scene, second: Scene) -> Bool {
+  first.layout == second.layout
+    and (every item in first.items { has_alike(second.items, item) })
+    and (every item in second.items { has_alike(first.items, item) })
+}
+
+// **Ties.** The start that stands in for a missing or unusable one doesn't depend on the order in
+// which the controls are listed.
+pub proof fn start_ignores_order(first: Scene, second: Scene) {
+  require are_alike(first, second)
+  require if first.chosen_start is some(chosen) { not first.is_usable(chosen) }
+  require if second.chosen_start is some(chosen) { not second.is_usable(chosen) }
+
+  claim (first.start() is none) == (second.start() is none)
+  claim if first.start() is some(one) and second.start() is some(other) {
+    first.items[one].name == second.items[other].name
+  }
 }

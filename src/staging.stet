@@ -6,7 +6,7 @@ import ./geometry { Arrow }
 import ./mirror
 import ./moves { Move }
 import ./navigation { Navigation }
-import ./scene { Item, Jump, Layout, Scene, State }
+import ./scene { Item, Jump, Layout, Scene, State, are_alike, has_alike }
 
 // Whether the selection has the control, by its own name or by its group's.
 pub spec fn is_listed(selection: Selection, control: Control) -> Bool {

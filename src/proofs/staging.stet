@@ -1,4 +1,4 @@
-// Proves that a table's moves follow the overrides as the design has them.
+// Proves that a table follows the design's overrides, and ignores the order of its controls.
 part of staging
 
 // An override is set aside while its target is out of use.
@@ -109,4 +109,62 @@ proof fn choice_obeys(
       }
     }
   }
+}
+
+pub spec fn is_reordering(first: Design, second: Design) -> Bool {
+  first.screen == second.screen
+    and first.unmirrored_groups == second.unmirrored_groups
+    and (every control in first.controls { second.controls.has(control) })
+    and (every control in second.controls { first.controls.has(control) })
+}
+
+// **Ties.** Listing a design's controls in another order gives a scene with the same controls,
+// mirrored or not. So `neighbors.order_is_ignored` and `scene.start_ignores_order` apply to
+// designs.
+pub proof fn reordering_changes_nothing(
+  first: Design,
+  second: Design,
+  situation: Situation,
+  layout: Layout,
+) {
+  require is_reordering(first, second)
+
+  claim if navigate(first, situation, layout) returns one
+      and navigate(second, situation, layout) returns other {
+    are_alike(one.scene, other.scene)
+  } by {
+    spec one_scene = navigate(first, situation, layout).scene
+    spec other_scene = navigate(second, situation, layout).scene
+    prove every index in 0..first.controls.size {
+      has_alike(other_scene.items, one_scene.items[index])
+    } by {
+      has_counterpart(first, second, situation, layout, index)
+    }
+
+    prove every index in 0..second.controls.size {
+      has_alike(one_scene.items, other_scene.items[index])
+    } by {
+      has_counterpart(second, first, situation, layout, index)
+    }
+  }
+}
+
+proof fn has_counterpart(
+  first: Design,
+  second: Design,
+  situation: Situation,
+  layout: Layout,
+  index: Int,
+) {
+  require is_reordering(first, second) and 0 <= index < first.controls.size
+
+  claim if navigate(first, situation, layout) returns one
+      and navigate(second, situation, layout) returns other {
+    has_alike(other.scene.items, one.scene.items[index])
+  }
+
+  spec control = first.controls[index]
+  spec at = second.controls.find(control) else 0
+  prove second.controls[at] == control
+  prove mirror.block(first, control) == mirror.block(second, control)
 }
