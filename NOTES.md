@@ -26,7 +26,8 @@
 - A control is in at most one group, and a group ends when its last member leaves.
 - The highlight doesn't wrap around at an edge, unless an override says so.
 - Controls may overlap, as alternatives for different situations. A situation that shows both lists
-  them as overlapping, and position never links one to the other.
+  them as overlapping, and position never links one to the other. A `!` or a `✗` shows through the
+  control on top, and the `!` wins if both need one cell.
 - Each situation has its own start. Overrides are shared by all situations.
 - A control that's both hidden and disabled is hidden.
 - Mirroring swaps an override's left and right, except on a control whose group keeps its order.

@@ -89,7 +89,8 @@ fn draw_arrowheads(edit sheet: Sheet, line: Line, style: Style) {
   }
 }
 
-// Marks each border where a move leaves it. A side has only one move, so lines can't cover these.
+// Marks each border where a two-way move leaves it, or an override stops one. A side has only one
+// move, so lines can't cover these.
 pub fn draw_exits(edit sheet: Sheet, app: App) {
   navigation = app.preview.navigation.value
   for from in navigation.scene.usable() {
@@ -103,19 +104,23 @@ pub fn draw_exits(edit sheet: Sheet, app: App) {
 
   each_shown(app, line => {
     link = line.link
-    (first, last) = (line.route[0], line.route[line.route.size - 1])
-    exit = first.cell.next(link.arrow.opposite())
-    if link.is_one_way {
-      return sheet.mark(exit, "!", Style { ..style_of(link, app), bold: true })
-    }
-
-    draw_two_way_exit(edit sheet, app, link.from, Step { cell: exit, arrow: link.arrow })
+    if link.is_one_way { return }
+    draw_two_way_exit(edit sheet, app, link.from, Step { cell: exit_of(line), arrow: link.arrow })
     draw_two_way_exit(edit sheet, app, link.to, Step {
-      cell: last.cell,
+      cell: line.route[line.route.size - 1].cell,
       arrow: link.arrow.opposite(),
     })
   })
 }
+
+pub fn draw_one_way_exits(edit sheet: Sheet, app: App) {
+  each_shown(app, line => if line.link.is_one_way {
+    sheet.mark(exit_of(line), "!", Style { ..style_of(line.link, app), bold: true })
+  })
+}
+
+// Returns the cell of the border that the line leaves by.
+fn exit_of(line: Line) -> Cell { line.route[0].cell.next(line.link.arrow.opposite()) }
 
 fn draw_two_way_exit(edit sheet: Sheet, app: App, from: Size, exit: Step) {
   if app.preview.navigation.value.move(from, exit.arrow).reason is :override {

@@ -74,7 +74,18 @@ pub fn Navigation.is_one_way(self, from: Size, arrow: Arrow) -> Bool {
 }
 
 // Returns the fewest presses that lead from the start to this item, if any do.
-pub fn Navigation.path_to(self, index: Size) -> List<Arrow>? { @paths[index] }
+pub fn Navigation.path_to(self, index: Size) -> List<Arrow>? {
+  require @scene.is_usable(index)
+
+  claim (result is none) == @unreachable().has(index)
+  claim if result is some(path) { @start is some(start) and walk(@rows, start, path) == index }
+
+  @paths[index]
+}
+
+pub fn Navigation.is_unreachable(self, index: Size) -> Bool {
+  @scene.is_usable(index) and @paths[index] is none
+}
 
 // Returns the usable items that no presses lead to from the start.
 pub fn Navigation.unreachable(self) -> List<Size> {
@@ -88,5 +99,5 @@ pub fn Navigation.unreachable(self) -> List<Size> {
     }
   }
 
-  @scene.usable().filter(index => @paths[index] is none)
+  @scene.usable().filter(index => @is_unreachable(index))
 }

@@ -10,8 +10,7 @@ pub const faint = Style { dim: true }
 pub const fault = Style { color: :red, bold: true }
 
 pub fn draw(size: (Int, Int), app: App) -> Frame {
-  navigation = app.preview.navigation.value
-  items = navigation.scene.items
+  items = app.preview.navigation.scene.items
   var sheet = Sheet(size, app.design().screen, app.selected.map(index => items[index].rect))
   line_art.draw_lines(edit sheet, app)
 
@@ -20,16 +19,17 @@ pub fn draw(size: (Int, Int), app: App) -> Frame {
     group = items[index].group.map(
       name => groups.find_where(listed => listed == name) else panic("a control's group is listed")
     )
-    draw_item(edit sheet, items[index], Marks {
-      is_selected: index == app.selected,
-      is_highlighted: index == app.preview.highlight,
-      is_start: index == navigation.start,
-      is_unreachable: navigation.scene.is_usable(index) and navigation.path_to(index) is none,
-      group,
-    })
+    draw_item(edit sheet, items[index], marks_for(app, index, group))
   }
 
   line_art.draw_exits(edit sheet, app)
+
+  // The warnings come last, so that a control that overlaps another can't cover them.
+  for index in app.preview.navigation.value.unreachable() {
+    sheet.put(items[index].rect.right() - 1, items[index].rect.row, "✗", fault)
+  }
+
+  line_art.draw_one_way_exits(edit sheet, app)
   sheet.frame
 }
 
@@ -49,6 +49,21 @@ data Marks {
   is_start: Bool,
   is_unreachable: Bool,
   group: Size?,
+}
+
+fn marks_for(app: App, index: Size, group: Size?) -> Marks {
+  // The controls that are drawn as faults are those on the table's list.
+  claim result.is_unreachable == app.preview.navigation.value.unreachable().has(index)
+  claim if result.is_highlighted { app.preview.navigation.scene.is_usable(index) }
+
+  navigation = app.preview.navigation.value
+  Marks {
+    is_selected: index == app.selected,
+    is_highlighted: index == app.preview.highlight,
+    is_start: index == navigation.start,
+    is_unreachable: navigation.is_unreachable(index),
+    group,
+  }
 }
 
 // Groups are lettered a to z, and then a2 to z2, and so on.
@@ -79,8 +94,6 @@ fn draw_item(edit sheet: Sheet, item: Item, marks: Marks) {
   if marks.is_start {
     sheet.put(rect.column, rect.row, "@", Style { color: :green, bold: true })
   }
-
-  if marks.is_unreachable { sheet.put(rect.right() - 1, rect.row, "✗", fault) }
 }
 
 fn label_of(item: Item) -> Text {
