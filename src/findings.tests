@@ -1,5 +1,6 @@
 import ./design { Design }
-import ./samples { station }
+import ./model { Kiosk }
+import ./samples { Sketch, sketched, station }
 import ./staging
 
 fn entries(design: Design, situation: Size, title: Str) -> List<Text> {
@@ -31,4 +32,34 @@ test "controls that share a place are listed only where both are shown" {
   design.controls[6].rect = design.controls[5].rect
   expect entries(design, 0, "Overlapping") == ["Card and Cash"]
   expect entries(design, 2, "Overlapping") == []
+}
+
+fn model_moves(kiosk: Kiosk, test: fn(Str, Arrow) -> Bool) -> List<Text> {
+  kiosk.names().flat_map(
+    name => Arrow.all
+      .filter(arrow => test(name, arrow))
+      .map(arrow => "{name} {arrow.symbol} {kiosk.target(name, arrow) else "(stays)"}")
+  )
+}
+
+test "the lists agree with the model" (sketch: Sketch) {
+  for kiosk in model.kiosks(sketched(sketch)) {
+    found = of(staging.navigate(kiosk.design, kiosk.situation(), kiosk.layout))
+    lists = Map.of(found, finding => (finding.title, finding.entries))
+    expect (lists.get("Can't be reached") else []) == kiosk.unreachable()
+    expect (lists.get("Hidden") else []) == kiosk.names(:hidden)
+    expect (lists.get("Disabled") else []) == kiosk.names(:disabled)
+    expect (lists.get("One-way moves") else [])
+      == model_moves(kiosk, (name, arrow) => kiosk.is_one_way(name, arrow))
+    expect (lists.get("Overrides set aside") else [])
+      == model_moves(kiosk, (name, arrow) => kiosk.is_set_aside(name, arrow))
+
+    chosen = kiosk.situation().start
+    expect lists.get("Start replaced")
+      == if chosen is some(name) and kiosk.start() is some(start) and start != name {
+        some(["{name} by {start}"])
+      } else {
+        none
+      }
+  }
 }

@@ -70,7 +70,7 @@ pub fn Kiosk.start(self) -> Text? {
 }
 
 // Returns where the arrow's overrides lead, with the one that counts most first.
-pub fn Kiosk.overrides(self, name: Str, arrow: Arrow) -> List<Text?> {
+fn Kiosk.overrides(self, name: Str, arrow: Arrow) -> List<Text?> {
   is_mirrored = @layout is :right_to_left
   is_swapped = is_mirrored and not @keeps_order(name) and arrow is :left | :right
   var targets = List<Text?>()
@@ -83,6 +83,14 @@ pub fn Kiosk.overrides(self, name: Str, arrow: Arrow) -> List<Text?> {
   }
 
   targets
+}
+
+pub fn Kiosk.is_overridden(self, from: Str, arrow: Arrow) -> Bool {
+  @overrides(from, arrow).any(to => if to is some(name) { @state(name) is :usable } else { true })
+}
+
+pub fn Kiosk.is_set_aside(self, from: Str, arrow: Arrow) -> Bool {
+  not @overrides(from, arrow).is_empty() and not @is_overridden(from, arrow)
 }
 
 pub fn Kiosk.target(self, from: Str, arrow: Arrow) -> Text? {

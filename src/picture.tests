@@ -3,7 +3,7 @@ import extra/term_ui as ui
 import ./design { Control, Design }
 import ./geometry { Arrow, Rect }
 import ./model { Kiosk }
-import ./samples { Sketch, sketched }
+import ./samples { Visit }
 
 // The drawn characters by row and column, without the kiosk's outline above and to the left.
 type Cells { rows: List<List<Char>> }
@@ -36,18 +36,6 @@ fn is_on_side(place: (Int, Int), rect: Rect, side: Arrow) -> Bool {
     :left => column == 0 and 0 < row < rect.height - 1
     :right => column == rect.width - 1 and 0 < row < rect.height - 1
   }
-}
-
-// One situation and layout of a generated design, with any one of its controls selected.
-data Visit { sketch: Sketch, kiosk: u8, selected: u8 }
-
-fn Visit.open(self) -> (Kiosk, App) {
-  kiosks = model.kiosks(sketched(@sketch))
-  kiosk = kiosks[@kiosk % kiosks.size]
-  var app = App(kiosk.design)
-  app.show(kiosk.situation_index, kiosk.layout)
-  if @sketch.controls > 0 { app.select(@selected % @sketch.controls) }
-  (kiosk, app)
 }
 
 // Whether another control that's drawn shares a cell with this one.

@@ -1,7 +1,9 @@
 // Scenes and designs for the tests of several modules.
 import random { Rng }
+import ./app { App }
 import ./design { Control, Design, Name, Override, Selection, Situation }
 import ./geometry { Arrow, Rect, Screen }
+import ./model { Kiosk }
 import ./scene { Item }
 
 pub fn button(name: Str, column: Int, row: Int, width: Int = 6) -> Item {
@@ -83,4 +85,16 @@ fn random_overrides(edit rng: Rng, others: [Name]) -> List<Override> {
 
 fn random_selection(edit rng: Rng, names: [Name], groups: [Name]) -> Selection {
   Selection { controls: some_of(edit rng, names, 0.12), groups: some_of(edit rng, groups, 0.12) }
+}
+
+// One situation and layout of a generated design, with any one of its controls selected.
+pub data Visit { sketch: Sketch, kiosk: u8, selected: u8 }
+
+pub fn Visit.open(self) -> (Kiosk, App) {
+  kiosks = model.kiosks(sketched(@sketch))
+  kiosk = kiosks[@kiosk % kiosks.size]
+  var app = App(kiosk.design)
+  app.show(kiosk.situation_index, kiosk.layout)
+  if @sketch.controls > 0 { app.select(@selected % @sketch.controls) }
+  (kiosk, app)
 }

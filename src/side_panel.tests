@@ -1,0 +1,65 @@
+import ./model { Kiosk }
+import ./samples { Visit }
+
+// Returns the rows of a panel that has room for everything, with single spaces between words.
+fn rows(app: App) -> List<Text> {
+  var session = ui.Session.new((44, 120))
+  frame = session.render((edit provider) => with ui.View = edit provider { show(app, 44, 120) })
+  frame.text().lines().map(line => line.words().list().join(" "))
+}
+
+fn move_in_words(kiosk: Kiosk, from: Str, arrow: Arrow) -> Text {
+  var words = "{arrow.symbol} {kiosk.target(from, arrow) else "(stays)"}"
+  if kiosk.is_overridden(from, arrow) { words.add(" *") }
+  if kiosk.is_set_aside(from, arrow) { words.add(" (*)") }
+  if kiosk.is_one_way(from, arrow) { words.add(" one-way") }
+  words
+}
+
+test "the selected control's moves are the model's" (visit: Visit) {
+  (kiosk, app) = visit.open()
+  name = app.selected_control()?.name else return
+  if kiosk.state(name) is :usable {
+    expect rows(app)[2..6] == Arrow.all.map(arrow => move_in_words(kiosk, name, arrow))
+  } else {
+    expect rows(app)[2] == "is {kiosk.state(name).name} here"
+  }
+}
+
+test "the keys from the start lead to the selected control, and no fewer would" (visit: Visit) {
+  (kiosk, app) = visit.open()
+  name = app.selected_control()?.name else return
+  if kiosk.state(name) is not :usable { return }
+  row = rows(app)[6]
+  match kiosk.distances().get(name) {
+    none => expect row == "no keys lead here"
+    some(0) => expect row == "the start"
+    some(distance) => {
+      expect row.starts_with("from the start: ")
+      keys = row.trim_prefix("from the start: ").char_list()
+      var at = kiosk.start() else panic("a control was reached")
+      for key in keys {
+        arrow =
+          Arrow.all.first_where(found => found.symbol == "{key}") else panic("{key} is no key")
+        at = kiosk.target(at, arrow) else at
+      }
+
+      expect at == name and keys.size == distance
+    }
+  }
+}
+
+test "the panel lists what can't be reached, and only says that all can be if that's so" (
+  visit: Visit,
+) {
+  (kiosk, app) = visit.open()
+  (shown, missed) = (rows(app), kiosk.unreachable())
+  expect shown.has("All can be reached") == (missed.is_empty() and not kiosk.names().is_empty())
+  expect shown.has("No control is usable") == kiosk.names().is_empty()
+  at = shown.find_where(row => row.starts_with("Can't be reached")) else {
+    expect missed == []
+    return
+  }
+
+  expect shown[at..=at + missed.size] == ["Can't be reached: {missed.size}"] + missed
+}
