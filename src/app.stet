@@ -29,8 +29,8 @@ pub type App {
   pub readonly preview: Preview,
 
   // These follow from the preview, and are kept because they're slow to work out.
-  pub readonly lines: Frozen<List<Line>> = Frozen.of([]),
-  pub readonly findings: Frozen<List<Finding>> = Frozen.of([]),
+  pub readonly lines: Frozen<List<Line>>,
+  pub readonly findings: Frozen<List<Finding>>,
 
   pub readonly selected: Size? = none,
   past: List<Version> = [],
@@ -42,18 +42,27 @@ pub type App {
   pub save_problem: Text = "",       // This is shown until a save succeeds.
   pub shows_all_links: Bool = true,  // Otherwise only the selected control's are drawn.
 }
+  claim @lines.value == links.lines(@preview.navigation.value, @preview.design.screen)
+  claim @findings.value == findings.of(@preview.navigation.value)
 
 pub fn App.new(take design: Design) -> App {
-  var app = App { preview: Preview(Frozen.of(design), 0, :left_to_right) }
-  app.refresh()
+  preview = Preview(Frozen.of(design), 0, :left_to_right)
+  var app = App { lines: lines_of(preview), findings: findings_of(preview), preview }
   app.go_to_start()
   app
 }
 
-// Brings the rest up to date with a new preview.
-fn App.refresh(edit self) {
-  @lines = Frozen.of(links.lines(@preview.navigation.value, @design().screen))
-  @findings = Frozen.of(findings.of(@preview.navigation.value))
+fn lines_of(preview: Preview) -> Frozen<List<Line>> {
+  Frozen.of(links.lines(preview.navigation.value, preview.design.screen))
+}
+
+fn findings_of(preview: Preview) -> Frozen<List<Finding>> {
+  Frozen.of(findings.of(preview.navigation.value))
+}
+
+fn App.set_preview(edit self, take preview: Preview) {
+  (@lines, @findings) = (lines_of(preview), findings_of(preview))
+  @preview = preview
   if @selected is some(index) { @select(index) }
 }
 
@@ -98,8 +107,7 @@ pub fn App.toggle_mirror(edit self) {
 
 // The selection stays, so that one control can be compared across situations.
 pub fn App.show(edit self, situation_index: Size, layout: Layout) {
-  @preview = Preview(@preview.design, situation_index, layout)
-  @refresh()
+  @set_preview(Preview(@preview.design, situation_index, layout))
 }
 
 fn App.version(self) -> Version {
@@ -114,10 +122,10 @@ fn App.version(self) -> Version {
 // Where the version's situation or control has been removed, the last one takes its place.
 fn App.restore(edit self, version: Version) {
   design = version.design
-  @preview =
-    Preview(design, min(version.situation_index, design.situations.size - 1), version.layout)
   @selected = Size.of(min(version.selected else 0, design.controls.size - 1))
-  @refresh()
+  @set_preview(
+    Preview(design, min(version.situation_index, design.situations.size - 1), version.layout)
+  )
 }
 
 // Every edit comes through here. One that would leave the design invalid changes nothing, and is

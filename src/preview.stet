@@ -14,6 +14,8 @@ pub type Preview {
   pub readonly highlight: Size?,
 }
   claim @situation_index < @design.situations.size
+  claim @navigation.value
+    == staging.navigate(@design.value, @design.situations[@situation_index], @layout)
   claim @navigation.scene.items.size == @design.controls.size
   claim every index, control in @design.controls {
     @navigation.scene.is_usable(index)
@@ -34,6 +36,11 @@ pub type Preview {
 pub fn Preview.new(take design: Frozen<Design>, situation_index: Size, layout: Layout) -> Preview {
   require situation_index < design.situations.size
 
+  claim result.design == design
+    and result.situation_index == situation_index
+    and result.layout == layout
+  claim result.highlight == result.navigation.start
+
   navigation = staging.navigate(design.value, design.situations[situation_index], layout)
   Preview {
     design,
@@ -47,6 +54,11 @@ pub fn Preview.new(take design: Frozen<Design>, situation_index: Size, layout: L
 pub fn Preview.situation(self) -> read Situation { @design.situations[@situation_index] }
 
 pub fn Preview.press(edit self, arrow: Arrow) {
+  claim @navigation == old @navigation
+  claim if old @highlight is some(from) {
+    @highlight == (@navigation.value.move(from, arrow).target else from)
+  }
+
   if @highlight is some(from) { @highlight = @navigation.value.press(from, arrow) }
 }
 
