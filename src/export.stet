@@ -27,7 +27,30 @@ Export is Json
 
 fn name_at(navigation: Navigation, index: Size?) -> Text? { navigation.scene.items[try index].name }
 
+// Whether the name is that of the item at the index, or both are none.
+spec fn is_name_of(navigation: Navigation, index: Size?, name: Text?) -> Bool {
+  if index is some(at) {
+    at < navigation.scene.items.size and name == navigation.scene.items[at].name
+  } else {
+    name is none
+  }
+}
+
+spec fn is_row_for(navigation: Navigation, from: Size, row: Row) -> Bool {
+  navigation.scene.is_usable(from)
+    and is_name_of(navigation, from, row.control)
+    and is_name_of(navigation, navigation.move(from, :up).target, row.up)
+    and is_name_of(navigation, navigation.move(from, :down).target, row.down)
+    and is_name_of(navigation, navigation.move(from, :left).target, row.left)
+    and is_name_of(navigation, navigation.move(from, :right).target, row.right)
+    and every arrow: Arrow { row.one_way.has(arrow) == navigation.is_one_way(from, arrow) }
+}
+
 fn row_for(navigation: Navigation, from: Size) -> Row {
+  require navigation.scene.is_usable(from)
+
+  claim is_row_for(navigation, from, result)
+
   Row {
     control: navigation.scene.items[from].name,
     up: name_at(navigation, navigation.move(from, :up).target),
@@ -38,7 +61,22 @@ fn row_for(navigation: Navigation, from: Size) -> Row {
   }
 }
 
+// Whether the table has the same start, unreachable controls and moves.
+spec fn is_table_for(navigation: Navigation, table: Table) -> Bool {
+  (usable, unreachable) = (navigation.scene.usable(), navigation.unreachable())
+  is_name_of(navigation, navigation.start, table.start)
+    and table.unreachable.size == unreachable.size
+    and (every at, index in unreachable { is_name_of(navigation, index, table.unreachable[at]) })
+    and table.moves.size == usable.size
+    and (every at, from in usable { is_row_for(navigation, from, table.moves[at]) })
+}
+
 fn table_for(design: Design, situation: Situation, layout: Layout) -> Table {
+  claim result.situation == situation.name and result.layout == layout
+
+  // **The export.** It has the moves that the screen shows, since a Preview makes the same call.
+  claim is_table_for(staging.navigate(design, situation, layout), result)
+
   navigation = staging.navigate(design, situation, layout)
   scene = navigation.scene
   Table {
@@ -52,10 +90,22 @@ fn table_for(design: Design, situation: Situation, layout: Layout) -> Table {
   }
 }
 
+fn tables_for(design: Design) -> List<Table> {
+  claim result.size == 2 * design.situations.size
+  claim every at, situation in design.situations {
+    result[2 * at] == table_for(design, situation, :left_to_right)
+      and result[2 * at + 1] == table_for(design, situation, :right_to_left)
+  }
+
+  var tables = List<Table>()
+  for situation in design.situations {
+    for layout in Layout.all { tables.push(table_for(design, situation, layout)) }
+  }
+
+  tables
+}
+
 // Every table goes in one file, so an export can't leave a stale one behind.
 pub fn to_json(design: Design) -> Text {
-  tables = design.situations.flat_map(
-    situation => Layout.all.map(layout => table_for(design, situation, layout))
-  )
-  "{json.pretty(json.encode(Export { tables }))}\n"
+  "{json.pretty(json.encode(Export { tables: tables_for(design) }))}\n"
 }
