@@ -28,7 +28,7 @@ const save_interval = 300ms
 
 type State { app: App, storage: Storage }
 
-fn State.is_saved(self) -> Bool { @app.design() == @storage.saved.value }
+fn State.is_saved(self) -> Bool { @storage.holds(@app.design()) }
 
 // Work goes on after a failure, and the save is tried again.
 fn autosave(path: Path, edit state: State) {

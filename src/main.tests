@@ -151,3 +151,20 @@ test "an export that fails says so, and none overwrites the design" with scenari
     expect read_file("kiosk.json") == `{ }`
   })
 }
+
+test "an edit that's undone after its save failed isn't left in the file" with scenarios {
+  failing_change = each(0..10)
+  scenarios.run(main, autostart: false, () => {
+    write_file("kiosk.json", station_json)
+    program = start()
+    main_host().edit_disk(disk => disk.failing_changes = [failing_change])
+    press(program, "x", "Removed Petrol")
+    expect becomes_true(
+      1s,
+      () => screen(program).contains("Not saved") or not saved_names().has("Petrol"),
+    )
+    main_host().edit_disk(disk => disk.failing_changes = [])  // in case the save made fewer
+    program.type_text("uq")
+    expect program.wait_for_exit(5s) == 0 and saved_names().has("Petrol")
+  })
+}

@@ -29,6 +29,9 @@ pub fn open(path: Path) -> Storage {
   Storage { saved: Frozen.of(Design.from_json(bytes)), contents: Frozen.of(bytes) }
 }
 
+// After a write that failed, the file may hold either design, so neither counts as saved.
+pub fn Storage.holds(self, design: Design) -> Bool { @attempt is none and design == @saved.value }
+
 pub fn Storage.save(edit self, path: Path, design: Frozen<Design>, overwrites: Bool = false) {
   bytes = Frozen.of(design.value.to_json().into_bytes())
   io.update(path, wait: max_wait, found => {

@@ -15,6 +15,10 @@ test "a failing disk never damages the file, or makes our own save look like som
     }
   })
 
+  for name in ["first", "second", "third"] {
+    if storage.holds(named(name).value) { expect open("kiosk.json").saved == named(name) }
+  }
+
   expect ["first", "second", "third"].has(open("kiosk.json").saved.situations[0].name)
   storage.save("kiosk.json", named("last"))
   expect open("kiosk.json").saved == named("last")
