@@ -21,6 +21,9 @@ data Options {
 
 Options is cli.Cli { design as "DESIGN", tables as "--tables FILE" }
 
+// Nothing else writes a file.
+claim never uses files except [files.read, Storage.save, export_tables]
+
 // How long the program has to finish after a signal such as SIGTERM.
 const time_to_stop = 5s
 
@@ -45,6 +48,9 @@ fn autosave(path: Path, edit state: State) {
 }
 
 fn export_tables(design_path: Path, tables_path: Path, design: Design) -> Text {
+  claim never uses files except [files.read, io.save]
+  claim before io.save(saved, _) { last io.is_same_file(design_path, saved) returned false }
+
   if io.is_same_file(design_path, tables_path) {
     return "Not exported: that would overwrite the design."
   }

@@ -1,7 +1,8 @@
 // These tests run the real main on a simulated machine, where waiting takes no time.
 import extra/tui
 import server/scenarios {
-  HostProcess, becomes_true, main_host, read_file, run_command, start_command, write_file,
+  HostProcess, becomes_true, main_host, power_loss, read_file, run_command, start_command,
+  write_file,
 }
 import ./samples { station, station_json }
 
@@ -108,11 +109,13 @@ test "a full disk is reported, and the design is saved once there's room" with s
 }
 
 test "a design that can't be saved is printed at the end" with scenarios {
+  (ending, code) = each(("q", 1), ("\x03", 1), ("signal", 143))
   scenarios.run(main, autostart: false, () => {
     program = start()
     main_host().edit_disk(disk => disk.free_bytes = 0)
-    program.type_text("aPay\r\rq")
-    expect program.wait_for_exit(5s) == 1 and program.terminal_output().contains(`"name": "Pay"`)
+    press(program, "aPay\r\r", "7x3")
+    if ending == "signal" { program.signal(:term) } else { program.type_text(ending) }
+    expect program.wait_for_exit(5s) == code and program.terminal_output().contains(`"name": "Pay"`)
   })
 }
 
@@ -166,5 +169,25 @@ test "an edit that's undone after its save failed isn't left in the file" with s
     main_host().edit_disk(disk => disk.failing_changes = [])  // in case the save made fewer
     program.type_text("uq")
     expect program.wait_for_exit(5s) == 0 and saved_names().has("Petrol")
+  })
+}
+
+test "whatever fails during a save, the file is whole, and the design is saved or printed"
+    with scenarios {
+  scenarios.run(main, autostart: false, () => {
+    write_file("kiosk.json", station_json)
+    before = saved_names()
+    program = start()
+    var code: Int? = none
+    simulate(() => {
+      program.type_text("xq")
+      code = program.wait_for_exit(1m)
+    })
+
+    power_loss()
+    expect saved_names() == before[1..] or (saved_names() == before and code != 0)
+    if code == 1 {
+      expect program.terminal_output().contains(`"name": "Diesel"`)
+    }
   })
 }

@@ -33,6 +33,14 @@ pub fn open(path: Path) -> Storage {
 pub fn Storage.holds(self, design: Design) -> Bool { @attempt is none and design == @saved.value }
 
 pub fn Storage.save(edit self, path: Path, design: Frozen<Design>, overwrites: Bool = false) {
+  claim never uses files except [io.update]
+  claim if succeeds { @holds(design.value) and io.update returned _ }
+
+  // A save that fails never makes a design count as saved.
+  claim if fails {
+    @saved == old @saved and (@attempt is not none or old @attempt is none)
+  }
+
   bytes = Frozen.of(design.value.to_json().into_bytes())
   io.update(path, wait: max_wait, found => {
     if found is some(current) {
