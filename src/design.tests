@@ -1,4 +1,4 @@
-import ./samples { station, station_json }
+import ./samples { Sketch, sketched, station, station_json }
 
 // Returns why the example is refused once this text in it has been replaced.
 fn refusal(original: Str, replacement: Str) -> Text {
@@ -8,6 +8,11 @@ fn refusal(original: Str, replacement: Str) -> Text {
 
 test "a design reads back as it was written" {
   design = each(station(), Design {})
+  expect Design.from_json(design.to_json()) == design
+}
+
+test "a generated design reads back as it was written" (sketch: Sketch) {
+  design = sketched(sketch)
   expect Design.from_json(design.to_json()) == design
 }
 

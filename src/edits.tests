@@ -1,4 +1,5 @@
-import ./samples { station }
+import ./model
+import ./samples { Sketch, sketched, station }
 
 test "new controls fill the screen in reading order, with room between them" {
   var design = Design { screen: Screen { width: 20, height: 8 } }
@@ -48,4 +49,42 @@ test "a group is forgotten when its last member leaves" {
   expect design.unmirrored_groups == ["Amounts"]
   remove_control(edit design, 4)
   expect design.unmirrored_groups == [] and design.situations[3].hidden.groups == ["Payment"]
+}
+
+test "renaming changes the name wherever it's used, and nothing else" (sketch: Sketch, choice: u8) {
+  before = sketched(sketch)
+  if before.controls.is_empty() { return }
+  index = choice % before.controls.size
+  var design = copy before
+  rename_control(edit design, index, "renamed")
+  expect design.to_json()
+    == before.to_json().replace("\"{before.controls[index].name}\"", `"renamed"`)
+}
+
+test "removing a control leaves a valid design, with the rest as it was" (
+  sketch: Sketch,
+  choice: u8,
+) {
+  before = sketched(sketch)
+  if before.controls.is_empty() { return }
+  index = choice % before.controls.size
+  name = before.controls[index].name
+  var design = copy before
+  remove_control(edit design, index)
+  expect design.check() succeeds
+  expect design.controls
+    == before.controls.filter(control => control.name != name).map(control => Control {
+      ..control,
+      overrides: control.overrides.filter(override => override.to != name),
+    })
+
+  expect design.unmirrored_groups
+    == before.unmirrored_groups.filter(group => design.groups().has(group))
+
+  kiosks = model.kiosks(design)
+  for at, was in model.kiosks(before) {
+    start = was.situation().start
+    expect kiosks[at].situation().start == if start == name { none } else { start }
+    expect design.controls.all(control => kiosks[at].state(control.name) == was.state(control.name))
+  }
 }

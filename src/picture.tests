@@ -89,6 +89,17 @@ test "a ! is on the side that each one-way move leaves by, and nowhere else" (
   }
 }
 
+test "a * is on the side of each other move that follows an override" (visit: Visit) {
+  (kiosk, app) = visit.open()
+  marks = Cells(app).places('*')
+  for name in kiosk.names().filter(name => not is_overlapped(kiosk, app, name)) {
+    for arrow in Arrow.all {
+      expect marks.any(place => is_on_side(place, kiosk.rect(name), arrow))
+        == (kiosk.is_overridden(name, arrow) and not kiosk.is_one_way(name, arrow))
+    }
+  }
+}
+
 test "what's drawn as the highlight is a usable control, however the others overlap" (
   visit: Visit,
 ) {

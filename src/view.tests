@@ -1,14 +1,16 @@
 // A Session runs the view with no terminal.
 import ./design { Control, Design, Override }
-import ./geometry { Rect, Screen }
+import ./geometry { Arrow, Rect, Screen }
 import ./help
-import ./samples { station }
+import ./model { Kiosk }
+import ./samples { Sketch, sketched, station }
 
 const up = "\x1b[A"
 const down = "\x1b[B"
 const right = "\x1b[C"
 const left = "\x1b[D"
 const shift_down = "\x1b[1;2B"
+const home = "\x1b[H"
 const page_down = "\x1b[6~"
 const escape = "\x1b"
 const tab = "\t"
@@ -37,6 +39,19 @@ test "the arrows move the highlight" {
   expect desk.highlighted() == "Petrol"
   desk.press("{down}{right}{up}{right}{right}{left}")
   expect desk.highlighted() == "20"
+}
+
+test "Home goes back to the start" {
+  var desk = Desk(station())
+  desk.press("{down}{right}{home}")
+  expect desk.highlighted() == "Petrol"
+}
+
+test "Esc leaves an override half made without changing anything" {
+  var desk = Desk(station())
+  desk.press(each("o", "o{left}rec"))
+  desk.press(escape)
+  expect desk.app.mode is :walking and desk.app.design() == station()
 }
 
 test "the start, the groups and an unreachable control are marked" {
@@ -268,15 +283,20 @@ test "? lists the keys, and each line fits in 80 columns" {
   expect help.rows().all(row => row.text.char_count() <= 75)
 }
 
+// Presses one of the keys that do something now, apart from q.
+fn Desk.press_any(edit self, choice: Int) {
+  events = @session.active_events().filter(event => event != :key(:char('q'), :plain))
+  @session.send_event(events[choice % events.size])
+  @press("")
+}
+
 test "no keys break the design, or put the highlight on a control that's out of use" (
   choices: List<u8>,
 ) {
   var desk = Desk(station())
   desk.press("")
   for choice in choices.first_items(60) {
-    events = desk.session.active_events().filter(event => event != :key(:char('q'), :plain))
-    desk.session.send_event(events[choice % events.size])
-    desk.press("")
+    desk.press_any(choice)
     design = desk.app.design()
     expect Design.from_json(design.to_json()) == design
     expect (desk.app.selected is none) == design.controls.is_empty()
@@ -286,6 +306,40 @@ test "no keys break the design, or put the highlight on a control that's out of 
     control = design.controls[desk.app.preview.highlight else continue]
     expect not situation.hidden.covers(control) and not situation.disabled.covers(control)
   }
+}
+
+test "after any keys the table is the model's, and undo and redo lose nothing" (
+  sketch: Sketch,
+  choices: List<u8>,
+) {
+  original = sketched(sketch)
+  var desk = Desk(original)
+  desk.press("")
+  for choice in choices.first_items(30) {
+    desk.press_any(choice)
+    if desk.app.mode is :asking(_) { desk.press("n{choice}\r") }
+  }
+
+  (edited, preview) = (copy desk.app.design(), copy desk.app.preview)
+  kiosk = Kiosk { design: edited, situation_index: preview.situation_index, layout: preview.layout }
+  for from in preview.navigation.scene.usable() {
+    for arrow in Arrow.all {
+      expect preview.navigation.value.move(from, arrow).target.map(to => edited.controls[to].name)
+        == kiosk.target(edited.controls[from].name, arrow)
+    }
+  }
+
+  var undone = 0
+  desk.app.notice.clear()
+  loop {
+    desk.app.undo()
+    if not desk.app.notice.is_empty() { break }
+    undone += 1
+  }
+
+  expect desk.app.design() == original
+  for _ in 0..undone { desk.app.redo() }
+  expect desk.app.design() == edited
 }
 
 test "a notice outlasts a redraw, but not another key" {
