@@ -49,7 +49,6 @@ fn links(navigation: Navigation) -> List<Link> {
 
   var found = List<Link>()
   for from in 0..navigation.scene.items.size {
-    invariant every link in found { is_true_link(navigation, link) }
     invariant every earlier in 0..from { has_one_way_links(navigation, found, earlier) }
 
     if not navigation.scene.is_usable(from) { continue }

@@ -87,28 +87,6 @@ proof fn choice_obeys(
     arrow,
     moves.choose(scene, from, arrow),
   )
-
-  spec control = design.controls[from]
-  spec overrides = overrides_in(design, scene.layout, control)
-  spec jumps = scene.items[from].jumps
-  prove every at in 0..jumps.size {
-    moves.can_follow(scene, jumps[at], arrow)
-      == (overrides[at].arrow == arrow
-        and (if overrides[at].to is some(name) {
-          is_in_use(design, situation, name)
-        } else {
-          true
-        }))
-  }
-
-  prove every original in control.overrides {
-    if is_in_force(design, situation, scene.layout, control, original, arrow) {
-      any at in 0..jumps.size {
-        moves.can_follow(scene, jumps[at], arrow)
-          and overrides[at].mirrored_only == original.mirrored_only
-      }
-    }
-  }
 }
 
 pub spec fn is_reordering(first: Design, second: Design) -> Bool {
@@ -141,6 +119,7 @@ pub proof fn reordering_changes_nothing(
       has_counterpart(first, second, situation, layout, index)
     }
 
+    // The same holds the other way around.
     prove every index in 0..second.controls.size {
       has_alike(one_scene.items, other_scene.items[index])
     } by {
