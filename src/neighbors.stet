@@ -1,6 +1,6 @@
 // Picks a control's neighbors by position.
 import ./geometry { Arrow, Rect }
-import ./scene { Item, Layout, Scene, are_alike, is_read_before }
+import ./scene { Item, Layout, Scene, are_alike, has_alike, is_read_before }
 
 // A terminal's cell is about twice as tall as it's wide, so a row is as far as two columns.
 const row_height = 2
@@ -100,12 +100,12 @@ pub fn nearest(scene: Scene, from: Item, arrow: Arrow) -> Size? {
 }
 
 // **Ties.** The same controls give the same neighbor, in whatever order they're listed.
-pub proof fn order_is_ignored(first: Scene, second: Scene, from: Item, arrow: Arrow) {
-  require are_alike(first, second)
+pub proof fn order_is_ignored(first: Scene, second: Scene, from: Item, same: Item, arrow: Arrow) {
+  require are_alike(first, second) and has_alike([same], from)
 
-  claim (nearest(first, from, arrow) is none) == (nearest(second, from, arrow) is none)
+  claim (nearest(first, from, arrow) is none) == (nearest(second, same, arrow) is none)
   claim if nearest(first, from, arrow) is some(one)
-      and nearest(second, from, arrow) is some(other) {
+      and nearest(second, same, arrow) is some(other) {
     first.items[one].name == second.items[other].name
   }
 }
