@@ -70,15 +70,35 @@ moves, and `null` means that the highlight stays.
 Proved, for every design, situation and layout:
 - The highlight is never on a control that the situation hides or disables, by name or by group,
   and no move in a table leads to one, even through an override.
+- A table has the design's own controls, positions and groups. A mirrored control is in its mirrored
+  place and on the screen, and a group that keeps its order changes sides as one block.
+- A move follows an override exactly when the design has one for that arrow and layout whose target
+  is usable, or that says to stay. One for the mirrored version comes first there.
+- A table starts on the chosen control if that's usable, and otherwise on the first usable one in
+  reading order.
 - A table's list of unreachable controls has exactly the usable ones that no presses of the arrows
-  lead to from the start.
-- The neighbor that's picked by position doesn't depend on the order in which controls are listed,
-  so a tie is always settled the same way. There is one whenever there's a candidate.
-- A table calls a move one-way exactly when the opposite key doesn't lead back.
+  lead to from the start. For each other usable control, the presses that it gives do lead there.
+- Neither the neighbor that's picked by position nor the start depends on the order in which
+  controls are listed, so a tie is always settled the same way. There's a neighbor whenever there's
+  a candidate.
+- A table calls a move one-way exactly when the opposite key doesn't lead back. Each line for the
+  picture is one of the table's moves, and is one-way if that is. Every one-way move has a line.
+- The table behind the screen is that of the current design, situation and layout, and its lines and
+  findings are never left over from an earlier one. The export has a table for each situation and
+  layout, with the same start, moves, one-way moves and unreachable controls.
+- Only a save and an export write files, and an export only after finding that its file isn't the
+  design's. A save that fails never makes a design count as saved.
 
-Only tested: the five steps above (against a separate model), mirroring, turning the file's overrides
-and start into a table's, the editing keys, drawing and listing what a table says, the export, and
-saving, which is also tried with a failing disk and with two runs at once.
+The proofs are about calls that return, so they don't rule out a panic. They stop at the tables and
+the lines, before those become characters or JSON.
+
+Only tested, on generated designs against a separate model (src/model.tests):
+- Which controls are candidates, and how the first four steps above rank them.
+- The `!`, `✗`, `*`, `@` and highlight in the picture, the side panel, the check page and the exported
+  JSON, including that "from the start" takes the fewest presses.
+
+Also only tested: the editing keys, undo, the paths that the lines take, reading the design's file,
+and the rest of saving, which is tried with a failing disk, kills, power cuts and two runs at once.
 
 Checked at run time, on opening and after every edit: names are distinct, whatever is named exists,
 and every control is on the screen.
