@@ -155,6 +155,13 @@ test "an export that fails says so, and none overwrites the design" with scenari
   })
 }
 
+test "an export doesn't take the place of a design that has no file yet" with scenarios {
+  scenarios.run(main, autostart: false, () => {
+    press(start("kiosk.json --tables kiosk.json"), "e", "Not exported")
+    expect saved_names() == []
+  })
+}
+
 test "an edit that's undone after its save failed isn't left in the file" with scenarios {
   failing_change = each(0..10)
   scenarios.run(main, autostart: false, () => {
