@@ -51,6 +51,11 @@ fn export_tables(design_path: Path, tables_path: Path, design: Design) -> Text {
   claim never uses files except [files.read, io.save]
   claim before io.save(saved, _) { last io.is_same_file(design_path, saved) returned false }
 
+  // Two names can only be compared once the design's file is there.
+  claim before io.is_same_file(_, _) {
+    last io.stat(design_path) returned some(_) or Storage.save(path: design_path) returned _
+  }
+
   if io.is_same_file(design_path, tables_path) {
     return "Not exported: that would overwrite the design."
   }

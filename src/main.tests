@@ -1,8 +1,9 @@
 // These tests run the real main on a simulated machine, where waiting takes no time.
+import file_details
 import extra/tui
 import server/scenarios {
-  HostProcess, becomes_true, main_host, power_loss, read_file, run_command, start_command,
-  write_file,
+  HostProcess, becomes_true, main_host, power_loss, read_file, remove_file, run_command,
+  start_command, write_file,
 }
 import ./samples { station, station_json }
 
@@ -159,6 +160,32 @@ test "an export doesn't take the place of a design that has no file yet" with sc
   scenarios.run(main, autostart: false, () => {
     press(start("kiosk.json --tables kiosk.json"), "e", "Not exported")
     expect saved_names() == []
+  })
+}
+
+test "no export takes the design's place, however the two are named" with scenarios {
+  (design, tables) = each(
+    ("kiosk.json", "./kiosk.json"),
+    ("kiosk.json", "KIOSK.json"),
+    ("kiosk.json", "link"),
+    ("link", "kiosk.json"),
+  )
+  file = each("new", "saved", "removed since")
+  scenarios.run(main, autostart: false, () => {
+    main_host().edit_disk(disk => {
+      disk.ignores_case = true
+      with Fs, Disk, FileInfo, FileControl = edit disk {
+        file_details.make_symlink("kiosk.json", "link")
+      }
+    })
+
+    if file != "new" { write_file("kiosk.json", station_json) }
+    names = saved_names()
+    program = start("{design} --tables {tables}")
+    if file == "removed since" { remove_file("kiosk.json") }
+    press(program, "e", "that would overwrite the design")
+    program.type_text("q")
+    expect program.wait_for_exit(5s) == 0 and saved_names() == names
   })
 }
 
