@@ -39,4 +39,5 @@
 - A design that can't be saved at the end is printed, and the exit code is 1, or else that of the
   signal that stopped the program.
 - A file that isn't a valid design, or that has an unknown field, is refused and left alone.
+- If the design has no file, an export saves it first, and isn't written if that fails.
 - An export replaces the last one, and is written even if some controls can't be reached.

@@ -47,8 +47,8 @@ fn autosave(path: Path, edit state: State) {
   }
 }
 
-fn export_tables(design_path: Path, tables_path: Path, design: Design) -> Text {
-  claim never uses files except [files.read, io.save]
+fn export_tables(design_path: Path, tables_path: Path, edit state: State) -> Text {
+  claim never uses files except [files.read, Storage.save, io.save]
   claim before io.save(saved, _) { last io.is_same_file(design_path, saved) returned false }
 
   // Two names can only be compared once the design's file is there.
@@ -56,17 +56,19 @@ fn export_tables(design_path: Path, tables_path: Path, design: Design) -> Text {
     last io.stat(design_path) returned some(_) or Storage.save(path: design_path) returned _
   }
 
+  design = state.app.preview.design
+  if io.stat(design_path) is none { state.storage.save(design_path, design) }
   if io.is_same_file(design_path, tables_path) {
     return "Not exported: that would overwrite the design."
   }
 
-  io.save(tables_path, export.to_json(design))
+  io.save(tables_path, export.to_json(design.value))
   "Exported {design.situations.size.with_noun("situation", "situations")} to {tables_path.display()}"
 }
 
-fn export_on_request(design_path: Path, tables_path: Path, edit app: App) {
-  if app.mode is :walking and ui.is_pressed(:char('e')) {
-    app.notice = export_tables(design_path, tables_path, app.design()) catch e {
+fn export_on_request(design_path: Path, tables_path: Path, edit state: State) {
+  if state.app.mode is :walking and ui.is_pressed(:char('e')) {
+    state.app.notice = export_tables(design_path, tables_path, edit state) catch e {
       "Not exported: {e}"
     }
   }
@@ -85,7 +87,7 @@ fn run_on_screen(path: Path, tables_path: Path, edit state: State) -> ui.Ending 
     ui.run(edit state, options, (edit draft, edit provider) => with ui.View = edit provider {
       autosave(path, edit draft)  // This comes first, so that the view shows how it went.
       view.show(edit draft.app)
-      export_on_request(path, tables_path, edit draft.app)
+      export_on_request(path, tables_path, edit draft)
     })
   })
 

@@ -147,6 +147,14 @@ test "e exports the tables, to a file named after the design or to the one that 
   })
 }
 
+test "a design that has no file yet is saved by its export" with scenarios {
+  scenarios.run(main, autostart: false, () => {
+    press(start(), "e", "Exported 1 situation")
+    expect read_file("kiosk.json") == Design {}.to_json()
+    expect read_file("kiosk.tables.json") == export.to_json(Design {})
+  })
+}
+
 test "an export that fails says so, and none overwrites the design" with scenarios {
   output = each("./kiosk.json", "missing/out.json")
   scenarios.run(main, autostart: false, () => {
