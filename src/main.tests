@@ -88,6 +88,20 @@ test "of two runs on one file, the second doesn't overwrite the first until it's
   })
 }
 
+test "undoing an edit doesn't end a conflict, since the file still isn't the design"
+    with scenarios {
+  scenarios.run(main, autostart: false, () => {
+    write_file("kiosk.json", station_json)
+    program = start()
+    write_file("kiosk.json", `{ }`)
+    press(program, "x", "another program has changed the file")
+    press(program, "u", "10x3 at 1,0")
+    expect screen(program).contains("another program has changed the file")
+    program.type_text("W")
+    expect becomes_true(1s, () => read_file("kiosk.json") == station().to_json())
+  })
+}
+
 test "when two runs save at once, one wins and the other says so" with scenarios {
   scenarios.run(main, autostart: false, () => {
     (first, second) = (start(), start())
