@@ -36,9 +36,9 @@ pub fn Storage.save(edit self, path: Path, design: Frozen<Design>, overwrites: B
   claim never uses files except [io.update]
   claim if succeeds { @holds(design.value) and io.update returned _ }
 
-  // A save that fails never makes a design count as saved.
+  // After a save that fails, for whatever reason, no design counts as saved.
   claim if fails {
-    @saved == old @saved and (@attempt is not none or old @attempt is none)
+    every other: Design { not @holds(other) }
   }
 
   bytes = Frozen.of(design.value.to_json().into_bytes())
