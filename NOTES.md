@@ -35,7 +35,8 @@
 - Placing or resizing switches back to left to right.
 - Removing a control removes the overrides that lead to it. Undo lasts until the program ends.
 - If another program has changed the design's file, saving stops and says so, until `W` overwrites it.
-- After a write has failed, the design counts as unsaved until one succeeds, even if the edit is undone.
+- After a save has failed or met such a change, the design counts as unsaved until one succeeds, even
+  if the edit is undone.
 - A design that can't be saved at the end is printed, and the exit code is 1, or else that of the
   signal that stopped the program.
 - A file that isn't a valid design, or that has an unknown field, is refused and left alone.

@@ -11,6 +11,7 @@ pub type Storage {
   pub readonly saved: Frozen<Design>,
   contents: Frozen<List<u8>> = Frozen.of([]),
   attempt: Frozen<List<u8>>? = none,
+  is_in_doubt: Bool = false,
 }
 
 // Someone else has saved the file, and saving now would lose their work.
@@ -29,8 +30,9 @@ pub fn open(path: Path) -> Storage {
   Storage { saved: Frozen.of(Design.from_json(bytes)), contents: Frozen.of(bytes) }
 }
 
-// After a write that failed, the file may hold either design, so neither counts as saved.
-pub fn Storage.holds(self, design: Design) -> Bool { @attempt is none and design == @saved.value }
+// After a save that failed, the file may hold either design or someone else's, so none counts as
+// saved.
+pub fn Storage.holds(self, design: Design) -> Bool { not @is_in_doubt and design == @saved.value }
 
 pub fn Storage.save(edit self, path: Path, design: Frozen<Design>, overwrites: Bool = false) {
   claim never uses files except [io.update]
@@ -41,6 +43,7 @@ pub fn Storage.save(edit self, path: Path, design: Frozen<Design>, overwrites: B
     every other: Design { not @holds(other) }
   }
 
+  @is_in_doubt = true
   bytes = Frozen.of(design.value.to_json().into_bytes())
   io.update(path, wait: max_wait, found => {
     if found is some(current) {
