@@ -3,7 +3,7 @@ import file_details
 import extra/tui
 import server/scenarios {
   HostProcess, becomes_true, main_host, power_loss, read_file, remove_file, run_command,
-  start_command, write_file,
+  start_command, wait, write_file,
 }
 import ./samples { station, station_json }
 
@@ -19,6 +19,14 @@ fn screen(program: HostProcess) -> Text {
 fn press(program: HostProcess, keys: Str, expected: Str) {
   program.type_text(keys)
   expect becomes_true(5s, () => screen(program).contains(expected))
+}
+
+// Types the keys, and kills the program once it shows the text, before the timer's next save.
+fn kill_after(program: HostProcess, keys: Str, expected: Str) {
+  program.type_text(keys)
+  wait(save_interval / 2)
+  expect screen(program).contains(expected)
+  program.signal(:kill)
 }
 
 fn start(arguments: Str = "kiosk.json") -> HostProcess {
@@ -59,6 +67,18 @@ test "the last change is saved, and the terminal put back, however the program e
       "signal" => 143
       else => 130
     }
+  })
+}
+
+// A signal ends the program if it's busy for longer than time_to_stop. Nothing is slow in simulated
+// time, so a kill stands in for that.
+test "an edit is saved before the next key's work, which may be too slow for a signal to wait for"
+    with scenarios {
+  scenarios.run(main, autostart: false, () => {
+    write_file("kiosk.json", station_json)
+    program = start()
+    kill_after(program, "xc", "Check")
+    expect not saved_names().has("Petrol")
   })
 }
 
