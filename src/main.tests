@@ -82,6 +82,34 @@ test "an edit is saved before the next key's work, which may be too slow for a s
   })
 }
 
+// Each of these leaves the program walking. A # stands for a name that's new.
+const steps: List<Text> = [
+  "a#\r\r", "r#\r", "x", "p\x1b[C\r", "z\x1b[B\x1b[B\r", "Z\x1b[C\r", "g#\r", "k",
+  "o\x1b[Dstay\r", "n#\r", "R#\r", "X", "h", "d", "H", "D", "s", "u", "U", "\t", "]", "m",
+]
+
+fn station_after(keys: Str) -> Design {
+  var app = App(station()), session = ui.Session.new((80, 24))
+  session.send_keys(keys, uses_alt: false)
+  _ = session.render((edit provider) => with ui.View = edit provider { view.show(edit app) })
+  app.design()
+}
+
+test "whatever edits came before a key, they're in the file once it's been handled" (
+  choices: List<u8>,
+) with scenarios {
+  var keys = ""
+  for at, choice in choices.first_items(8) {
+    keys.add(steps[choice % steps.size].replace("#", "new{at}"))
+  }
+
+  scenarios.run(main, autostart: false, () => {
+    write_file("kiosk.json", station_json)
+    kill_after(start(), "{keys}?", "Looking")
+    expect Design.from_json(read_file("kiosk.json") else "") == station_after(keys)
+  })
+}
+
 test "looking at a design doesn't rewrite its file" with scenarios {
   scenarios.run(main, autostart: false, () => {
     write_file("kiosk.json", `{ }`)
