@@ -34,6 +34,8 @@
 - An override that's made in the mirrored version applies only there, and comes before a mirrored one.
 - Placing or resizing switches back to left to right.
 - Removing a control removes the overrides that lead to it. Undo lasts until the program ends.
+- An edit is saved before the next key is handled, or after 0.3 s. The steps of a placing wait for the
+  0.3 s. A signal ends a program that's still busy after 5 s, without a last save.
 - If another program has changed the design's file, saving stops and says so, until `W` overwrites it.
 - After a save has failed or met such a change, the design counts as unsaved until one succeeds, even
   if the edit is undone.

@@ -33,16 +33,29 @@ type State { app: App, storage: Storage }
 
 fn State.is_saved(self) -> Bool { @storage.holds(@app.design()) }
 
-// Work goes on after a failure, and the save is tried again.
+// Work goes on after a failure, and the timer tries the save again.
 fn autosave(path: Path, edit state: State) {
   if state.is_saved() { return state.app.save_problem.clear() }
+
+  // Keys that are slow to handle hold up both the timer and a signal, so an edit is saved before
+  // the next one. The steps of a placing come too quickly for that.
+  ui.intercept_keys(_ => {
+    if state.app.save_problem.is_empty() and state.app.mode is not :placing(_, true) {
+      save_or_warn(path, edit state)
+    }
+
+    false
+  })
+
   overwrites = state.app.mode is :walking and ui.is_pressed(:char('W'))
-  if ui.every("save", save_interval) or overwrites {
-    state.storage.save(path, state.app.preview.design, overwrites) catch e {
-      state.app.save_problem = match e {
-        storage.Conflict(conflict) => "Not saved: {conflict}. W overwrites it."
-        io.Error(problem) => "Not saved: {problem}"
-      }
+  if ui.every("save", save_interval) or overwrites { save_or_warn(path, edit state, overwrites) }
+}
+
+fn save_or_warn(path: Path, edit state: State, overwrites: Bool = false) {
+  state.storage.save(path, state.app.preview.design, overwrites) catch e {
+    state.app.save_problem = match e {
+      storage.Conflict(conflict) => "Not saved: {conflict}. W overwrites it."
+      io.Error(problem) => "Not saved: {problem}"
     }
   }
 }
