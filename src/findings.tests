@@ -1,4 +1,5 @@
-import ./design { Design }
+import ./design { Control, Design }
+import ./geometry { Rect }
 import ./model { Kiosk }
 import ./samples { Sketch, sketched, station }
 import ./staging
@@ -32,6 +33,17 @@ test "controls that share a place are listed only where both are shown" {
   design.controls[6].rect = design.controls[5].rect
   expect entries(design, 0, "Overlapping") == ["Card and Cash"]
   expect entries(design, 2, "Overlapping") == []
+}
+
+test "a control that lies across two others is listed with both" {
+  design = Design {
+    controls: [("A", 0), ("B", 10), ("C", 5)].map(((name, column)) => Control {
+      name,
+      rect: Rect { column, row: 0, width: 7, height: 3 },
+    }),
+  }
+
+  expect entries(design, 0, "Overlapping") == ["A and C", "B and C"]
 }
 
 fn model_moves(kiosk: Kiosk, test: fn(Str, Arrow) -> Bool) -> List<Text> {
