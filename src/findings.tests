@@ -61,6 +61,8 @@ test "the lists agree with the model" (sketch: Sketch) {
     expect (lists.get("Can't be reached") else []) == kiosk.unreachable()
     expect (lists.get("Hidden") else []) == kiosk.names(:hidden)
     expect (lists.get("Disabled") else []) == kiosk.names(:disabled)
+    expect (lists.get("Overlapping") else []).sorted()
+      == kiosk.overlaps().map(((first, second)) => "{first} and {second}").sorted()
     expect (lists.get("One-way moves") else [])
       == model_moves(kiosk, (name, arrow) => kiosk.is_one_way(name, arrow))
     expect (lists.get("Overrides set aside") else [])

@@ -162,3 +162,28 @@ pub fn Kiosk.unreachable(self) -> List<Text> {
   distances = @distances()
   @names().filter(name => not distances.has(name))
 }
+
+fn Kiosk.cells(self, name: Str) -> Set<(Int, Int)> {
+  rect = @rect(name)
+  Set.of(
+    List.filled_by(
+      rect.width * rect.height,
+      at => (rect.column + at % rect.width, rect.row + at / rect.width),
+    )
+  )
+}
+
+// Returns each pair of controls that are shown and share a cell, in the design's order.
+pub fn Kiosk.overlaps(self) -> List<(Text, Text)> {
+  shown =
+    @design.controls.map(control => Text(control.name)).filter(name => @state(name) != :hidden)
+  cells = shown.map(name => @cells(name))
+  var pairs = List<(Text, Text)>()
+  for first in 0..shown.size {
+    for second in first + 1..shown.size {
+      if cells[first].has_any(cells[second]) { pairs.push((shown[first], shown[second])) }
+    }
+  }
+
+  pairs
+}
