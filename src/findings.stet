@@ -65,8 +65,8 @@ fn overlapping(scene: Scene) -> List<Text> {
   shown = scene.items.filter(item => item.state is not :hidden)
   var entries = List<Text>()
   for at, item in shown {
-    if shown[..at].first_where(other => other.rect.overlaps(item.rect)) is some(other) {
-      entries.push("{other.name} and {item.name}")
+    for other in shown[..at] {
+      if other.rect.overlaps(item.rect) { entries.push("{other.name} and {item.name}") }
     }
   }
 
