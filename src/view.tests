@@ -202,6 +202,12 @@ test "/ finds a control by part of its name" {
   expect desk.press("/nothing\r").contains("Find a control")
 }
 
+test "of two names that differ only in case, an override goes to the one that was typed" {
+  var desk = Desk(station())
+  desk.press("aa\r\raA\r\r{home}o{up}A\r{up}")
+  expect desk.highlighted() == "A"
+}
+
 test "a control is renamed, removed and brought back" {
   var desk = Desk(station())
   desk.press("r 95\r")
