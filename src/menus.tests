@@ -1,0 +1,21 @@
+import ./design { Control, Design }
+import ./geometry { Rect }
+
+// These are alike but for case or how an accent is written, or are part of another entry.
+const names: List<Text> = ["a", "A", "ab", "Ab", "AB", "ba", "é", "e\u{301}", "É", "no", "stay"]
+
+test "a name that's typed in full is what Enter chooses, in every menu" (choices: List<u8>) {
+  listed = Set.of(choices.map(choice => names[choice % names.size])).keys()
+  rect = Rect { column: 0, row: 0, width: 3, height: 3 }
+  var design = Design { controls: listed.map(name => Control { name, rect, group: Name(name) }) }
+  design.controls.push(Control { name: "selected", rect })
+  var app = App(design)
+  app.select(listed.size)
+
+  for index, name in listed {
+    app.typed = name
+    expect entries(app, :find)[0].action == :select(index)
+    expect entries(app, :group)[0].action == :set_group(Name(name))
+    expect entries(app, :override(:up))[0].action == :set_override(:up, to: Name(name))
+  }
+}
