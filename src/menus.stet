@@ -33,19 +33,18 @@ pub fn open(edit app: App, menu: Menu) {
 }
 
 // Returns the entries that contain what's been typed. Those that begin with it come first, after
-// any that's just that.
+// any that's just that. Case is ignored, except to choose among those.
 pub fn entries(app: App, menu: Menu) -> List<Entry> {
-  wanted = unicode.name_key(app.typed)
+  typed = unicode.trim(app.typed)
+  wanted = unicode.name_key(typed)
   var found = all_entries(app, menu)
     .filter(entry => unicode.name_key(entry.text).contains(wanted))
     .sorted_by(entry => {
       key = unicode.name_key(entry.text)
-      (key != wanted, not key.starts_with(wanted))
+      (entry.text != typed, key != wanted, not key.starts_with(wanted))
     })
 
-  if menu is :group
-      and Name.of(unicode.trim(app.typed)) is some(name)
-      and not app.design().groups().has(name) {
+  if menu is :group and Name.of(typed) is some(name) and not app.design().groups().has(name) {
     found.push(Entry { text: "(new group) {name}", action: :set_group(name) })
   }
 
