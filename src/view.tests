@@ -188,6 +188,13 @@ test "a whole placing is undone by u, redone by U and canceled by Esc" {
   expect desk.rect() == Rect { column: 3, row: 0, width: 10, height: 3 }
 }
 
+test "a placing that's canceled leaves what was undone to be redone" {
+  var desk = Desk(station())
+  desk.press("aPay\r\rup{right}{escape}")
+  desk.press("U")
+  expect desk.app.design().find("Pay") is not none
+}
+
 test "placing a control leaves the mirrored version" {
   var desk = Desk(station())
   expect desk.press("mp{right}").contains("left to right") and desk.rect()?.column == 2
