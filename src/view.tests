@@ -355,6 +355,45 @@ test "after any keys the table is the model's, and undo and redo lose nothing" (
   expect desk.app.design() == edited
 }
 
+// Returns every design that undo and redo lead to, from the oldest, and where this one is in that.
+fn history(take app: App) -> (List<Design>, Int) {
+  var undone = -1
+  app.notice.clear()
+  while app.notice.is_empty() {
+    app.undo()
+    undone += 1
+  }
+
+  var designs = List<Design>()
+  app.notice.clear()
+  while app.notice.is_empty() {
+    designs.push(app.design())
+    app.redo()
+  }
+
+  (designs, undone)
+}
+
+test "whatever Esc cancels leaves the design, undo and redo as they were" (
+  sketch: Sketch,
+  arrows: List<Arrow>,
+) {
+  begun = each("p", "z", "Z", "a", "r", "n", "R", "g", "/", "o")
+  var desk = Desk(sketched(sketch))
+  desk.press("aOne\r\raTwo\r\ru")
+  before = history(desk.app)
+  desk.press(begun)
+  for arrow in arrows.first_items(4) { desk.press([up, down, left, right][Int(arrow)]) }
+  desk.press(escape)
+  expect desk.app.mode is :walking and history(desk.app) == before
+}
+
+test "a placing that's accepted is one edit, which ends what could be redone" {
+  var desk = Desk(station())
+  desk.press("xup{right}{right}\r")
+  expect history(desk.app) == ([station(), desk.app.design()], 1)
+}
+
 test "a notice outlasts a redraw, but not another key" {
   var desk = Desk(station())
   expect desk.press("u\x0c").contains("nothing to undo")
