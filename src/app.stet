@@ -174,21 +174,27 @@ pub fn App.start_placing(edit self, handle: Handle) {
   @mode = :placing(handle, has_moved: false)
 }
 
-// All the steps of one placing are undone together.
+// All the steps of one placing are undone together. What can be redone is kept until it's accepted.
 pub fn App.drag(edit self, arrow: Arrow, cells: Int) {
   :placing(handle, has_moved) = @mode else panic("only placing drags")
   (selected, undo_count) = (@selected, @past.size)
+  future = replace(edit @future, [])
   @change((edit design) => edits.drag(edit design, handle, selected, arrow, cells))
+  @future = future
   if @past.size > undo_count {
     if has_moved { @past.truncate(undo_count) }
     @mode = :placing(handle, has_moved: true)
   }
 }
 
+pub fn App.accept_placing(edit self) {
+  if @mode is :placing(_, true) { @future.clear() }
+  @mode = :walking
+}
+
 pub fn App.cancel_placing(edit self) {
   if @mode is :placing(_, true) {
-    @undo()
-    @future.clear()
+    @restore(@past.pop() else panic("a placing that has moved can be undone"))
   }
 
   @mode = :walking

@@ -88,7 +88,7 @@ fn control_keys(edit app: App) {
 pub fn placing(edit app: App) {
   if pressed_arrow() is some(arrow) { app.drag(arrow, 1) }
   if pressed_arrow(:shift) is some(arrow) { app.drag(arrow, long_step) }
-  if ui.is_pressed(:enter) { app.mode = :walking }
+  if ui.is_pressed(:enter) { app.accept_placing() }
   if ui.is_pressed(:escape) { app.cancel_placing() }
 }
 
