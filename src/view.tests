@@ -134,6 +134,17 @@ test "the panel has the selected control's moves, and what can't be reached" {
   expect desk.panel("]").has("is hidden here") and desk.panel("").has("All can be reached")
 }
 
+test "the panel has all the keys from the start to the far end of a keyboard" {
+  controls = List.filled_by(52, at => Control {
+    name: "k{at}",
+    rect: Rect { column: at % 13 * 4, row: at / 13 * 4, width: 3, height: 3 },
+  })
+
+  var desk = Desk(Design { controls })
+  keys = desk.panel(back_tab)[7..10].join("")
+  expect keys.count("↓") == 3 and keys.count("→") == 12
+}
+
 test "c checks every situation in both layouts" {
   var desk = Desk(station())
   screen = desk.press("c")
