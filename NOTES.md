@@ -22,6 +22,8 @@
 ## Other rules
 - Positions are in character cells. A control is at least 3 by 3, and the screen at most 500 by 500.
   A screen that doesn't fit in the terminal scrolls with the selection.
+- The side panel gives the keys from the start in up to three rows, which is 56 keys at 80 columns.
+  A longer path ends in `…`.
 - A control's name is also its label, so no two controls share one. Case matters.
 - A control is in at most one group, and a group ends when its last member leaves.
 - The highlight doesn't wrap around at an edge, unless an override says so.

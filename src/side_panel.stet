@@ -11,6 +11,9 @@ import ./picture { faint, fault }
 
 const heading = Style { bold: true }
 
+// More would push what can't be reached out of a small terminal.
+const max_path_rows = 3
+
 pub fn show(app: App, width: Size, height: Size) {
   ui.column(width: :fixed(width), padding: (1, 0), () => {
     if app.selected is some(index) { selected_control(app, index) }
@@ -36,7 +39,9 @@ fn selected_control(app: App, index: Size) {
   )
   if item.state is :usable {
     for arrow in Arrow.all { move_row(navigation, index, arrow) }
-    ui.label(how_reached(navigation, index), style: faint)
+    ui.column(height: :at_most(max_path_rows), () => {
+      ui.text(how_reached(navigation, index), style: faint)
+    })
   } else {
     ui.label("is {item.state.name} here")
   }

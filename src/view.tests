@@ -145,6 +145,17 @@ test "the panel has all the keys from the start to the far end of a keyboard" {
   expect keys.count("↓") == 3 and keys.count("→") == 12
 }
 
+test "a path that's too long for the panel says so, and leaves room for the findings" {
+  controls = List.filled_by(160, at => Control {
+    name: "k{at}",
+    rect: Rect { column: at * 3, row: 0, width: 3, height: 3 },
+  })
+
+  var desk = Desk(Design { screen: Screen { width: 500, height: 3 }, controls })
+  panel = desk.panel(back_tab)
+  expect panel[9].ends_with("…") and panel[11] == "All can be reached"
+}
+
 test "c checks every situation in both layouts" {
   var desk = Desk(station())
   screen = desk.press("c")
