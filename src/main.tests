@@ -209,6 +209,17 @@ test "e exports the tables, to a file named after the design or to the one that 
   })
 }
 
+test "an export has the design that's on the screen, even if that isn't saved" with scenarios {
+  scenarios.run(main, autostart: false, () => {
+    write_file("kiosk.json", station_json)
+    program = start()
+    write_file("kiosk.json", `{ }`)
+    press(program, "xe", "Exported 4 situations")
+    expect read_file("kiosk.tables.json") == export.to_json(station_after("x"))
+    expect read_file("kiosk.json") == `{ }`
+  })
+}
+
 test "a design that has no file yet is saved by its export" with scenarios {
   scenarios.run(main, autostart: false, () => {
     press(start(), "e", "Exported 1 situation")
