@@ -5,11 +5,19 @@
   group while any usable member lies that way, a situation can hide or disable a whole group, and a
   group such as a keypad can keep its order in the mirrored version.
 - **What happens to an override whose target is hidden or disabled?** Here it's set aside in that
-  situation, and the neighbor is picked by position.
+  situation, and the neighbor is picked by position. But one that was made for the mirrored version
+  gives way to that arrow's ordinary override first, and isn't then listed as set aside.
 - **What if the starting control is hidden or disabled?** Here the highlight starts on the first
   usable control in reading order.
 - **Is a hidden or disabled control "a control that cannot be reached"?** Here it's listed as hidden
   or disabled, so that the list of unreachable controls holds only faults.
+- **Should an override that leads out of a keypad change sides when mirrored?** Here it doesn't, so ←
+  can lead to a control that's now on the right. It could swap whenever its target is outside the group.
+- **Should quitting check that the file still has the design?** Here a file that another program
+  changes or removes is only noticed at the next save. So with no edit after that, `q` says nothing,
+  which bends rule 6. Checking would also complain after every edit by hand while the design is open.
+- **May an export replace any file that `--tables` names?** Here it spares only the open design, so
+  swapping the two names can replace a design. It could refuse a file that isn't an earlier export.
 
 ## Rules that must always hold
 1. The highlight never lands on a hidden or disabled control, even through an override.
@@ -24,17 +32,18 @@
   A screen that doesn't fit in the terminal scrolls with the selection.
 - The side panel gives the keys from the start in up to three rows, which is 56 keys at 80 columns.
   A longer path ends in `…`.
-- A control's name is also its label, so no two controls share one. Case matters.
+- A control's name is also its label, so no two controls share one. Case matters. A menu ignores
+  case as it narrows, but a name that's typed exactly comes first.
 - A control is in at most one group, and a group ends when its last member leaves.
 - The highlight doesn't wrap around at an edge, unless an override says so.
 - Controls may overlap, as alternatives for different situations. A situation that shows both lists
-  them as overlapping, and position never links one to the other. A `!` or a `✗` shows through the
+  the pair as overlapping, and position never links one to the other. A `!` or a `✗` shows through the
   control on top, and the `!` wins if both need one cell.
 - Each situation has its own start. Overrides are shared by all situations.
 - A control that's both hidden and disabled is hidden.
 - Mirroring swaps an override's left and right, except on a control whose group keeps its order.
 - An override that's made in the mirrored version applies only there, and comes before a mirrored one.
-- Placing or resizing switches back to left to right.
+- Placing or resizing switches back to left to right. Esc leaves undo and redo as they were.
 - Removing a control removes the overrides that lead to it. Undo lasts until the program ends.
 - An edit is saved before the next key is handled, or after 0.3 s. The steps of a placing wait for the
   0.3 s. A signal ends a program that's still busy after 5 s, without a last save.

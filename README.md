@@ -86,19 +86,21 @@ Proved, for every design, situation and layout:
 - The table behind the screen is that of the current design, situation and layout, and its lines and
   findings are never left over from an earlier one. The export has a table for each situation and
   layout, with the same start, moves, one-way moves and unreachable controls.
-- Only a save and an export write files, and an export only after finding that its file isn't the
-  design's. A save that fails never makes a design count as saved.
+- Only a save and an export write files, and an export only after finding that the design has a file,
+  and that its own is a different one. After a save that fails, no design counts as saved.
 
 The proofs are about calls that return, so they don't rule out a panic. They stop at the tables and
-the lines, before those become characters or JSON.
+the lines, before those become characters or JSON. They take for granted which key is opposite which,
+and where a control's right edge is. Those are tested.
 
 Only tested, on generated designs against a separate model (src/model.tests):
 - Which controls are candidates, and how the first four steps above rank them.
 - The `!`, `✗`, `*`, `@` and highlight in the picture, the side panel, the check page and the exported
   JSON, including that "from the start" takes the fewest presses.
 
-Also only tested: the editing keys, undo, the paths that the lines take, reading the design's file,
-and the rest of saving, which is tried with a failing disk, kills, power cuts and two runs at once.
+Also only tested: the editing keys, the menus, undo, the list of overlaps, the paths that the lines
+take, that `e` exports the design that's on the screen, reading the design's file, and the rest of
+saving, which is tried with a failing disk, kills, power cuts and two runs at once.
 
 Checked at run time, on opening and after every edit: names are distinct, whatever is named exists,
 and every control is on the screen.
