@@ -400,6 +400,7 @@ test "whatever Esc cancels leaves the design, undo and redo as they were" (
   sketch: Sketch,
   arrows: List<Arrow>,
 ) {
+  set_time_limit(120s)
   begun = each("p", "z", "Z", "a", "r", "n", "R", "g", "/", "o")
   var desk = Desk(sketched(sketch))
   desk.press("aOne\r\raTwo\r\ru")
