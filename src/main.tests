@@ -1,13 +1,17 @@
 // These tests run the real main on a simulated machine, where waiting takes no time.
 import file_details
+import json
 import extra/tui
 import server/scenarios {
-  HostProcess, becomes_true, main_host, power_loss, read_file, remove_file, run_command,
-  start_command, wait, write_file,
+  HostProcess, becomes_true, main_host, power_loss, read_file, read_file_bytes, remove_file,
+  run_command, start_command, wait, write_file,
 }
 import ./samples { station, station_json }
 
 const leave_full_screen = "\x1b[?1049l"
+
+// README.md's override of ← on Start pump.
+const override_keys = "/pump\ro\x1b[Drec\r"
 
 fn screen(program: HostProcess) -> Text {
   var pane = tui.Pane.new(80, 24, 0)
@@ -34,6 +38,8 @@ fn start(arguments: Str = "kiosk.json") -> HostProcess {
   press(program, "", "Situation")
   program
 }
+
+fn holds(name: Str, contents: [u8]) -> Bool { read_file_bytes(name) == copy contents }
 
 fn saved_names() -> List<Text> {
   design = Design.from_json(read_file("kiosk.json") else return []) catch e {
@@ -267,6 +273,65 @@ test "no export takes the design's place, however the two are named" with scenar
     press(program, "e", "that would overwrite the design")
     program.type_text("q")
     expect program.wait_for_exit(5s) == 0 and saved_names() == names
+  })
+}
+
+test "an export doesn't replace another design" with scenarios {
+  scenarios.run(main, autostart: false, () => {
+    write_file("station.json", station_json)
+    write_file("carwash.json", station_json)
+    program = start("station.json --tables carwash.json")
+    press(program, "e", "Not exported: carwash.json isn't an earlier export.")
+    program.type_text("q")
+    expect program.wait_for_exit(5s) == 0
+    expect holds("station.json", station_json) and holds("carwash.json", station_json)
+  })
+}
+
+test "with the two names swapped, an export is refused and writes nothing" with scenarios {
+  scenarios.run(main, autostart: false, () => {
+    write_file("station.json", station_json)
+    program = start("tables.json --tables station.json")
+    press(program, "e", "Not exported: station.json isn't an earlier export.")
+    program.type_text("q")
+    expect program.wait_for_exit(5s) == 0
+    expect holds("station.json", station_json) and read_file("tables.json") is none
+  })
+}
+
+test "an export replaces an empty file and an earlier export, but not one with another field"
+    with scenarios {
+  scenarios.run(main, autostart: false, () => {
+    write_file("station.json", station_json)
+    write_file("out.json", "")
+    program = start("station.json --tables out.json")
+    press(program, "e", "Exported")
+    expect read_file("out.json") == export.to_json(station())
+
+    press(program, override_keys, "a add")
+    press(program, "e", "Exported")
+    tables = json.parse(read_file("out.json") else "")
+    row = tables.at("tables").item(0).at("moves").item(9)
+    expect row.at("control").text() == "Start pump" and row.at("left").text() == "Receipt"
+
+    write_file("out.json", `{"tables": [], "owner": "me"}`)
+    press(program, "e", "Not exported: out.json isn't an earlier export.")
+    expect read_file("out.json") == `{"tables": [], "owner": "me"}`
+  })
+}
+
+test "without --tables, an export is refused until the file that's in its way is removed"
+    with scenarios {
+  scenarios.run(main, autostart: false, () => {
+    write_file("station.json", station_json)
+    write_file("station.tables.json", "my notes")
+    program = start("station.json")
+    press(program, "e", "Not exported: ./station.tables.json isn't an earlier export.")
+    expect read_file("station.tables.json") == "my notes"
+
+    remove_file("station.tables.json")
+    press(program, "e", "Exported")
+    expect read_file("station.tables.json") == export.to_json(station())
   })
 }
 
