@@ -6,7 +6,7 @@ import server/scenarios {
   HostProcess, becomes_true, main_host, power_loss, read_file, read_file_bytes, remove_file,
   run_command, start_command, wait, write_file,
 }
-import ./samples { station, station_json }
+import ./samples { Sketch, sketched, station, station_json }
 
 const leave_full_screen = "\x1b[?1049l"
 
@@ -332,6 +332,104 @@ test "without --tables, an export is refused until the file that's in its way is
     remove_file("station.tables.json")
     press(program, "e", "Exported")
     expect read_file("station.tables.json") == export.to_json(station())
+  })
+}
+
+table Field      | json: Str {
+  empty_tables   | `"tables": []`
+  other_tables   | `"tables" : [1, {"seats": 4}]`
+  null_tables    | `"tables": null`
+  object_tables  | `"tables": {"tables": []}`
+  text_tables    | `"tables": "[]"`
+  capital_tables | `"Tables": []`
+  controls       | `"controls": []`
+  null_owner     | `"owner": null`
+}
+
+// What an export may find in its way.
+type Occupant =
+  | nothing
+  | export(Sketch)
+  | design(Sketch)
+  | object(List<Field>)
+  | cut_export
+  | two_exports
+  | export_in_list
+  | spaces(u8)
+  | bytes(List<u8>)
+
+fn Occupant.contents(self) -> List<u8>? {
+  whole = export.to_json(Design {})
+  text: Text = match self {
+    :nothing => return none
+    :bytes(bytes) => return bytes
+    :export(sketch) => export.to_json(sketched(sketch))
+    :design(sketch) => sketched(sketch).to_json()
+    :object(fields) => "\{{fields.map(field => field.json).join(",")}}"
+    :cut_export => whole.trim_end().trim_suffix("}")
+    :two_exports => whole.repeat(2)
+    :export_in_list => "[{whole}]"
+    :spaces(count) => " ".repeat(count)
+  }
+
+  text.into_bytes()
+}
+
+fn Occupant.gives_way(self) -> Bool {
+  match self {
+    :nothing | :export(_) => true
+    :object(fields) => fields == [:empty_tables] or fields == [:other_tables]
+    :design(_) | :cut_export | :two_exports | :export_in_list => false
+    :spaces(count) => count == 0
+    :bytes(bytes) => bytes.is_empty()
+  }
+}
+
+test "each e writes exactly where there's no file, an empty one or an export, or else nothing" (
+  occupants: List<Occupant>,
+  is_named: Bool,
+  is_new: Bool,
+) with scenarios {
+  (arguments, name) = if is_named {
+    ("kiosk.json --tables out", "out")
+  } else {
+    ("kiosk.json", "kiosk.tables.json")
+  }
+
+  design = if is_new { Design {} } else { station() }
+  scenarios.run(main, autostart: false, () => {
+    if not is_new { write_file("kiosk.json", design.to_json()) }
+    program = start(arguments)
+    var has_file = not is_new
+    for occupant in occupants.first_items(4) {
+      contents = occupant.contents()
+      if contents is some(bytes) { write_file(name, bytes) } else { remove_file(name) }
+      program.type_text("l")  // Any key clears the last notice.
+      expect becomes_true(1s, () => not screen(program).contains("xported"))
+      if occupant.gives_way() {
+        press(program, "e", "Exported")
+        expect read_file(name) == export.to_json(design)
+        has_file = true
+      } else {
+        press(program, "e", "{name} isn't an earlier export.")
+        expect read_file_bytes(name) == contents
+      }
+
+      expect read_file("kiosk.json") == if has_file { design.to_json() } else { none }
+    }
+  })
+}
+
+test "a file that can't be read isn't replaced by an export, and the screen says why"
+    with scenarios {
+  scenarios.run(main, autostart: false, () => {
+    write_file("out", `{"tables": []}`)
+    main_host().edit_disk(disk => with Fs, Disk, FileInfo, FileControl = edit disk {
+      file_details.chmod("out", 0o200)
+    })
+
+    press(start("kiosk.json --tables out"), "e", `Not exported: "out": permission denied`)
+    expect read_file("out") == `{"tables": []}` and read_file("kiosk.json") is none
   })
 }
 
