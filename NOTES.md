@@ -16,8 +16,6 @@
 - **Should quitting check that the file still has the design?** Here a file that another program
   changes or removes is only noticed at the next save. So with no edit after that, `q` says nothing,
   which bends rule 6. Checking would also complain after every edit by hand while the design is open.
-- **May an export replace any file that `--tables` names?** Here it spares only the open design, so
-  swapping the two names can replace a design. It could refuse a file that isn't an earlier export.
 
 ## Rules that must always hold
 1. The highlight never lands on a hidden or disabled control, even through an override.
@@ -26,6 +24,7 @@
 4. A move is marked exactly when the opposite key doesn't undo it.
 5. An exported table has the same moves as the screen shows.
 6. My design is never lost or damaged without my being told.
+7. An export never replaces anything but an empty file or an earlier export.
 
 ## Other rules
 - Positions are in character cells. A control is at least 3 by 3, and the screen at most 500 by 500.
@@ -53,5 +52,9 @@
 - A design that can't be saved at the end is printed, and the exit code is 1, or else that of the
   signal that stopped the program.
 - A file that isn't a valid design, or that has an unknown field, is refused and left alone.
-- If the design has no file, an export saves it first, and isn't written if that fails.
-- An export replaces the last one, and is written even if some controls can't be reached.
+- If the design has no file, an export saves it first, and isn't written if that fails. An export
+  that's refused for what's in its way doesn't save it.
+- An export is written even if some controls can't be reached. If the file already has the same
+  bytes, it keeps its modification time.
+- A folder, a pipe or a device such as /dev/null is neither an empty file nor an earlier export. Nor
+  is a file of only spaces, or an object that has `tables` twice.

@@ -65,6 +65,11 @@ moves, and `null` means that the highlight stays.
 }]}
 ```
 
+An export is written only where there's no file, an empty file or an earlier export, which is a JSON
+object whose only field is `tables`, a list. The file is judged at each `e`. Anything else, or a file
+that can't be read, is left as it is, and the screen says why. No key forces it, so remove the file
+yourself.
+
 ## What's proved, and what isn't
 
 Proved, for every design, situation and layout:
@@ -88,6 +93,8 @@ Proved, for every design, situation and layout:
   layout, with the same start, moves, one-way moves and unreachable controls.
 - Only a save and an export write files, and an export only after finding that the design has a file,
   and that its own is a different one. After a save that fails, no design counts as saved.
+- An export only replaces a file that it has just found to be empty, or taken for an earlier export.
+  Telling an earlier export from other contents is only tested.
 
 The proofs are about calls that return, so they don't rule out a panic. They stop at the tables and
 the lines, before those become characters or JSON. They take for granted which key is opposite which,

@@ -8,8 +8,8 @@ import terminal
 import extra/term_ui as ui
 import ./app { App }
 import ./design { Design }
-import ./export
 import ./storage { Storage }
+import ./tables_file
 import ./view
 
 // Shows where each arrow key moves the highlight on a kiosk's screen. The design is saved in DESIGN
@@ -22,7 +22,8 @@ data Options {
 Options is cli.Cli { design as "DESIGN", tables as "--tables FILE" }
 
 // Nothing else writes a file.
-claim never uses files except [files.read, Storage.save, export_tables]
+claim never uses files except [files.read, Storage.save, tables_file.save]
+claim never uses tables_file.save except [export_tables]
 
 // How long the program has to finish after a signal such as SIGTERM.
 const time_to_stop = 5s
@@ -61,8 +62,12 @@ fn save_or_warn(path: Path, edit state: State, overwrites: Bool = false) {
 }
 
 fn export_tables(design_path: Path, tables_path: Path, edit state: State) -> Text {
-  claim never uses files except [files.read, Storage.save, io.save]
-  claim before io.save(saved, _) { last io.is_same_file(design_path, saved) returned false }
+  claim before tables_file.save(saved, _) {
+    last io.is_same_file(design_path, saved) returned false
+  }
+
+  // An export that's refused for what's in its way doesn't save a new design either.
+  claim before Storage.save(_, _, _, _) { tables_file.check(tables_path) returned _ }
 
   // Two names can only be compared once the design's file is there.
   claim before io.is_same_file(_, _) {
@@ -70,12 +75,16 @@ fn export_tables(design_path: Path, tables_path: Path, edit state: State) -> Tex
   }
 
   design = state.app.preview.design
-  if io.stat(design_path) is none { state.storage.save(design_path, design) }
+  if io.stat(design_path) is none {
+    tables_file.check(tables_path)
+    state.storage.save(design_path, design)
+  }
+
   if io.is_same_file(design_path, tables_path) {
     return "Not exported: that would overwrite the design."
   }
 
-  io.save(tables_path, export.to_json(design.value))
+  tables_file.save(tables_path, design.value)
   "Exported {design.situations.size.with_noun("situation", "situations")} to {tables_path.display()}"
 }
 

@@ -1,11 +1,13 @@
 // These tests run the real main on a simulated machine, where waiting takes no time.
 import file_details
 import json
+import sim
 import extra/tui
 import server/scenarios {
   HostProcess, becomes_true, main_host, power_loss, read_file, read_file_bytes, remove_file,
   run_command, start_command, wait, write_file,
 }
+import ./export
 import ./samples { Sketch, sketched, station, station_json }
 
 const leave_full_screen = "\x1b[?1049l"
@@ -428,8 +430,46 @@ test "a file that can't be read isn't replaced by an export, and the screen says
       file_details.chmod("out", 0o200)
     })
 
-    press(start("kiosk.json --tables out"), "e", `Not exported: "out": permission denied`)
+    press(start("kiosk.json --tables out"), "e", `Not exported: "out": access is denied`)
     expect read_file("out") == `{"tables": []}` and read_file("kiosk.json") is none
+  })
+}
+
+// A change in the instant between writing the tables and renaming them can't be seen.
+test "notes that arrive during an export, before its tables are written, are kept" with scenarios {
+  operation = each(1..=30)
+  tables = export.to_json(Design {}).into_bytes()
+  scenarios.run(main, autostart: false, () => {
+    write_file("kiosk.json", `{ }`)
+    write_file("out", "")
+    program = start("kiosk.json --tables out")
+    (_, is_in_time) = sim.pause_at_file_operation(
+      operation,
+      1m,
+      () => press(program, "e", "xported"),
+      _ => {
+        var is_written = false
+        main_host().edit_disk(disk => is_written = disk.files.values().has(tables))
+        write_file("out", "my notes")
+        not is_written
+      },
+    )
+
+    if operation == 30 { expect is_in_time is none }  // So no operation was left out.
+    if is_in_time == true {
+      expect read_file("out") == "my notes" and screen(program).contains("isn't an earlier export")
+    }
+  })
+}
+
+test "two runs that export at once both succeed" with scenarios {
+  scenarios.run(main, autostart: false, () => {
+    write_file("kiosk.json", station_json)
+    (first, second) = (start("kiosk.json --tables out"), start("new.json --tables out"))
+    first.type_text("e")
+    press(second, "e", "Exported 1 situation")
+    press(first, "", "Exported 4 situations")
+    expect [station(), Design {}].any(design => read_file("out") == export.to_json(design))
   })
 }
 

@@ -3,7 +3,7 @@ import io
 import ./design { Design }
 
 // How long a save waits for another run's, while the screen is frozen.
-const max_wait = 2s
+pub const max_wait = 2s
 
 // `contents` is what the file was last seen to hold, and `attempt` is what was last written to it.
 // A save that fails may have left either.
