@@ -51,6 +51,21 @@ fn saved_names() -> List<Text> {
   design.controls.map(control => control.name)
 }
 
+// Ends the run by a key, or by "signal", and returns its exit code and what it then printed.
+fn finish(program: HostProcess, ending: Str) -> (Int?, Text) {
+  if ending == "signal" { program.signal(:term) } else { program.type_text(ending) }
+  code = program.wait_for_exit(5s)
+  output = program.terminal_output()
+  (_, some(after)) = output.cut_text(leave_full_screen) else panic("it kept the screen")
+  (code, after.replace("\r\n", "\n"))
+}
+
+const changed = "another program has changed the file"
+
+fn printed_with_reason(design: Design, reason: Str) -> Text {
+  "{design.to_json()}kiosk-paths: the design was printed, because it couldn't be saved: {reason}\n"
+}
+
 test "a design is saved as it changes, and is there the next time" with scenarios {
   scenarios.run(main, autostart: false, () => {
     first = start()
@@ -187,6 +202,60 @@ test "a design that can't be saved is printed at the end" with scenarios {
     press(program, "aPay\r\r", "7x3")
     if ending == "signal" { program.signal(:term) } else { program.type_text(ending) }
     expect program.wait_for_exit(5s) == code and program.terminal_output().contains(`"name": "Pay"`)
+  })
+}
+
+fn save_override(program: HostProcess) {
+  program.type_text(override_keys)
+  expect becomes_true(1s, () => read_file("kiosk.json") == station_after(override_keys).to_json())
+}
+
+test "a saved design is printed at the end if another program has put the old file back"
+    with scenarios {
+  (ending, code) = each(("q", 1), ("\x03", 1), ("signal", 143))
+  scenarios.run(main, autostart: false, () => {
+    write_file("kiosk.json", station_json)
+    program = start()
+    save_override(program)
+    write_file("kiosk.json", station_json)
+    expect finish(program, ending)
+      == (code, printed_with_reason(station_after(override_keys), changed))
+    expect holds("kiosk.json", station_json)
+  })
+}
+
+test "a saved design is saved again at the end if its file has been removed" with scenarios {
+  (ending, code) = each(("q", 0), ("\x03", 130), ("signal", 143))
+  scenarios.run(main, autostart: false, () => {
+    write_file("kiosk.json", station_json)
+    program = start()
+    save_override(program)
+    remove_file("kiosk.json")
+    expect finish(program, ending) == (code, "")
+    expect read_file("kiosk.json") == station_after(override_keys).to_json()
+  })
+}
+
+test "a saved design is printed at the end if a second run has overwritten it" with scenarios {
+  scenarios.run(main, autostart: false, () => {
+    write_file("kiosk.json", station_json)
+    (first, second) = (start(), start())
+    save_override(first)
+    press(second, "/Help\rx", changed)
+    expect finish(second, "Wq") == (0, "")
+    expect finish(first, "q") == (1, printed_with_reason(station_after(override_keys), changed))
+    expect read_file("kiosk.json") == station_after("/Help\rx").to_json()
+  })
+}
+
+test "a run that only looks ends quietly, whatever became of the file" with scenarios {
+  by_hand: Text? = each(some("half an edit"), none)
+  scenarios.run(main, autostart: false, () => {
+    write_file("kiosk.json", station_json)
+    program = start()
+    press(program, "\x1b[Bm]", "Out of paper (right to left)")
+    if by_hand is some(text) { write_file("kiosk.json", text) } else { remove_file("kiosk.json") }
+    expect finish(program, "q") == (0, "") and read_file("kiosk.json") == by_hand
   })
 }
 
