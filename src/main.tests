@@ -43,6 +43,12 @@ fn start(arguments: Str = "kiosk.json") -> HostProcess {
 
 fn holds(name: Str, contents: [u8]) -> Bool { read_file_bytes(name) == copy contents }
 
+fn disk_changes() -> Int {
+  var count = 0
+  main_host().edit_disk(disk => count = disk.changes_tried)
+  count
+}
+
 fn saved_names() -> List<Text> {
   design = Design.from_json(read_file("kiosk.json") else return []) catch e {
     panic("damaged: {e}")
@@ -256,6 +262,103 @@ test "a run that only looks ends quietly, whatever became of the file" with scen
     press(program, "\x1b[Bm]", "Out of paper (right to left)")
     if by_hand is some(text) { write_file("kiosk.json", text) } else { remove_file("kiosk.json") }
     expect finish(program, "q") == (0, "") and read_file("kiosk.json") == by_hand
+  })
+}
+
+// What the designer does, or another program does to her file.
+type Event = edit_design | undo | overwrite | export | replace_file | remove_file
+
+test "whatever happens to the file, an edited design ends in it or printed, and only W overwrites" (
+  events: List<Event>,
+  choice: u8,
+) with scenarios {
+  (ending, quiet_code, failing_code) =
+    [("q", 0, 1), ("\x03", 130, 1), ("signal", 143, 143)][choice % 3]
+  scenarios.run(main, autostart: false, () => {
+    write_file("kiosk.json", station_json)
+    program = start()
+
+    // `theirs` is another program's change, for as long as it has to stay in the file.
+    var keys = "", theirs: Text? = none, has_work = false
+    for at, event in events.first_items(8) {
+      var typed = ""
+      match event {
+        :edit_design => (typed, has_work) = ("n{at}\r", true)
+        :undo => typed = "u"
+        :overwrite => {
+          typed = "W"
+          if screen(program).contains("W overwrites it") { theirs = none }
+        }
+        :export => {
+          typed = "e"
+          if read_file("kiosk.json") is none { has_work = true }
+        }
+        :replace_file => {
+          other = station_after("nTheirs{at}\r").to_json()
+          write_file("kiosk.json", other)
+          theirs = other
+        }
+        :remove_file => {
+          remove_file("kiosk.json")
+          theirs = none
+        }
+      }
+
+      program.type_text(typed)
+      keys.add(typed)
+      wait(2 * save_interval)
+      if theirs is not none { expect read_file("kiosk.json") == theirs }
+    }
+
+    (design, before) = (station_after(keys), read_file("kiosk.json"))
+    expect finish(program, ending)
+      == if has_work and theirs is not none {
+        (failing_code, printed_with_reason(design, changed))
+      } else {
+        (quiet_code, "")
+      }
+
+    expect read_file("kiosk.json")
+      == if has_work and theirs is none { design.to_json() } else { before }
+  })
+}
+
+test "a saved design is printed at the end if its file can't be read, or can't be saved again"
+    with scenarios {
+  fault = each("unreadable", "pipe", "full")
+  scenarios.run(main, autostart: false, () => {
+    write_file("kiosk.json", station_json)
+    program = start()
+    save_override(program)
+    if fault != "unreadable" { remove_file("kiosk.json") }
+    main_host().edit_disk(disk => match fault {
+      "full" => disk.free_bytes = 0
+      "pipe" => with Fs, Disk, FileInfo, FileControl = edit disk {
+        file_details.make_pipe("kiosk.json", 0o600)
+      }
+      else => with Fs, Disk, FileInfo, FileControl = edit disk {
+        file_details.chmod("kiosk.json", 0o200)
+      }
+    })
+
+    reason = match fault {
+      "full" => `"kiosk.json": the disk is full`
+      "pipe" => changed
+      else => `"kiosk.json": access is denied`
+    }
+
+    expect finish(program, "q") == (1, printed_with_reason(station_after(override_keys), reason))
+  })
+}
+
+test "a file that's as it was last saved isn't written again at the end" with scenarios {
+  scenarios.run(main, autostart: false, () => {
+    write_file("kiosk.json", station_json)
+    program = start()
+    save_override(program)
+    wait(1s)
+    before = disk_changes()
+    expect finish(program, "q") == (0, "") and disk_changes() == before
   })
 }
 
