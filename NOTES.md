@@ -13,9 +13,6 @@
   or disabled, so that the list of unreachable controls holds only faults.
 - **Should an override that leads out of a keypad change sides when mirrored?** Here it doesn't, so ←
   can lead to a control that's now on the right. It could swap whenever its target is outside the group.
-- **Should quitting check that the file still has the design?** Here a file that another program
-  changes or removes is only noticed at the next save. So with no edit after that, `q` says nothing,
-  which bends rule 6. Checking would also complain after every edit by hand while the design is open.
 
 ## Rules that must always hold
 1. The highlight never lands on a hidden or disabled control, even through an override.
@@ -25,6 +22,9 @@
 5. An exported table has the same moves as the screen shows.
 6. My design is never lost or damaged without my being told.
 7. An export never replaces anything but an empty file or an earlier export.
+8. When a run in which I edited ends, my design is in its file, or else it's printed and I'm told why.
+   The exception is a program that's still busy 5 s after a signal.
+9. Another program's change to the design's file is overwritten only by `W`.
 
 ## Other rules
 - Positions are in character cells. A control is at least 3 by 3, and the screen at most 500 by 500.
@@ -47,10 +47,10 @@
 - An edit is saved before the next key is handled, or after 0.3 s. The steps of a placing wait for the
   0.3 s. A signal ends a program that's still busy after 5 s, without a last save.
 - If another program has changed the design's file, saving stops and says so, until `W` overwrites it.
+  Any change to its bytes counts, even one of spacing.
+- The save that an export makes for a design with no file counts as a save when the run ends.
 - After a save has failed or met such a change, the design counts as unsaved until one succeeds, even
   if the edit is undone.
-- A design that can't be saved at the end is printed, and the exit code is 1, or else that of the
-  signal that stopped the program.
 - A file that isn't a valid design, or that has an unknown field, is refused and left alone.
 - If the design has no file, an export saves it first, and isn't written if that fails. An export
   that's refused for what's in its way doesn't save it.

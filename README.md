@@ -40,6 +40,12 @@ and `e` exports.
 | `m` `l` `c` | Mirror the screen, draw only the selection's links, or check everything |
 | `u` `U` `e` `?` `q` | Undo, redo, export, help, quit |
 
+A run that has saved the design looks at its file again as it ends, whether by `q`, Ctrl-C or a
+signal. If the file is missing, it's saved again. If it has changed, it's left alone. Then, or if it
+can't be read or saved, the design is printed with the reason, and the exit code is 1, or the signal's.
+A run that has saved nothing, and has nothing to save, doesn't look, and says nothing whatever became
+of the file. So you can view a design while you edit it by hand.
+
 ## How a neighbor is picked
 
 An override comes first, if its target is usable. Otherwise the candidates are the usable controls
@@ -95,6 +101,10 @@ Proved, for every design, situation and layout:
   and that its own is a different one. After a save that fails, no design counts as saved.
 - An export only replaces a file that it has just found to be empty, or taken for an earlier export.
   Telling an earlier export from other contents is only tested.
+- The last step of a run that has saved, or has something to save, only succeeds if it saves the
+  design or reads exactly that design from the file, and it never forces a save as `W` does. In any
+  other run it succeeds and writes nothing. That the design, the reason and the exit code follow a
+  failure is only tested, as is noticing another program's change during a save.
 
 The proofs are about calls that return, so they don't rule out a panic. They stop at the tables and
 the lines, before those become characters or JSON. They take for granted which key is opposite which,

@@ -119,6 +119,10 @@ fn run_on_screen(path: Path, tables_path: Path, edit state: State) -> ui.Ending 
 }
 
 fn main() -> u8 {
+  claim after run_on_screen(_, _, _) returned _ {
+    Storage.finish returned _ or Console.print called
+  }
+
   options = cli.read<Options>("kiosk-paths") catch e { return cli.report(e) }
   path = options.design.path()
   opened = storage.open(path) catch e {
@@ -134,11 +138,9 @@ fn main() -> u8 {
   }
 
   // However it ended, the design is either saved or printed.
-  if not state.is_saved() {
-    state.storage.save(path, state.app.preview.design) catch e {
-      Console.print(state.app.design().to_json().trim_end())
-      return io.report(1, "kiosk-paths: the design was printed, because it couldn't be saved: {e}")
-    }
+  state.storage.finish(path, state.app.preview.design) catch e {
+    Console.print(state.app.design().to_json().trim_end())
+    return io.report(1, "kiosk-paths: the design was printed, because it couldn't be saved: {e}")
   }
 
   exit_code

@@ -12,7 +12,9 @@ pub type Storage {
   contents: Frozen<List<u8>> = Frozen.of([]),
   attempt: Frozen<List<u8>>? = none,
   is_in_doubt: Bool = false,
+  has_saved: Bool = false,  // in this run
 }
+  claim if @has_saved and not @is_in_doubt { @contents.value == @saved.value.to_json().bytes }
 
 // Someone else has saved the file, and saving now would lose their work.
 pub data Conflict {}
@@ -36,7 +38,7 @@ pub fn Storage.holds(self, design: Design) -> Bool { not @is_in_doubt and design
 
 pub fn Storage.save(edit self, path: Path, design: Frozen<Design>, overwrites: Bool = false) {
   claim never uses files except [io.update]
-  claim if succeeds { @holds(design.value) and io.update returned _ }
+  claim if succeeds { @has_saved and @holds(design.value) and io.update returned _ }
 
   // After a save that fails, for whatever reason, no design counts as saved.
   claim if fails {
@@ -57,5 +59,26 @@ pub fn Storage.save(edit self, path: Path, design: Frozen<Design>, overwrites: B
     copy bytes.value
   })
 
-  self = Storage { saved: design, contents: bytes }
+  self = Storage { saved: design, contents: bytes, has_saved: true }
+}
+
+// Ends a run with the design in its file, or fails. A run that has only looked leaves the file
+// alone, since it may be being edited by hand.
+pub fn Storage.finish(edit self, path: Path, design: Frozen<Design>) {
+  spec has_work = old @has_saved or not (old self).holds(design.value)
+  claim never uses files except [files.read, Storage.save]
+  claim before Storage.save(_, _, _, overwrites) { has_work and not overwrites }
+  claim if not has_work { succeeds }
+  claim if succeeds and has_work {
+    Storage.save(path: path, design: design) returned _ or any io.read(from, _) returned found {
+      from == path and found == design.value.to_json().bytes
+    }
+  }
+
+  if not @holds(design.value) { return @save(path, design) }
+  if not @has_saved { return }
+  stat = io.stat(path) else return @save(path, design)
+
+  // Reading a pipe or a device might never end.
+  if stat.kind is not :file or io.read(path) != @contents.value { fail Conflict {} }
 }
