@@ -165,6 +165,16 @@ test "of two runs on one file, the second doesn't overwrite the first until it's
   })
 }
 
+test "an empty file that another program has made since a new design was opened is a change"
+    with scenarios {
+  scenarios.run(main, autostart: false, () => {
+    program = start()
+    write_file("kiosk.json", "")
+    press(program, "aPay\r\r", changed)
+    expect read_file("kiosk.json") == ""
+  })
+}
+
 test "undoing an edit doesn't end a conflict, since the file still isn't the design"
     with scenarios {
   scenarios.run(main, autostart: false, () => {
