@@ -23,3 +23,32 @@ test "a failing disk never damages the file, or makes our own save look like som
   storage.save("kiosk.json", named("last"))
   expect open("kiosk.json").saved == named("last")
 }
+
+type Step = save | fail_to_save | remove
+
+test "whatever came before, a save leaves any contents that aren't this run's unless it's forced" (
+  is_new: Bool,
+  steps: List<Step>,
+  theirs: List<u8>,
+) {
+  if not is_new { io.save("kiosk.json", named("opened").value.to_json()) }
+  var storage = open("kiosk.json")
+  for at, step in steps.first_items(4) {
+    match step {
+      :save => storage.save("kiosk.json", named("saved {at}"))
+      :fail_to_save => {
+        room = replace(edit Fs.free_bytes, 0)
+        expect storage.save("kiosk.json", named("failed {at}")) fails io.Error { .. }
+        Fs.free_bytes = room
+      }
+      :remove => io.remove("kiosk.json")
+    }
+  }
+
+  io.save("kiosk.json", theirs)
+  expect storage.save("kiosk.json", named("last")) fails Conflict {}
+  expect io.read("kiosk.json") == theirs
+
+  storage.save("kiosk.json", named("last"), overwrites: true)
+  expect open("kiosk.json").saved == named("last")
+}
