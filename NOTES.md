@@ -47,7 +47,7 @@
 - An edit is saved before the next key is handled, or after 0.3 s. The steps of a placing wait for the
   0.3 s. A signal ends a program that's still busy after 5 s, without a last save.
 - If another program has changed the design's file, saving stops and says so, until `W` overwrites it.
-  Any change to its bytes counts, even one of spacing.
+  Any change to its bytes counts, even one of spacing, and so does an empty file where there was none.
 - The save that an export makes for a design with no file counts as a save when the run ends.
 - After a save has failed or met such a change, the design counts as unsaved until one succeeds, even
   if the edit is undone.

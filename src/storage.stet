@@ -9,12 +9,16 @@ pub const max_wait = 2s
 // A save that fails may have left either.
 pub type Storage {
   pub readonly saved: Frozen<Design>,
-  contents: Frozen<List<u8>> = Frozen.of([]),
+  contents: Frozen<List<u8>>? = none,
   attempt: Frozen<List<u8>>? = none,
   is_in_doubt: Bool = false,
   has_saved: Bool = false,  // in this run
 }
-  claim if @has_saved and not @is_in_doubt { @contents.value == @saved.value.to_json().bytes }
+  claim if @has_saved and not @is_in_doubt { is_same(@contents, @saved.value.to_json().bytes) }
+
+fn is_same(known: Frozen<List<u8>>?, found: [u8]) -> Bool {
+  known is some(bytes) and bytes.value == found
+}
 
 // Someone else has saved the file, and saving now would lose their work.
 pub data Conflict {}
@@ -49,8 +53,7 @@ pub fn Storage.save(edit self, path: Path, design: Frozen<Design>, overwrites: B
   bytes = Frozen.of(design.value.to_json().into_bytes())
   io.update(path, wait: max_wait, found => {
     if found is some(current) {
-      is_ours =
-        current == @contents.value or (@attempt is some(attempt) and current == attempt.value)
+      is_ours = is_same(@contents, current) or is_same(@attempt, current)
       if not is_ours and not overwrites { fail Conflict {} }
       @contents = Frozen.of(copy current)
     }
@@ -80,5 +83,5 @@ pub fn Storage.finish(edit self, path: Path, design: Frozen<Design>) {
   stat = io.stat(path) else return @save(path, design)
 
   // Reading a pipe or a device might never end.
-  if stat.kind is not :file or io.read(path) != @contents.value { fail Conflict {} }
+  if stat.kind is not :file or not is_same(@contents, io.read(path)) { fail Conflict {} }
 }
