@@ -1,18 +1,7 @@
 # Notes
 
 ## Open questions about the spec
-- **What does a group do?** The spec only says that controls are grouped. Here an arrow stays in its
-  group while any usable member lies that way, a situation can hide or disable a whole group, and a
-  group such as a keypad can keep its order in the mirrored version.
-- **What happens to an override whose target is hidden or disabled?** Here it's set aside in that
-  situation, and the neighbor is picked by position. But one that was made for the mirrored version
-  gives way to that arrow's ordinary override first, and isn't then listed as set aside.
-- **What if the starting control is hidden or disabled?** Here the highlight starts on the first
-  usable control in reading order.
-- **Is a hidden or disabled control "a control that cannot be reached"?** Here it's listed as hidden
-  or disabled, so that the list of unreachable controls holds only faults.
-- **Should an override that leads out of a keypad change sides when mirrored?** Here it doesn't, so ←
-  can lead to a control that's now on the right. It could swap whenever its target is outside the group.
+None.
 
 ## Rules that must always hold
 1. The highlight never lands on a hidden or disabled control, even through an override.
@@ -34,13 +23,23 @@
 - A control's name is also its label, so no two controls share one. Case matters. A menu ignores
   case as it narrows, but a name that's typed exactly comes first.
 - A control is in at most one group, and a group ends when its last member leaves.
+- An arrow stays in its group while any usable member lies that way. A situation can hide or disable
+  a whole group, and a group such as a keypad can keep its order in the mirrored version.
 - The highlight doesn't wrap around at an edge, unless an override says so.
 - Controls may overlap, as alternatives for different situations. A situation that shows both lists
   the pair as overlapping, and position never links one to the other. A `!` or a `✗` shows through the
   control on top, and the `!` wins if both need one cell.
 - Each situation has its own start. Overrides are shared by all situations.
+- If the starting control is hidden or disabled, the highlight starts on the first usable control in
+  reading order.
 - A control that's both hidden and disabled is hidden.
+- A hidden or disabled control is listed as that, and not as one that can't be reached.
+- An override whose target is hidden or disabled is set aside in that situation, and the neighbor is
+  picked by position. But one that was made for the mirrored version gives way to that arrow's
+  ordinary override first, and isn't then listed as set aside.
 - Mirroring swaps an override's left and right, except on a control whose group keeps its order.
+  There it keeps its arrow even if it leads out of the group, since swapping it would take away a move
+  inside the group. It can be overridden in the mirrored version.
 - An override that's made in the mirrored version applies only there, and comes before a mirrored one.
 - Placing or resizing switches back to left to right. Esc leaves undo and redo as they were.
 - Removing a control removes the overrides that lead to it. Undo lasts until the program ends.
