@@ -56,4 +56,5 @@ None.
 - An export is written even if some controls can't be reached. If the file already has the same
   bytes, it keeps its modification time.
 - A folder, a pipe or a device such as /dev/null is neither an empty file nor an earlier export. Nor
-  is a file of only spaces, or an object that has `tables` twice.
+  is a file of only spaces, or an object that has `tables` twice. A file of 1 GiB or more is too large
+  to be read as JSON, so it's left alone too.

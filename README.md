@@ -119,6 +119,10 @@ Also only tested: the editing keys, the menus, undo, the list of overlaps, the p
 take, that `e` exports the design that's on the screen, reading the design's file, and the rest of
 saving, which is tried with a failing disk, kills, power cuts and two runs at once.
 
+A save or an export looks at its file until just before it renames the new one into place. A change
+that another program makes in that last instant can't be seen, and is lost. Two runs of this program
+take turns, so they aren't affected.
+
 Checked at run time, on opening and after every edit: names are distinct, whatever is named exists,
 and every control is on the screen.
 
