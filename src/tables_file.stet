@@ -37,6 +37,7 @@ pub fn check(path: Path) {
 pub fn save(path: Path, design: Design) {
   claim never uses files except [files.read, io.update]
   claim io.update.calls.size <= 1
+  claim before io.update(written, _, _, _) { written == path }
 
   check(path)
   bytes = export.to_json(design).into_bytes()
