@@ -14,6 +14,9 @@ None.
 8. When a run in which I edited ends, my design is in its file, or else it's printed and I'm told why.
    The exception is a program that's still busy 5 s after a signal.
 9. Another program's change to the design's file is overwritten only by `W`.
+10. Every dead end is listed, and nothing else is listed as one.
+11. A repair never cuts a control off, makes a new dead end, or changes a move that I overrode.
+12. `O` and `f` change no table but the one that's shown.
 
 ## Other rules
 - Positions are in character cells. A control is at least 3 by 3, and the screen at most 500 by 500.
@@ -27,20 +30,30 @@ None.
   a whole group, and a group such as a keypad can keep its order in the mirrored version.
 - The highlight doesn't wrap around at an edge, unless an override says so.
 - Controls may overlap, as alternatives for different situations. A situation that shows both lists
-  the pair as overlapping, and position never links one to the other. A `!` or a `✗` shows through the
-  control on top, and the `!` wins if both need one cell.
-- Each situation has its own start. Overrides are shared by all situations.
+  the pair as overlapping, and position never links one to the other. A `!`, a `✗` or a `#` shows
+  through the control on top, and they win in that order if several need one cell.
+- Each situation has its own start. Overrides that are made by `o` are shared by all situations.
 - If the starting control is hidden or disabled, the highlight starts on the first usable control in
   reading order.
 - A control that's both hidden and disabled is hidden.
 - A hidden or disabled control is listed as that, and not as one that can't be reached.
-- An override whose target is hidden or disabled is set aside in that situation, and the neighbor is
-  picked by position. But one that was made for the mirrored version gives way to that arrow's
+- A shared override whose target is hidden or disabled is set aside in that situation, and the neighbor
+  is picked by position. But one that was made for the mirrored version gives way to that arrow's
   ordinary override first, and isn't then listed as set aside.
-- Mirroring swaps an override's left and right, except on a control whose group keeps its order.
+- Mirroring swaps a shared override's left and right, except on a control whose group keeps its order.
   There it keeps its arrow even if it leads out of the group, since swapping it would take away a move
   inside the group. It can be overridden in the mirrored version.
-- An override that's made in the mirrored version applies only there, and comes before a mirrored one.
+- An override that `o` makes in the mirrored version applies only there, and comes before a mirrored
+  one.
+- A table's own override is listed as set aside even where a shared one takes its place. A shared one
+  isn't listed as set aside while the table's own decides that arrow.
+- "Only in this table" gives each override as it was made, even if it's set aside or its control is
+  hidden or disabled. "Overrides set aside" gives the move that takes its place.
+- After `o` on an arrow that has one of the table's own overrides, the screen says that this still
+  comes first, even if it's set aside for now. The shared override is changed all the same.
+- A repair may use an arrow whose shared override is set aside in that table, since position decides it.
+- A control that couldn't be reached, and would become a dead end, counts as a new dead end.
+- A table that's too large to repair still has its faulty controls listed under "Not repaired".
 - Placing or resizing switches back to left to right. Esc leaves undo and redo as they were.
 - Removing a control removes the overrides that lead to it. Undo lasts until the program ends.
 - An edit is saved before the next key is handled, or after 0.3 s. The steps of a placing wait for the
@@ -53,8 +66,8 @@ None.
 - A file that isn't a valid design, or that has an unknown field, is refused and left alone.
 - If the design has no file, an export saves it first, and isn't written if that fails. An export
   that's refused for what's in its way doesn't save it.
-- An export is written even if some controls can't be reached. If the file already has the same
-  bytes, it keeps its modification time.
+- An export is written even if some controls can't be reached, or are dead ends. If the file already
+  has the same bytes, it keeps its modification time.
 - A folder, a pipe or a device such as /dev/null is neither an empty file nor an earlier export. Nor
   is a file of only spaces, or an object that has `tables` twice. A file of 1 GiB or more is too large
   to be read as JSON, so it's left alone too.
