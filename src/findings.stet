@@ -14,6 +14,11 @@ pub fn of(navigation: Navigation) -> List<Finding> {
       entries: navigation.unreachable().map(index => scene.items[index].name),
       is_fault: true,
     },
+    Finding {
+      title: "Dead ends",
+      entries: navigation.dead_ends().map(index => scene.items[index].name),
+      is_fault: true,
+    },
     Finding { title: "Start replaced", entries: replaced_start(navigation) },
     Finding { title: "Overlapping", entries: overlapping(scene) },
     Finding {

@@ -59,6 +59,7 @@ test "the lists agree with the model" (sketch: Sketch) {
     found = of(staging.navigate(kiosk.design, kiosk.situation(), kiosk.layout))
     lists = Map.of(found, finding => (finding.title, finding.entries))
     expect (lists.get("Can't be reached") else []) == kiosk.unreachable()
+    expect (lists.get("Dead ends") else []) == kiosk.dead_ends()
     expect (lists.get("Hidden") else []) == kiosk.names(:hidden)
     expect (lists.get("Disabled") else []) == kiosk.names(:disabled)
     expect (lists.get("Overlapping") else []).sorted()

@@ -163,6 +163,26 @@ pub fn Kiosk.unreachable(self) -> List<Text> {
   @names().filter(name => not distances.has(name))
 }
 
+// Returns the controls that can be reached, but from which no presses lead back to the start.
+pub fn Kiosk.dead_ends(self) -> List<Text> {
+  start = @start() else return []
+  next = Map.of(@names(), name => (name, Arrow.all.filter_map(arrow => @target(name, arrow))))
+  reached = spread(next, start)
+  @names().filter(name => reached.has(name) and not spread(next, name).has(start))
+}
+
+// Returns the control, and all those that some presses lead to from it.
+fn spread(next: Map<Text, List<Text>>, from: Str) -> Set<Text> {
+  var seen = Set<Text>(), waiting: List<Text> = [from]
+  while waiting.pop() is some(name) {
+    if seen.add(name) {
+      waiting.extend(next.get(name) else panic("{name} isn't usable"))
+    }
+  }
+
+  seen
+}
+
 fn Kiosk.cells(self, name: Str) -> Set<(Int, Int)> {
   rect = @rect(name)
   Set.of(

@@ -1,17 +1,20 @@
 // The navigation table of one scene, which both the screen and the export read.
 import ./geometry { Arrow }
 import ./moves { Move, Moves }
-import ./reach { walk }
+import ./reach { leads_to, walk }
 import ./scene { Scene }
 
 // `rows` has the moves from each item, and `paths` the fewest presses that reach it from the start.
+// `leads_back` says whether any presses lead from it to the start.
 pub type Navigation {
   pub readonly scene: Scene,
   pub readonly start: Size?,
   rows: List<Moves>,
   paths: List<List<Arrow>?>,
+  leads_back: List<Bool>,
 }
   claim @rows.size == @scene.items.size and @paths.size == @rows.size
+  claim @leads_back.size == @rows.size
   claim @start == @scene.start()
   claim every from in 0..@rows.size { @rows[from] == moves.choose_all(@scene, from) }
 
@@ -27,19 +30,22 @@ pub type Navigation {
         and @paths[walk(@rows, start, presses)] is not none
     }
   }
+  claim if @start is some(start) {
+    every index in 0..@rows.size { @leads_back[index] == leads_to(@rows, index, start) }
+  }
 
 pub fn Navigation.new(take scene: Scene) -> Navigation {
   claim result.scene == scene
 
   rows = List.filled_by(scene.items.size, from => moves.choose_all(scene, from))
   start = scene.start()
-  paths = if start is some(first) {
-    reach.paths_from(rows, first)
+  (paths, leads_back) = if start is some(first) {
+    (reach.paths_from(rows, first), reach.leading_to(rows, first))
   } else {
-    List<List<Arrow>?>.filled(rows.size, none)
+    (List<List<Arrow>?>.filled(rows.size, none), List.filled(rows.size, false))
   }
 
-  Navigation { scene, start, rows, paths }
+  Navigation { scene, start, rows, paths, leads_back }
 }
 
 pub fn Navigation.move(self, from: Size, arrow: Arrow) -> Move {
@@ -100,4 +106,23 @@ pub fn Navigation.unreachable(self) -> List<Size> {
   }
 
   @scene.usable().filter(index => @is_unreachable(index))
+}
+
+pub fn Navigation.is_dead_end(self, index: Size) -> Bool {
+  @scene.is_usable(index) and @paths[index] is not none and not @leads_back[index]
+}
+
+// Returns the items that can be reached from the start, but from which no presses lead back to it.
+pub fn Navigation.dead_ends(self) -> List<Size> {
+  // **The dead ends.** Every one is listed, and nothing else is.
+  claim every index in result { @scene.is_usable(index) }
+  claim if @start is some(start) {
+    every index in 0..@scene.items.size {
+      if @scene.is_usable(index) {
+        result.has(index) == (leads_to(@rows, start, index) and not leads_to(@rows, index, start))
+      }
+    }
+  }
+
+  @scene.usable().filter(index => @is_dead_end(index))
 }

@@ -42,6 +42,30 @@ test "controls that only lead to each other are all unreachable" {
   expect Navigation(scene).unreachable() == [1, 2]
 }
 
+// Four controls in a row, of which one has a ← that does nothing.
+fn row_with_no_left(stuck: Size) -> Scene {
+  var items = List.filled_by(4, at => button("k{at}", at * 10, 0))
+  items[stuck].jumps.push(Jump { arrow: :left, target: none })
+  Scene { items }
+}
+
+test "controls are dead ends if none leads back to the start, even though they lead to each other" {
+  expect Navigation(row_with_no_left(2)).dead_ends() == [2, 3]
+  expect Navigation(row_with_no_left(0)).dead_ends() == []
+}
+
+test "any way back will do, however long" {
+  var scene = row_with_no_left(1)
+  scene.items[3].jumps.push(Jump { arrow: :up, target: 0 })
+  expect Navigation(scene).dead_ends() == []
+}
+
+test "a control that can't be reached isn't a dead end, even with no way back" {
+  var scene = row_with_no_left(2)
+  scene.items[2].jumps.push(Jump { arrow: :right, target: none })
+  expect Navigation(scene).dead_ends() == [2] and Navigation(scene).unreachable() == [3]
+}
+
 test "if the chosen start isn't usable, the first in reading order is the start" {
   gone = Item { ..button("gone", 0, 0), state: each(:hidden, :disabled) }
   items: List<Item> = [gone, button("low", 0, 8), button("east", 20, 4), button("west", 10, 4)]
@@ -51,6 +75,6 @@ test "if the chosen start isn't usable, the first in reading order is the start"
 
 test "with no usable control, there's no start and nothing to reach" {
   empty = Navigation(Scene { items: [Item { ..button("a", 0, 0), state: :disabled }] })
-  expect empty.start is none and empty.unreachable() == []
+  expect empty.start is none and empty.unreachable() == [] and empty.dead_ends() == []
   expect Navigation(Scene { items: [] }).start is none
 }

@@ -1,4 +1,4 @@
-// Finds the controls that some presses of the arrow keys lead to.
+// Finds where presses of the arrow keys lead from the start, and where they lead back from.
 import ./geometry { Arrow }
 import ./moves { Moves }
 
@@ -82,4 +82,35 @@ proof fn no_way_out(rows: [Moves], paths: [List<Arrow>?], start: Int, presses: [
     and paths[walk(rows, start, presses)] is not none
 
   if presses.size > 0 { no_way_out(rows, paths, start, presses[..presses.size - 1]) }
+}
+
+pub spec fn leads_to(rows: [Moves], from: Int, to: Int) -> Bool {
+  any presses: List<Arrow> { walk(rows, from, presses) == to }
+}
+
+// Returns, for each row, whether any presses lead from there to `start`.
+pub fn leading_to(rows: [Moves], start: Size) -> List<Bool> {
+  proved require start < rows.size
+  proved require every from in 0..rows.size { stays_inside(rows, from) }
+
+  claim result.size == rows.size
+  claim every from in 0..rows.size { result[from] == leads_to(rows, from, start) }
+
+  var found = List.filled(rows.size, false), has_grown = true
+  found[start] = true
+  while has_grown {
+    has_grown = false
+    for from in 0..rows.size {
+      if not found[from] and has_move_into(rows[from], found) {
+        found[from] = true
+        has_grown = true
+      }
+    }
+  }
+
+  found
+}
+
+fn has_move_into(moves: Moves, found: [Bool]) -> Bool {
+  Arrow.all.any(arrow => moves.get(arrow).target is some(target) and found[target])
 }

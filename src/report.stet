@@ -1,6 +1,7 @@
 // The check of a whole design: every finding of every situation, in both layouts.
 import ./design { Design }
 import ./findings
+import ./navigation { Navigation }
 import ./scene { Layout }
 import ./staging
 
@@ -15,12 +16,12 @@ pub fn rows(design: Design) -> List<Row> {
     for layout in Layout.all {
       navigation = staging.navigate(design, situation, layout)
       title = "{situation.name}, {layout.title}"
-      missed = navigation.unreachable().size
+      faults = count_faults(navigation)
       summary.push(
         if navigation.start is none {
           Row { text: "- {title}: no control is usable" }
-        } else if missed > 0 {
-          Row { text: "✗ {title}: {missed} can't be reached", tone: :fault }
+        } else if not faults.is_empty() {
+          Row { text: "✗ {title}: {faults.join(", ")}", tone: :fault }
         } else {
           Row { text: "✓ {title}: all can be reached", tone: :fine }
         }
@@ -40,4 +41,16 @@ pub fn rows(design: Design) -> List<Row> {
   }
 
   summary + details
+}
+
+// Returns a phrase such as "2 dead ends" for each kind of fault that the table has.
+fn count_faults(navigation: Navigation) -> List<Text> {
+  (missed, dead_ends) = (navigation.unreachable().size, navigation.dead_ends().size)
+  var phrases = List<Text>()
+  if missed > 0 { phrases.push("{missed} can't be reached") }
+  if dead_ends > 0 {
+    phrases.push(if dead_ends == 1 { "1 dead end" } else { "{dead_ends} dead ends" })
+  }
+
+  phrases
 }

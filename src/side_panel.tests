@@ -49,17 +49,19 @@ test "the keys from the start lead to the selected control, and no fewer would" 
   }
 }
 
-test "the panel lists what can't be reached, and only says that all can be if that's so" (
+fn listed(title: Str, names: List<Text>) -> List<Text> {
+  if names.is_empty() { [] } else { ["{title}: {names.size}"] + names }
+}
+
+test "the panel lists the faults, and only says that all can be reached if there are none" (
   visit: Visit,
 ) {
   (kiosk, app) = visit.open()
-  (shown, missed) = (rows(app), kiosk.unreachable())
-  expect shown.has("All can be reached") == (missed.is_empty() and not kiosk.names().is_empty())
+  shown = rows(app)
+  faults = listed("Can't be reached", kiosk.unreachable()) + listed("Dead ends", kiosk.dead_ends())
+  expect shown.has("All can be reached") == (faults.is_empty() and not kiosk.names().is_empty())
   expect shown.has("No control is usable") == kiosk.names().is_empty()
-  at = shown.find_where(row => row.starts_with("Can't be reached")) else {
-    expect missed == []
-    return
-  }
-
-  expect shown[at..=at + missed.size] == ["Can't be reached: {missed.size}"] + missed
+  is_title = shown.map(row => row.starts_with("Can't be reached") or row.starts_with("Dead ends"))
+  expect is_title.count(found => found) == faults.count(row => row.contains(":"))
+  if is_title.find(true) is some(at) { expect shown[at..at + faults.size] == faults }
 }
