@@ -15,6 +15,7 @@ data Table {
   layout: Layout,
   start: Text?,
   unreachable: List<Text>,
+  dead_ends: List<Text>,
   hidden: List<Text>,
   disabled: List<Text>,
   moves: List<Row>,
@@ -61,12 +62,15 @@ fn row_for(navigation: Navigation, from: Size) -> Row {
   }
 }
 
-// Whether the table has the same start, unreachable controls and moves.
+// Whether the table has the same start, unreachable controls, dead ends and moves.
 spec fn is_table_for(navigation: Navigation, table: Table) -> Bool {
   (usable, unreachable) = (navigation.scene.usable(), navigation.unreachable())
+  dead_ends = navigation.dead_ends()
   is_name_of(navigation, navigation.start, table.start)
     and table.unreachable.size == unreachable.size
     and (every at, index in unreachable { is_name_of(navigation, index, table.unreachable[at]) })
+    and table.dead_ends.size == dead_ends.size
+    and (every at, index in dead_ends { is_name_of(navigation, index, table.dead_ends[at]) })
     and table.moves.size == usable.size
     and (every at, from in usable { is_row_for(navigation, from, table.moves[at]) })
 }
@@ -84,6 +88,7 @@ fn table_for(design: Design, situation: Situation, layout: Layout) -> Table {
     layout,
     start: name_at(navigation, navigation.start),
     unreachable: navigation.unreachable().map(index => scene.items[index].name),
+    dead_ends: navigation.dead_ends().map(index => scene.items[index].name),
     hidden: scene.names_in_state(:hidden),
     disabled: scene.names_in_state(:disabled),
     moves: scene.usable().map(from => row_for(navigation, from)),

@@ -19,6 +19,10 @@ test "an arrow that does nothing is written as null" {
   expect to_json(station()).contains(`"up": null`) and to_json(Design {}).contains(`"start": null`)
 }
 
+test "the dead ends come right after the controls that can't be reached" {
+  expect to_json(Design {}).words().list().join(" ").contains(`"unreachable": [], "dead_ends": [],`)
+}
+
 test "the exported file has the model's tables" (sketch: Sketch) {
   design = sketched(sketch)
   expect exported(design) == model.kiosks(design).map(kiosk => Table {
@@ -26,6 +30,7 @@ test "the exported file has the model's tables" (sketch: Sketch) {
     layout: kiosk.layout,
     start: kiosk.start(),
     unreachable: kiosk.unreachable(),
+    dead_ends: kiosk.dead_ends(),
     hidden: kiosk.names(:hidden),
     disabled: kiosk.names(:disabled),
     moves: kiosk.names().map(name => Row {

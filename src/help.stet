@@ -33,6 +33,7 @@ const page = """
       !╌╌►       a move that the opposite key doesn't undo
       *          an override, in magenta; (*) if its target is out of use
       @  ✗       the start; a control that can't be reached from it
+      #          a dead end: it can be reached, but no keys lead back
       a b c      the control's group
       (Name)     a disabled control; ~Name~ is a hidden one, seen when selected
       ╔══╗       the selected control, which needn't be the highlighted one

@@ -25,12 +25,15 @@ pub fn draw(size: (Int, Int), app: App) -> Frame {
   line_art.draw_exits(edit sheet, app)
 
   // The warnings come last, so that a control that overlaps another can't cover them.
-  for index in app.preview.navigation.value.unreachable() {
-    sheet.put(items[index].rect.right() - 1, items[index].rect.row, "✗", fault)
-  }
-
+  navigation = app.preview.navigation.value
+  for index in navigation.dead_ends() { draw_warning(edit sheet, items[index], "#") }
+  for index in navigation.unreachable() { draw_warning(edit sheet, items[index], "✗") }
   line_art.draw_one_way_exits(edit sheet, app)
   sheet.frame
+}
+
+fn draw_warning(edit sheet: Sheet, item: Item, mark: Str) {
+  sheet.put(item.rect.right() - 1, item.rect.row, mark, fault)
 }
 
 // Controls may overlap, so the selected one comes last. A hidden one is only drawn when it's

@@ -65,6 +65,19 @@ test "a ✗ is on each control that can't be reached, and an @ on the start" (vi
     or (cells.places('@') == [] and is_overlapped(kiosk, app, start))
 }
 
+test "a # is on each dead end, and nowhere else" (visit: Visit) {
+  (kiosk, app) = visit.open()
+  cells = Cells(app)
+  dead_ends = kiosk.dead_ends()
+  corners = dead_ends.map(name => kiosk.rect(name)).map(rect => (rect.right() - 1, Int(rect.row)))
+  expect cells.places('#').all(place => corners.has(place))
+  for at, name in dead_ends {
+    // Only another warning, of a control that overlaps, may take its cell.
+    is_covered = cells.places('!').has(corners[at]) or cells.places('✗').has(corners[at])
+    expect cells.places('#').has(corners[at]) or (is_covered and is_overlapped(kiosk, app, name))
+  }
+}
+
 test "a ! is on the side that each one-way move leaves by, and nowhere else" (
   visit: Visit,
   shows_all_links: Bool,

@@ -98,3 +98,9 @@ for table in tables:
         reached |= edge
         edge = {rows[name][arrow] for name in edge for arrow in ARROWS} - reached - {None}
     assert set(table["unreachable"]) == usable - reached
+
+    leading_back, edge = set(), {table["start"]}
+    while edge:
+        leading_back |= edge
+        edge = {name for name in usable - leading_back if edge & {rows[name][to] for to in ARROWS}}
+    assert table["dead_ends"] == [name for name in rows if name in reached - leading_back]
