@@ -4,6 +4,7 @@ import json { Json }
 import system
 import unicode
 import ./geometry { Arrow, Rect, Screen }
+import ./scene { Layout }
 
 pub type Name = Text where not unicode.trim(it).is_empty(), "can't be blank"
 
@@ -21,11 +22,19 @@ pub data Control { name: Name, rect: Rect, group: Name? = none, overrides: List<
 // Some controls, and some whole groups.
 pub data Selection { controls: List<Name> = [], groups: List<Name> = [] }
 
+// An override for one table, which is a situation in one layout. It's never mirrored.
+pub data OwnOverride { layout: Layout, control: Name, arrow: Arrow, to: Name? = none }
+
+pub fn OwnOverride.is_for(self, layout: Layout, control: Name, arrow: Arrow) -> Bool {
+  @layout == layout and @control == control and @arrow == arrow
+}
+
 pub data Situation {
   name: Name,
   start: Name? = none,
   hidden: Selection = Selection {},
   disabled: Selection = Selection {},
+  own_overrides: List<OwnOverride> = [],
 }
 
 pub type Situations = List<Situation> where it.size > 0, "needs at least one situation"
@@ -85,6 +94,8 @@ pub fn Design.check(self) {
       check_known("control", selection.controls, controls)
       check_known("group", selection.groups, groups)
     }
+
+    check_own_overrides(situation, controls)
   }
 }
 
@@ -97,6 +108,22 @@ fn check_overrides(control: Control, controls: Set<Name>) {
 
     if control.overrides.count(other => other.is_for(override.arrow, override.mirrored_only)) > 1 {
       fail Invalid { message: "\"{control.name}\" has two overrides for {override.arrow.name}" }
+    }
+  }
+}
+
+fn check_own_overrides(situation: Situation, controls: Set<Name>) {
+  var seen = Set<(Layout, Name, Arrow)>()
+  for own in situation.own_overrides {
+    check_known("control", [own.control], controls)
+    if own.to is some(to) { check_known("control", [to], controls) }
+    owner = "in \"{situation.name}\", {own.layout.title}, \"{own.control}\""
+    if own.to == own.control {
+      fail Invalid { message: "{owner} has an override that leads to itself" }
+    }
+
+    if not seen.add((own.layout, own.control, own.arrow)) {
+      fail Invalid { message: "{owner} has two overrides for {own.arrow.name}" }
     }
   }
 }

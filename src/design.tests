@@ -36,6 +36,23 @@ test "an arrow has one override, which leads somewhere else" {
   expect refusal(`"to": "Cash"`, `"to": "20"`) == `"20" has an override that leads to itself`
 }
 
+// Returns why the example is refused once Night has these overrides of its own.
+fn own_refusal(overrides: [Str]) -> Text {
+  listed = overrides.map(fields => "\{\"layout\": \"right_to_left\", {fields}}").join(", ")
+  refusal(`"Night",`, "\"Night\", \"own_overrides\": [{listed}],")
+}
+
+test "a table has one override of its own for an arrow, between two controls that exist" {
+  stay = `"control": "20", "arrow": "down"`
+  expect own_refusal([stay, `"control": "20", "arrow": "up", "to": "Cash"`]) == "accepted"
+  expect own_refusal([stay, stay]) == `in "Night", right to left, "20" has two overrides for down`
+  expect own_refusal([`"control": "20", "arrow": "up", "to": "20"`])
+    == `in "Night", right to left, "20" has an override that leads to itself`
+  expect own_refusal([`"control": "30", "arrow": "up"`]) == `there's no control called "30"`
+  expect own_refusal([`"control": "20", "arrow": "up", "to": "30"`])
+    == `there's no control called "30"`
+}
+
 test "every control is on the screen" {
   expect refusal(`"height": 19`, `"height": 17`) == `"Help" doesn't fit on the screen`
 }

@@ -47,6 +47,10 @@ pub fn rename_control(edit design: Design, index: Size, name: Name) {
     if situation.start == former { situation.start = name }
     rename_in(edit situation.hidden.controls, former, name)
     rename_in(edit situation.disabled.controls, former, name)
+    for edit own in situation.own_overrides {
+      if own.control == former { own.control = name }
+      if own.to == former { own.to = name }
+    }
   }
 }
 
@@ -64,6 +68,7 @@ pub fn remove_control(edit design: Design, index: Size) {
     if situation.start == name { situation.start = none }
     situation.hidden.controls.retain(listed => listed != name)
     situation.disabled.controls.retain(listed => listed != name)
+    situation.own_overrides.retain(own => own.control != name and own.to != name)
   }
 
   forget_empty_groups(edit design)

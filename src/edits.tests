@@ -85,6 +85,8 @@ test "removing a control leaves a valid design, with the rest as it was" (
   for at, was in model.kiosks(before) {
     start = was.situation().start
     expect kiosks[at].situation().start == if start == name { none } else { start }
+    expect kiosks[at].situation().own_overrides
+      == was.situation().own_overrides.filter(own => own.control != name and own.to != name)
     expect design.controls.all(control => kiosks[at].state(control.name) == was.state(control.name))
   }
 }

@@ -1,5 +1,6 @@
 // Puts into words what a designer should know about a table.
 import ./geometry { Arrow }
+import ./moves
 import ./navigation { Navigation }
 import ./scene { Scene }
 
@@ -23,10 +24,7 @@ pub fn of(navigation: Navigation) -> List<Finding> {
     Finding { title: "Overlapping", entries: overlapping(scene) },
     Finding {
       title: "Overrides set aside",
-      entries: moves_where(
-        navigation,
-        (from, arrow) => navigation.move(from, arrow).reason is :set_aside,
-      ),
+      entries: moves_where(navigation, (from, arrow) => is_set_aside(navigation, from, arrow)),
     },
     Finding { title: "Hidden", entries: scene.names_in_state(:hidden) },
     Finding { title: "Disabled", entries: scene.names_in_state(:disabled) },
@@ -56,6 +54,15 @@ fn moves_where(navigation: Navigation, test: fn(Size, Arrow) -> Bool) -> List<Te
   }
 
   entries
+}
+
+// One of the table's own overrides counts even if a shared one takes its place.
+fn is_set_aside(navigation: Navigation, from: Size, arrow: Arrow) -> Bool {
+  scene = navigation.scene
+  navigation.move(from, arrow).reason is :set_aside
+    or scene.items[from].own_jumps.any(
+      jump => jump.arrow == arrow and not moves.can_follow(scene, jump, arrow)
+    )
 }
 
 fn replaced_start(navigation: Navigation) -> List<Text> {

@@ -66,8 +66,10 @@ test "the lists agree with the model" (sketch: Sketch) {
       == kiosk.overlaps().map(((first, second)) => "{first} and {second}").sorted()
     expect (lists.get("One-way moves") else [])
       == model_moves(kiosk, (name, arrow) => kiosk.is_one_way(name, arrow))
-    expect (lists.get("Overrides set aside") else [])
-      == model_moves(kiosk, (name, arrow) => kiosk.is_set_aside(name, arrow))
+    expect (lists.get("Overrides set aside") else []) == model_moves(
+      kiosk,
+      (name, arrow) => kiosk.is_set_aside(name, arrow) or kiosk.is_own_set_aside(name, arrow),
+    )
 
     chosen = kiosk.situation().start
     expect lists.get("Start replaced")

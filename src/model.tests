@@ -1,5 +1,5 @@
 // A plain model of the rules in README.md and NOTES.md. It calls none of the code that it checks.
-import ./design { Control, Design, Situation }
+import ./design { Control, Design, OwnOverride, Situation }
 import ./geometry { Arrow, Rect }
 import ./scene { Layout, State }
 
@@ -69,6 +69,11 @@ pub fn Kiosk.start(self) -> Text? {
   @names().min_by(name => @reading_order(name))
 }
 
+pub fn Kiosk.own_override(self, name: Str, arrow: Arrow) -> OwnOverride? {
+  @situation().own_overrides
+    .first_where(own => own.layout == @layout and own.control == name and own.arrow == arrow)
+}
+
 // Returns where the arrow's overrides lead, with the one that counts most first.
 fn Kiosk.overrides(self, name: Str, arrow: Arrow) -> List<Text?> {
   is_mirrored = @layout is :right_to_left
@@ -82,6 +87,7 @@ fn Kiosk.overrides(self, name: Str, arrow: Arrow) -> List<Text?> {
     }
   }
 
+  if @own_override(name, arrow) is some(own) { targets.insert(0, own.to) }
   targets
 }
 
@@ -91,6 +97,10 @@ pub fn Kiosk.is_overridden(self, from: Str, arrow: Arrow) -> Bool {
 
 pub fn Kiosk.is_set_aside(self, from: Str, arrow: Arrow) -> Bool {
   not @overrides(from, arrow).is_empty() and not @is_overridden(from, arrow)
+}
+
+pub fn Kiosk.is_own_set_aside(self, from: Str, arrow: Arrow) -> Bool {
+  @own_override(from, arrow) is some(own) and own.to is some(to) and @state(to) is not :usable
 }
 
 pub fn Kiosk.target(self, from: Str, arrow: Arrow) -> Text? {

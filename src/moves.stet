@@ -1,7 +1,7 @@
 // Decides where an arrow moves the highlight, from the overrides and the positions.
 import ./geometry { Arrow }
 import ./neighbors
-import ./scene { Jump, Scene }
+import ./scene { Item, Jump, Scene }
 
 // `set_aside` is a move by position, in place of an override whose target is hidden or disabled.
 pub type Reason = position | override | set_aside
@@ -13,6 +13,12 @@ pub fn can_follow(scene: Scene, jump: Jump, arrow: Arrow) -> Bool {
   jump.arrow == arrow and (if jump.target is some(target) { scene.is_usable(target) } else { true })
 }
 
+// Returns the first jump that can be followed. The table's own come before the others.
+fn jump_to_follow(scene: Scene, item: Item, arrow: Arrow) -> Jump? {
+  item.own_jumps.first_where(jump => can_follow(scene, jump, arrow))
+    else item.jumps.first_where(jump => can_follow(scene, jump, arrow))
+}
+
 pub fn choose(scene: Scene, from: Size, arrow: Arrow) -> Move {
   require from < scene.items.size
 
@@ -20,23 +26,24 @@ pub fn choose(scene: Scene, from: Size, arrow: Arrow) -> Move {
   claim if result.target is some(target) { scene.is_usable(target) }
 
   // The first override that can be followed counts, and otherwise position decides.
-  claim (result.reason is :override)
-    == scene.items[from].jumps.any(jump => can_follow(scene, jump, arrow))
+  spec jumps = scene.items[from].own_jumps + scene.items[from].jumps
+  claim (result.reason is :override) == jumps.any(jump => can_follow(scene, jump, arrow))
   claim if result.reason is :override {
-    scene.items[from].jumps.first_where(jump => can_follow(scene, jump, arrow))
+    jumps.first_where(jump => can_follow(scene, jump, arrow))
       == Jump { arrow, target: result.target }
   } else {
     result.target == neighbors.nearest(scene, scene.items[from], arrow)
   }
 
-  claim (result.reason is :position) == not scene.items[from].jumps.any(jump => jump.arrow == arrow)
+  claim (result.reason is :position) == not jumps.any(jump => jump.arrow == arrow)
 
   item = scene.items[from]
-  if item.jumps.first_where(jump => can_follow(scene, jump, arrow)) is some(followed) {
+  if jump_to_follow(scene, item, arrow) is some(followed) {
     return Move { target: followed.target, reason: :override }
   }
 
-  reason: Reason = if item.jumps.any(jump => jump.arrow == arrow) { :set_aside } else { :position }
+  has_jump = item.has_own_jump(arrow) or item.jumps.any(jump => jump.arrow == arrow)
+  reason: Reason = if has_jump { :set_aside } else { :position }
   Move { target: neighbors.nearest(scene, item, arrow), reason }
 }
 

@@ -1,7 +1,7 @@
 // Scenes and designs for the tests of several modules.
 import random { Rng }
 import ./app { App }
-import ./design { Control, Design, Name, Override, Selection, Situation }
+import ./design { Control, Design, Name, Override, OwnOverride, Selection, Situation }
 import ./geometry { Arrow, Rect, Screen }
 import ./model { Kiosk }
 import ./scene { Item }
@@ -43,6 +43,12 @@ pub fn sketched(sketch: Sketch) -> Design {
     disabled: random_selection(edit rng, names, groups),
   })
 
+  for edit situation in design.situations {
+    if rng.chance(0.6) {
+      situation.own_overrides = random_own_overrides(edit rng, names)
+    }
+  }
+
   design.check()
   design
 }
@@ -78,6 +84,21 @@ fn random_overrides(edit rng: Rng, others: [Name]) -> List<Override> {
       if rng.chance(share) { overrides.push(Override { arrow, to, mirrored_only }) }
     }
   }
+
+  rng.shuffle(edit overrides)
+  overrides
+}
+
+fn random_own_overrides(edit rng: Rng, names: [Name]) -> List<OwnOverride> {
+  var overrides = names.flat_map(
+    control => random_overrides(edit rng, names.filter(other => other != control))
+      .map(drawn => OwnOverride {
+        layout: if drawn.mirrored_only { :right_to_left } else { :left_to_right },
+        control,
+        arrow: drawn.arrow,
+        to: drawn.to,
+      })
+  )
 
   rng.shuffle(edit overrides)
   overrides

@@ -16,8 +16,11 @@ pub data Item {
   rect: Rect,
   group: Text? = none,
   state: State = :usable,
-  jumps: List<Jump> = [],  // If an arrow has several, the first that can be followed counts.
+  jumps: List<Jump> = [],      // If an arrow has several, the first that can be followed counts.
+  own_jumps: List<Jump> = [],  // The table's own, which come before those.
 }
+
+pub fn Item.has_own_jump(self, arrow: Arrow) -> Bool { @own_jumps.any(jump => jump.arrow == arrow) }
 
 // An item is known by its index in `items`.
 pub data Scene { items: List<Item>, layout: Layout = :left_to_right, chosen_start: Size? = none }

@@ -1,7 +1,7 @@
 // Works out what a customer is shown in one of a design's situations.
 part proofs/staging
 
-import ./design { Control, Design, Name, Override, Selection, Situation }
+import ./design { Control, Design, Name, Override, OwnOverride, Selection, Situation }
 import ./geometry { Arrow }
 import ./mirror
 import ./moves { Move }
@@ -84,6 +84,13 @@ fn overrides_in(design: Design, layout: Layout, control: Control) -> List<Overri
   }
 }
 
+// Returns the overrides that the control has in this table alone.
+fn own_overrides_in(situation: Situation, layout: Layout, control: Control) -> List<Override> {
+  situation.own_overrides
+    .filter(own => own.layout == layout and own.control == control.name)
+    .map(own => Override { arrow: own.arrow, to: own.to })
+}
+
 // Whether the jumps are these overrides, with an index in place of each name.
 spec fn are_jumps_for(design: Design, overrides: [Override], jumps: [Jump]) -> Bool {
   jumps.size == overrides.size and every at, override in overrides {
@@ -96,6 +103,15 @@ spec fn are_jumps_for(design: Design, overrides: [Override], jumps: [Jump]) -> B
   }
 }
 
+fn jumps_for(design: Design, overrides: [Override]) -> List<Jump> {
+  claim are_jumps_for(design, overrides, result)
+
+  overrides.map(override => Jump {
+    arrow: override.arrow,
+    target: override.to.map(name => index_of(design, name)),
+  })
+}
+
 fn item_for(design: Design, situation: Situation, layout: Layout, control: Control) -> Item {
   claim result.name == control.name and result.group == control.group
   claim (result.state is :usable) == not is_withdrawn(situation, control)
@@ -103,16 +119,15 @@ fn item_for(design: Design, situation: Situation, layout: Layout, control: Contr
   claim result.rect
     == if layout is :left_to_right { control.rect } else { mirror.rect(design, control) }
   claim are_jumps_for(design, overrides_in(design, layout, control), result.jumps)
+  claim are_jumps_for(design, own_overrides_in(situation, layout, control), result.own_jumps)
 
   Item {
     name: control.name,
     rect: if layout is :left_to_right { control.rect } else { mirror.rect(design, control) },
     group: control.group,
     state: state_of(situation, control),
-    jumps: overrides_in(design, layout, control).map(override => Jump {
-      arrow: override.arrow,
-      target: override.to.map(name => index_of(design, name)),
-    }),
+    jumps: jumps_for(design, overrides_in(design, layout, control)),
+    own_jumps: jumps_for(design, own_overrides_in(situation, layout, control)),
   }
 }
 
@@ -138,6 +153,14 @@ pub fn navigate(
 
   claim every index, control in design.controls {
     are_jumps_for(design, overrides_in(design, layout, control), result.scene.items[index].jumps)
+  }
+
+  claim every index, control in design.controls {
+    are_jumps_for(
+      design,
+      own_overrides_in(situation, layout, control),
+      result.scene.items[index].own_jumps,
+    )
   }
 
   // The highlight starts where the designer chose, unless that control is out of use.

@@ -77,6 +77,21 @@ test "an override for the mirrored version comes first there, and counts nowhere
   expect target(navigate(design, design.situations[0]), "20", :down) == "Cash"
 }
 
+test "a table's own override comes before every other, and isn't mirrored" {
+  var design = station()
+  design.controls[3].overrides.push(Override { arrow: :left, to: "Help", mirrored_only: true })
+  design.situations[0].own_overrides = [
+    OwnOverride { layout: :right_to_left, control: "20", arrow: :left, to: "Cancel" },
+    OwnOverride { layout: :left_to_right, control: "Help", arrow: :right },
+  ]
+
+  expect target(mirrored(design), "20", :left) == "Cancel"
+  expect target(mirrored(design), "Help", :left) == "Start pump"
+  expect target(navigate(design, design.situations[0]), "Help", :right) is none
+  expect target(navigate(design, design.situations[0]), "20", :left) == "10"
+  expect target(navigate(design, design.situations[1], :right_to_left), "20", :left) == "Help"
+}
+
 test "every situation agrees with the model, in both layouts" (sketch: Sketch) {
   for kiosk in model.kiosks(sketched(sketch)) {
     navigation = navigate(kiosk.design, kiosk.situation(), kiosk.layout)
@@ -96,11 +111,13 @@ test "every situation agrees with the model, in both layouts" (sketch: Sketch) {
 }
 
 test "the mirrored table is the exact mirror image, ties included" (sketch: Sketch) {
-  // These two features are there to make it differ.
+  // These three features are there to make it differ.
   var design = Design { ..sketched(sketch), unmirrored_groups: [] }
   for edit control in design.controls {
     control.overrides.retain(override => not override.mirrored_only)
   }
+
+  for edit situation in design.situations { situation.own_overrides.clear() }
 
   for situation in design.situations {
     (plain, flipped) = (navigate(design, situation), navigate(design, situation, :right_to_left))

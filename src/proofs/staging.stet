@@ -14,9 +14,48 @@ pub spec fn is_in_force(
     and (if override.to is some(name) { is_in_use(design, situation, name) } else { true })
 }
 
+pub spec fn is_own_in_force(
+  design: Design,
+  situation: Situation,
+  layout: Layout,
+  control: Control,
+  own: OwnOverride,
+  arrow: Arrow,
+) -> Bool {
+  own.layout == layout
+    and own.control == control.name
+    and own.arrow == arrow
+    and (if own.to is some(name) { is_in_use(design, situation, name) } else { true })
+}
+
+// One of the table's own overrides comes first, if it's in force. Otherwise it has no say.
+pub spec fn obeys_overrides(
+  design: Design,
+  situation: Situation,
+  layout: Layout,
+  control: Control,
+  arrow: Arrow,
+  move: Move,
+) -> Bool {
+  if every own in situation.own_overrides {
+    not is_own_in_force(design, situation, layout, control, own, arrow)
+  } {
+    return obeys_shared_overrides(design, situation, layout, control, arrow, move)
+  }
+
+  move.reason is :override and any own in situation.own_overrides {
+    is_own_in_force(design, situation, layout, control, own, arrow)
+      and (if own.to is some(name) {
+        move.target == design.find(name)
+      } else {
+        move.target is none
+      })
+  }
+}
+
 // A move follows an override exactly when one is in force, and one that was made for the mirrored
 // version comes first.
-pub spec fn obeys_overrides(
+pub spec fn obeys_shared_overrides(
   design: Design,
   situation: Situation,
   layout: Layout,
@@ -77,6 +116,12 @@ proof fn choice_obeys(
     design,
     overrides_in(design, scene.layout, design.controls[from]),
     scene.items[from].jumps,
+  )
+
+  require are_jumps_for(
+    design,
+    own_overrides_in(situation, scene.layout, design.controls[from]),
+    scene.items[from].own_jumps,
   )
 
   claim obeys_overrides(
