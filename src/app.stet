@@ -5,7 +5,7 @@ import ./edits { Handle }
 import ./findings { Finding }
 import ./geometry { Arrow }
 import ./links { Line }
-import ./menus { Menu }
+import ./menus { Menu, Scope }
 import ./preview { Preview }
 import ./questions { Question }
 import ./report { Row }
@@ -15,7 +15,7 @@ import ./scene { Layout }
 pub type Mode =
   | walking
   | placing(Handle, has_moved: Bool)
-  | awaiting_arrow  // to override
+  | awaiting_arrow(Scope)  // to override
   | asking(Question)
   | choosing(Menu)
   | reading(title: Text, rows: Frozen<List<Row>>)

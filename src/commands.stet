@@ -1,7 +1,9 @@
-// The edits that take one key. Most act on the selected control, in the situation that's shown.
+// The edits that take one key or one choice. Most act on the selected control, in the situation
+// that's shown.
 import ./app { App }
-import ./design { Control, Name, Selection, Situation }
+import ./design { Control, Name, OwnOverride, Selection, Situation }
 import ./edits
+import ./geometry { Arrow }
 
 // The two ways in which a situation takes controls out of use.
 pub table Withdrawal | group_key: Str {
@@ -50,6 +52,19 @@ pub fn remove_situation(edit app: App) {
 pub fn start_here(edit app: App) {
   name = selected_control(app).name
   change_situation(edit app, (edit situation) => situation.start = name)
+}
+
+pub fn set_own_override(edit app: App, arrow: Arrow, to: Name?) {
+  own = OwnOverride { layout: app.preview.layout, control: selected_control(app).name, arrow, to }
+  change_situation(edit app, (edit situation) => edits.set_own_override(edit situation, own))
+}
+
+pub fn clear_own_override(edit app: App, arrow: Arrow) {
+  (layout, name) = (app.preview.layout, selected_control(app).name)
+  change_situation(
+    edit app,
+    (edit situation) => edits.clear_own_override(edit situation, layout, name, arrow),
+  )
 }
 
 pub fn toggle_control(edit app: App, withdrawal: Withdrawal) {

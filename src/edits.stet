@@ -1,8 +1,9 @@
 // Changes to a design's controls. Each may leave the design invalid, so the caller makes it on a
 // copy, and checks that.
 import extra/tui
-import ./design { Control, Design, Name, Override }
+import ./design { Control, Design, Name, Override, OwnOverride, Situation }
 import ./geometry { Arrow, Rect, Screen, max_length, min_length }
+import ./scene { Layout }
 
 // The room that's left around a new control, for its links.
 const spare_columns = 4
@@ -95,6 +96,19 @@ pub fn clear_override(edit design: Design, index: Size, arrow: Arrow, mirrored_o
 pub fn set_override(edit design: Design, index: Size, take override: Override) {
   clear_override(edit design, index, override.arrow, override.mirrored_only)
   design.controls[index].overrides.push(override)
+}
+
+pub fn clear_own_override(edit situation: Situation, layout: Layout, control: Name, arrow: Arrow) {
+  situation.own_overrides.retain(own => not own.is_for(layout, control, arrow))
+}
+
+// One that's replaced keeps its place, so that making it again changes nothing.
+pub fn set_own_override(edit situation: Situation, take own: OwnOverride) {
+  edit listed = situation.own_overrides
+  match listed.find_where(other => other.is_for(own.layout, own.control, own.arrow)) {
+    some(at) => listed[at] = own
+    none => listed.push(own)
+  }
 }
 
 // Takes the name out of the list if it's there, and otherwise puts it in.

@@ -26,6 +26,7 @@ pub fn of(navigation: Navigation) -> List<Finding> {
       title: "Overrides set aside",
       entries: moves_where(navigation, (from, arrow) => is_set_aside(navigation, from, arrow)),
     },
+    Finding { title: "Only in this table", entries: own_overrides(scene) },
     Finding { title: "Hidden", entries: scene.names_in_state(:hidden) },
     Finding { title: "Disabled", entries: scene.names_in_state(:disabled) },
     Finding {
@@ -39,8 +40,21 @@ pub fn of(navigation: Navigation) -> List<Finding> {
 
 // Returns a move such as "↓ Cash", without the name of the control that it leaves.
 pub fn describe_move(navigation: Navigation, from: Size, arrow: Arrow) -> Text {
-  target = navigation.move(from, arrow).target else return "{arrow.symbol} (stays)"
-  "{arrow.symbol} {navigation.scene.items[target].name}"
+  describe(navigation.scene, arrow, navigation.move(from, arrow).target)
+}
+
+fn describe(scene: Scene, arrow: Arrow, target: Size?) -> Text {
+  index = target else return "{arrow.symbol} (stays)"
+  "{arrow.symbol} {scene.items[index].name}"
+}
+
+// Each is given as it was made, even where it has no effect for now.
+fn own_overrides(scene: Scene) -> List<Text> {
+  scene.items.flat_map(
+    item => item.own_jumps
+      .sorted_by(jump => Int(jump.arrow))
+      .map(jump => "{item.name} {describe(scene, jump.arrow, jump.target)}")
+  )
 }
 
 fn moves_where(navigation: Navigation, test: fn(Size, Arrow) -> Bool) -> List<Text> {

@@ -71,6 +71,12 @@ test "the lists agree with the model" (sketch: Sketch) {
       (name, arrow) => kiosk.is_set_aside(name, arrow) or kiosk.is_own_set_aside(name, arrow),
     )
 
+    expect (lists.get("Only in this table") else []) == kiosk.design.controls.flat_map(
+      control => Arrow.all
+        .filter_map(arrow => kiosk.own_override(control.name, arrow))
+        .map(own => "{own.control} {own.arrow.symbol} {own.to else "(stays)"}")
+    )
+
     chosen = kiosk.situation().start
     expect lists.get("Start replaced")
       == if chosen is some(name) and kiosk.start() is some(start) and start != name {

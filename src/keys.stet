@@ -5,7 +5,7 @@ import ./app { App }
 import ./commands
 import ./geometry { Arrow }
 import ./help
-import ./menus
+import ./menus { Scope }
 import ./questions
 import ./report
 
@@ -75,7 +75,8 @@ fn control_keys(edit app: App) {
   }
 
   if is_typed('x') or ui.is_pressed(:delete) { commands.remove_control(edit app) }
-  if is_typed('o') { app.mode = :awaiting_arrow }
+  if is_typed('o') { app.mode = :awaiting_arrow(:shared) }
+  if is_typed('O') { app.mode = :awaiting_arrow(:own) }
   if is_typed('g') { menus.open(edit app, :group) }
   if is_typed('k') { commands.toggle_group_order(edit app) }
   if is_typed('s') { commands.start_here(edit app) }
@@ -92,7 +93,7 @@ pub fn placing(edit app: App) {
   if ui.is_pressed(:escape) { app.cancel_placing() }
 }
 
-pub fn awaiting_arrow(edit app: App) {
-  if pressed_arrow() is some(arrow) { menus.open(edit app, :override(arrow)) }
+pub fn awaiting_arrow(edit app: App, scope: Scope) {
+  if pressed_arrow() is some(arrow) { menus.open(edit app, :override(arrow, scope)) }
   if ui.is_pressed(:escape) { app.mode = :walking }
 }

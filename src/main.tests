@@ -113,8 +113,8 @@ test "an edit is saved before the next key's work, which may be too slow for a s
 
 // Each of these leaves the program walking. A # stands for a name that's new.
 const steps: List<Text> = [
-  "a#\r\r", "r#\r", "x", "p\x1b[C\r", "z\x1b[B\x1b[B\r", "Z\x1b[C\r", "g#\r", "k",
-  "o\x1b[Dstay\r", "n#\r", "R#\r", "X", "h", "d", "H", "D", "s", "u", "U", "\t", "]", "m",
+  "a#\r\r", "r#\r", "x", "p\x1b[C\r", "z\x1b[B\x1b[B\r", "Z\x1b[C\r", "g#\r", "k", "o\x1b[Dstay\r",
+  "O\x1b[Astay\r", "n#\r", "R#\r", "X", "h", "d", "H", "D", "s", "u", "U", "\t", "]", "m",
 ]
 
 fn station_after(keys: Str) -> Design {

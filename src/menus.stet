@@ -1,17 +1,21 @@
 // The questions that the designer answers by choosing from a list, which narrows as she types.
 import unicode
 import ./app { App }
-import ./design { Name, Override }
+import ./commands
+import ./design { Design, Name, Override }
 import ./edits
 import ./geometry { Arrow }
 
-pub type Menu = find | group | override(Arrow)
+// Whether an override is shared by all situations, or is the shown table's own.
+pub type Scope = shared | own
+
+pub type Menu = find | group | override(Arrow, Scope)
 
 pub type Action =
   | select(Size)
   | set_group(Name?)
-  | set_override(Arrow, to: Name?)
-  | clear_override(Arrow)
+  | set_override(Arrow, Scope, to: Name?)
+  | clear_override(Arrow, Scope)
 
 pub data Entry { text: Text, action: Action }
 
@@ -19,11 +23,23 @@ pub fn title(app: App, menu: Menu) -> Text {
   match menu {
     :find => "Find a control"
     :group => "Choose a group, or name a new one"
-    :override(arrow) => {
-      scope = if app.is_mirrored() { ", when mirrored" } else { "" }
-      "Where {arrow.symbol} leads from {app.design().controls[app.selected_index()].name}{scope}"
+    :override(arrow, scope) => {
+      name = app.design().controls[app.selected_index()].name
+      "Where {arrow.symbol} leads from {name}{title_ending(scope, app.is_mirrored())}"
     }
   }
+}
+
+table title_ending(scope: Scope, is_mirrored: Bool) -> Str {
+  :shared | false => ""
+  :shared | true  => ", when mirrored"
+  :own    | _     => ", only in this table"
+}
+
+table no_override(scope: Scope, is_mirrored: Bool) -> Str {
+  :shared | false => "(no override)"
+  :shared | true  => "(no override for the mirrored version)"
+  :own    | _     => "(no override for this table)"
 }
 
 pub fn open(edit app: App, menu: Menu) {
@@ -60,20 +76,19 @@ fn all_entries(app: App, menu: Menu) -> List<Entry> {
     })
     :group => app.design().groups().map(name => Entry { text: name, action: :set_group(name) })
       + [Entry { text: "(no group)", action: :set_group(none) }]
-    :override(arrow) => override_entries(app, arrow)
+    :override(arrow, scope) => override_entries(app, arrow, scope)
   }
 }
 
-fn override_entries(app: App, arrow: Arrow) -> List<Entry> {
-  usual = if app.is_mirrored() { "(no override for the mirrored version)" } else { "(no override)" }
+fn override_entries(app: App, arrow: Arrow, scope: Scope) -> List<Entry> {
   var found: List<Entry> = [
-    Entry { text: usual, action: :clear_override(arrow) },
-    Entry { text: "(stay here)", action: :set_override(arrow, to: none) },
+    Entry { text: no_override(scope, app.is_mirrored()), action: :clear_override(arrow, scope) },
+    Entry { text: "(stay here)", action: :set_override(arrow, scope, to: none) },
   ]
 
   for index, control in app.design().controls {
     if index == app.selected { continue }
-    found.push(Entry { text: control.name, action: :set_override(arrow, to: control.name) })
+    found.push(Entry { text: control.name, action: :set_override(arrow, scope, to: control.name) })
   }
 
   found
@@ -85,11 +100,22 @@ pub fn choose(edit app: App, action: Action) {
   match action {
     :select(index) => app.select(index)
     :set_group(group) => app.change((edit design) => edits.set_group(edit design, selected, group))
-    :set_override(arrow, to) => app.change((edit design) => {
+    :set_override(arrow, :own, to) => commands.set_own_override(edit app, arrow, to)
+    :clear_override(arrow, :own) => commands.clear_own_override(edit app, arrow)
+    :set_override(arrow, :shared, to) => change_shared(edit app, arrow, (edit design) => {
       edits.set_override(edit design, selected, Override { arrow, to, mirrored_only })
     })
-    :clear_override(arrow) => app.change((edit design) => {
+    :clear_override(arrow, :shared) => change_shared(edit app, arrow, (edit design) => {
       edits.clear_override(edit design, selected, arrow, mirrored_only)
     })
   }
+}
+
+// The change may have no effect on what's shown, so the designer is told why.
+fn change_shared(edit app: App, arrow: Arrow, apply: fn(edit Design)) {
+  if app.preview.navigation.scene.items[app.selected_index()].has_own_jump(arrow) {
+    app.notice = "The table's own override still comes first. O changes it, or takes it off."
+  }
+
+  app.change(apply)
 }

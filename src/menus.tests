@@ -16,6 +16,9 @@ test "a name that's typed in full is what Enter chooses, in every menu" (choices
     app.typed = name
     expect entries(app, :find)[0].action == :select(index)
     expect entries(app, :group)[0].action == :set_group(Name(name))
-    expect entries(app, :override(:up))[0].action == :set_override(:up, to: Name(name))
+    for scope in Scope.all {
+      expect entries(app, :override(:up, scope))[0].action
+        == :set_override(:up, scope, to: Name(name))
+    }
   }
 }

@@ -26,7 +26,7 @@ pub fn show(edit app: App) {
   match mode {
     :walking => keys.walking(edit app)
     :placing(_, _) => keys.placing(edit app)
-    :awaiting_arrow => keys.awaiting_arrow(edit app)
+    :awaiting_arrow(scope) => keys.awaiting_arrow(edit app, scope)
     :asking(question) => dialogs.ask(edit app, question)
     :choosing(menu) => dialogs.choose(edit app, menu)
     :reading(_, _) => {}
@@ -56,7 +56,9 @@ fn hints(app: App) -> (Text, Text) {
       "{handle.title} with the arrows",
       "Shift-arrow {keys.long_step} cells  Enter done  Esc put back",
     )
-    :awaiting_arrow => ("Press the arrow that you want to override", "Esc cancel")
+    :awaiting_arrow(:shared) => ("Press the arrow that you want to override", "Esc cancel")
+    :awaiting_arrow(:own) =>
+      ("Press the arrow that you want to override in this table", "Esc cancel")
     :asking(_) | :choosing(_) | :reading(_, _) => ("", "")
   }
 }

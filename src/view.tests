@@ -3,7 +3,7 @@ import ./design { Control, Design, Override }
 import ./geometry { Arrow, Rect, Screen }
 import ./help
 import ./model { Kiosk }
-import ./samples { Sketch, sketched, station }
+import ./samples { Sketch, Visit, sketched, station }
 
 const up = "\x1b[A"
 const down = "\x1b[B"
@@ -49,7 +49,7 @@ test "Home goes back to the start" {
 
 test "Esc leaves an override half made without changing anything" {
   var desk = Desk(station())
-  desk.press(each("o", "o{left}rec"))
+  desk.press(each("o", "o{left}rec", "O", "O{left}rec"))
   desk.press(escape)
   expect desk.app.mode is :walking and desk.app.design() == station()
 }
@@ -311,6 +311,69 @@ test "an override that's made in the mirrored version applies only there" {
   expect desk.app.design() == station()
 }
 
+test "O overrides an arrow in one table, and gives way while its target is hidden" {
+  var desk = Desk(station())
+  panel = desk.panel("/20\rO{down}Card\r")
+  expect panel.has("↓ Card * one-way")
+    and panel.has("Only in this table: 1")
+    and panel.has("20 ↓ Card")
+  expect desk.panel("m").has("↓ Cash * one-way")
+  expect desk.panel("m]").has("↓ Cash * one-way")
+
+  hidden = desk.panel("[/Card\rh/20\r")
+  expect hidden.has("↓ Cash * one-way")
+  expect hidden.join("|")
+    .contains("Overrides set aside: 1|20 ↓ Cash|Only in this table: 1|20 ↓ Card")
+  expect desk.panel("/Card\rh/20\r") == panel
+  expect desk.press("c").contains("Only in this table:")
+}
+
+test "o says that the table's own override still comes first, on just that arrow of that table" {
+  var desk = Desk(station())
+  expect not desk.press("O{down}Help\r").contains("still comes first")
+  expect desk.press("o{down}Card\r").contains("own override still comes first")
+  expect desk.panel("").has("↓ Help * one-way") and desk.panel("]").has("↓ Card * one-way")
+  expect desk.press("[o{down}\r").contains("own override still comes first")
+  for keys in ["o{up}stay\r", "mo{down}stay\r", "m]o{down}stay\r"] {
+    expect not desk.press(keys).contains("still comes first")
+  }
+}
+
+test "a table's own override is replaced, undone and taken off, and making it again is no edit" {
+  var desk = Desk(station())
+  expect desk.panel("O{down}Help\rO{up}stay\rO{down}Help\rO{down}Card\r").has("↓ Card * one-way")
+  expect history(desk.app).1 == 3 and desk.panel("u").has("↓ Help * one-way")
+  desk.press("O{down}\rO{up}\r")
+  expect desk.app.design() == station()
+}
+
+// Returns all that the model knows of the moves in each table but the one that's shown.
+fn other_tables(app: App) -> List<(Text?, Bool, Bool)> {
+  model.kiosks(app.design())
+    .filter(
+      kiosk => (kiosk.situation_index, kiosk.layout)
+        != (app.preview.situation_index, app.preview.layout)
+    )
+    .flat_map(
+      kiosk => kiosk.names().flat_map(
+        name => Arrow.all.map(
+          arrow => (
+            kiosk.target(name, arrow),
+            kiosk.is_overridden(name, arrow),
+            kiosk.own_override(name, arrow) is none,
+          )
+        )
+      )
+    )
+}
+
+test "O changes no table but the one that's shown" (visit: Visit, arrow: Arrow, row: u8) {
+  var desk = Desk { app: visit.open().1, session: ui.Session.new((80, 24)) }
+  before = other_tables(desk.app)
+  desk.press("O{[up, down, left, right][Int(arrow)]}{down.repeat(row % 6)}\r")
+  expect desk.app.mode is :walking and other_tables(desk.app) == before
+}
+
 test "? lists the keys, and each line fits in 80 columns" {
   var desk = Desk(station())
   expect desk.press("").contains("? keys  q quit")
@@ -401,7 +464,7 @@ test "whatever Esc cancels leaves the design, undo and redo as they were" (
   arrows: List<Arrow>,
 ) {
   set_time_limit(120s)
-  begun = each("p", "z", "Z", "a", "r", "n", "R", "g", "/", "o")
+  begun = each("p", "z", "Z", "a", "r", "n", "R", "g", "/", "o", "O")
   var desk = Desk(sketched(sketch))
   desk.press("aOne\r\raTwo\r\ru")
   before = history(desk.app)
