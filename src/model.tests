@@ -117,19 +117,25 @@ pub fn Kiosk.target(self, from: Str, arrow: Arrow) -> Text? {
   }
 
   ahead.min_by(other => {
-    (back, _, other_low, other_high) = turned(@rect(other), arrow)
+    (_, _, other_low, other_high) = turned(@rect(other), arrow)
     is_in_line = other_low < high and low < other_high
-    aside = if is_in_line {
-      0
-    } else if other_low >= high {
-      other_low - high
-    } else {
-      low - other_high
-    }
-
     off_center = (low + high - other_low - other_high).abs()
-    (not is_in_line, back - front + 2 * aside, off_center, @reading_order(other))
+    (not is_in_line, @length(from, arrow, other), off_center, @reading_order(other))
   })
+}
+
+fn Kiosk.length(self, from: Str, arrow: Arrow, to: Str) -> Int {
+  (_, front, low, high) = turned(@rect(from), arrow)
+  (back, _, other_low, other_high) = turned(@rect(to), arrow)
+  aside = if other_low >= high {
+    other_low - high
+  } else if other_high <= low {
+    low - other_high
+  } else {
+    0
+  }
+
+  back - front + 2 * aside
 }
 
 // Returns a box's back, front and two sides, as if the arrow pointed right. A row is two units.
@@ -173,24 +179,100 @@ pub fn Kiosk.unreachable(self) -> List<Text> {
   @names().filter(name => not distances.has(name))
 }
 
+// Where each arrow leads from each usable control.
+type Moves = Map<Text, List<Text?>>
+
+fn Kiosk.moves(self) -> Moves {
+  Map.of(@names(), name => (name, Arrow.all.map(arrow => @target(name, arrow))))
+}
+
 // Returns the controls that can be reached, but from which no presses lead back to the start.
 pub fn Kiosk.dead_ends(self) -> List<Text> {
   start = @start() else return []
-  next = Map.of(@names(), name => (name, Arrow.all.filter_map(arrow => @target(name, arrow))))
-  reached = spread(next, start)
-  @names().filter(name => reached.has(name) and not spread(next, name).has(start))
+  standing(@moves(), start).dead_ends
+}
+
+pub fn Kiosk.sound(self) -> List<Text> {
+  start = @start() else return []
+  standing(@moves(), start).sound
+}
+
+data Standing { reached: List<Text>, dead_ends: List<Text>, sound: List<Text> }
+
+fn standing(moves: Moves, start: Str) -> Standing {
+  seen = spread(moves, start)
+  reached = moves.keys().filter(name => seen.has(name))
+  dead_ends = reached.filter(name => not spread(moves, name).has(start))
+  Standing { reached, dead_ends, sound: reached.filter(name => not dead_ends.has(name)) }
 }
 
 // Returns the control, and all those that some presses lead to from it.
-fn spread(next: Map<Text, List<Text>>, from: Str) -> Set<Text> {
+fn spread(moves: Moves, from: Str) -> Set<Text> {
   var seen = Set<Text>(), waiting: List<Text> = [from]
   while waiting.pop() is some(name) {
-    if seen.add(name) {
-      waiting.extend(next.get(name) else panic("{name} isn't usable"))
-    }
+    if seen.add(name) { waiting.append(row_of(moves, name).filter_map(to => to)) }
   }
 
   seen
+}
+
+fn row_of(moves: Moves, name: Str) -> edit List<Text?> {
+  moves.get(name) else panic("{name} isn't usable")
+}
+
+pub fn Kiosk.with_own(self, own: OwnOverride) -> Kiosk {
+  var kiosk = copy self
+  kiosk.design.situations[@situation_index].own_overrides.push(own)
+  kiosk
+}
+
+// Returns the override that a repair adds next, by trying every arrow with every target.
+pub fn Kiosk.best_mend(self) -> OwnOverride? {
+  start = try @start()
+  moves = @moves()
+  before = standing(moves, start)
+  if before.sound == @names() { return none }
+  var qualified = List<(Text, Arrow, Text, Int)>()
+  for from in @names() {
+    for arrow in Arrow.all {
+      if @is_overridden(from, arrow) or @own_override(from, arrow) is not none { continue }
+      for to in @names() {
+        if turned(@rect(to), arrow).0 < turned(@rect(from), arrow).1 { continue }
+        var changed = copy moves
+        row_of(edit changed, from)[Int(arrow)] = to
+        if is_gain(before, standing(changed, start)) {
+          qualified.push((from, arrow, to, one_way_count(changed)))
+        }
+      }
+    }
+  }
+
+  (from, arrow, to, _) = try qualified.min_by(
+    ((from, arrow, to, one_way)) => (
+      @length(from, arrow, to),
+      one_way,
+      (@reading_order(from), @reading_order(to)),
+      arrow is :left | :right,
+    )
+  )
+
+  OwnOverride { layout: @layout, control: from, arrow, to }
+}
+
+fn is_gain(before: Standing, after: Standing) -> Bool {
+  after.sound.any(name => not before.sound.has(name))
+    and before.sound.all(name => after.sound.has(name))
+    and before.reached.all(name => after.reached.has(name))
+    and after.dead_ends.all(name => before.dead_ends.has(name))
+}
+
+fn one_way_count(moves: Moves) -> Int {
+  moves.keys().sum(
+    from => Arrow.all.count(
+      arrow => row_of(moves, from)[Int(arrow)] is some(to)
+        and row_of(moves, to)[Int(opposite(arrow))] != from
+    )
+  )
 }
 
 fn Kiosk.cells(self, name: Str) -> Set<(Int, Int)> {

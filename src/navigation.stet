@@ -2,7 +2,7 @@
 import ./geometry { Arrow }
 import ./moves { Move, Moves }
 import ./reach { leads_to, walk }
-import ./scene { Scene }
+import ./scene { Jump, Scene }
 
 // `rows` has the moves from each item, and `paths` the fewest presses that reach it from the start.
 // `leads_back` says whether any presses lead from it to the start.
@@ -38,6 +38,26 @@ pub fn Navigation.new(take scene: Scene) -> Navigation {
   claim result.scene == scene
 
   rows = List.filled_by(scene.items.size, from => moves.choose_all(scene, from))
+  explore(scene, rows)
+}
+
+// Returns the table as it would be with one more override of its own. That's much quicker than
+// making it afresh, since only one item's moves can change.
+pub fn Navigation.with_own_jump(self, from: Size, jump: Jump) -> Navigation {
+  require from < @scene.items.size
+
+  var scene = @scene, rows = @rows
+  scene.items[from].own_jumps.push(jump)
+  rows[from] = moves.choose_all(scene, from)
+  explore(scene, rows)
+}
+
+fn explore(take scene: Scene, take rows: List<Moves>) -> Navigation {
+  proved require rows.size == scene.items.size
+  proved require every from in 0..rows.size { rows[from] == moves.choose_all(scene, from) }
+
+  claim result.scene == scene
+
   start = scene.start()
   (paths, leads_back) = if start is some(first) {
     (reach.paths_from(rows, first), reach.leading_to(rows, first))
@@ -106,6 +126,14 @@ pub fn Navigation.unreachable(self) -> List<Size> {
   }
 
   @scene.usable().filter(index => @is_unreachable(index))
+}
+
+// Whether any presses lead from this item to the start, even if none lead to it.
+pub fn Navigation.has_way_back(self, index: Size) -> Bool { @leads_back[index] }
+
+// Whether the item can be reached, and isn't a dead end.
+pub fn Navigation.is_sound(self, index: Size) -> Bool {
+  @scene.is_usable(index) and not @is_unreachable(index) and not @is_dead_end(index)
 }
 
 pub fn Navigation.is_dead_end(self, index: Size) -> Bool {

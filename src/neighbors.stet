@@ -49,6 +49,9 @@ fn cost(from: Item, arrow: Arrow, to: Item) -> Cost {
   }
 }
 
+// How long a move is, as it counts in picking a neighbor.
+pub fn distance(from: Item, arrow: Arrow, to: Item) -> Int { cost(from, arrow, to).distance }
+
 // Returns the box's span in the arrow's direction, and its span across it.
 fn spans(rect: Rect, arrow: Arrow) -> (Span, Span) {
   if arrow.is_vertical() {

@@ -1,0 +1,90 @@
+// Chooses the next override to add to a table that has a fault.
+import ./geometry { Arrow }
+import ./navigation { Navigation }
+import ./neighbors
+import ./scene { Jump }
+
+pub data Mend { from: Size, arrow: Arrow, to: Size }
+
+pub fn Mend.jump(self) -> Jump { Jump { arrow: @arrow, target: @to } }
+
+// Returns the best of the overrides that qualify, if any does.
+pub fn best(navigation: Navigation) -> Mend? {
+  // Trying a mend is slow, so the longer ones are only tried if all the shorter ones fail.
+  by_length = candidates(navigation).sorted_by(mend => length(navigation, mend))
+  for equals in by_length.chunks_by(mend => length(navigation, mend)) {
+    if best_of(navigation, equals) is some(chosen) { return chosen }
+  }
+
+  none
+}
+
+// A control can only become sound if the new move is on a round trip from the start, and one of its
+// ends isn't on such a trip already. So the other moves are left out.
+fn candidates(navigation: Navigation) -> List<Mend> {
+  scene = navigation.scene
+  targets = scene.usable().filter(to => navigation.has_way_back(to))
+  var found = List<Mend>()
+  for from in scene.usable() {
+    if navigation.is_unreachable(from) { continue }
+    for arrow in Arrow.all {
+      if not is_free(navigation, from, arrow) { continue }
+      for to in targets {
+        if navigation.is_sound(from) and navigation.is_sound(to) { continue }
+        if neighbors.is_candidate(scene, scene.items[from], arrow, to) {
+          found.push(Mend { from, arrow, to })
+        }
+      }
+    }
+  }
+
+  found
+}
+
+fn is_free(navigation: Navigation, from: Size, arrow: Arrow) -> Bool {
+  navigation.move(from, arrow).reason is not :override
+    and not navigation.scene.items[from].has_own_jump(arrow)
+}
+
+fn length(navigation: Navigation, mend: Mend) -> Int {
+  items = navigation.scene.items
+  neighbors.distance(items[mend.from], mend.arrow, items[mend.to])
+}
+
+// Chooses among mends of one length.
+fn best_of(navigation: Navigation, mends: [Mend]) -> Mend? {
+  var qualified = List<(Mend, Int)>()
+  for mend in mends {
+    after = navigation.with_own_jump(mend.from, mend.jump())
+    if is_improvement(navigation, after) { qualified.push((mend, one_way_count(after))) }
+  }
+
+  scene = navigation.scene
+  (chosen, _) = try qualified.min_by(
+    ((mend, one_way)) => (
+      one_way,
+      scene.layout.reading_order(scene.items[mend.from]),
+      scene.layout.reading_order(scene.items[mend.to]),
+      not mend.arrow.is_vertical(),
+    )
+  )
+
+  chosen
+}
+
+// If no control is cut off or becomes a dead end, then the sound ones stay sound.
+fn is_improvement(before: Navigation, after: Navigation) -> Bool {
+  var is_better = false
+  for index in 0..before.scene.items.size {
+    if after.is_unreachable(index) and not before.is_unreachable(index) { return false }
+    if after.is_dead_end(index) and not before.is_dead_end(index) { return false }
+    if after.is_sound(index) and not before.is_sound(index) { is_better = true }
+  }
+
+  is_better
+}
+
+fn one_way_count(navigation: Navigation) -> Int {
+  navigation.scene.usable()
+    .sum(from => Arrow.all.count(arrow => navigation.is_one_way(from, arrow)))
+}
