@@ -4,6 +4,8 @@ import ./app { App }
 import ./design { Control, Name, OwnOverride, Selection, Situation }
 import ./edits
 import ./geometry { Arrow }
+import ./repair { Outcome, TableId }
+import ./report
 
 // The two ways in which a situation takes controls out of use.
 pub table Withdrawal | group_key: Str {
@@ -95,4 +97,22 @@ pub fn toggle_group_order(edit app: App) {
   app.change((edit design) => edits.toggle(edit design.unmirrored_groups, group))
   outcome = if app.design().unmirrored_groups.has(group) { "keeps its order" } else { "is flipped" }
   app.notice = "{group} {outcome} in the mirrored version."
+}
+
+pub fn repair_shown(edit app: App) {
+  repair_tables(edit app, [
+    TableId { situation_index: app.preview.situation_index, layout: app.preview.layout },
+  ])
+}
+
+pub fn repair_all(edit app: App) { repair_tables(edit app, repair.all_tables(app.design())) }
+
+fn repair_tables(edit app: App, tables: [TableId]) {
+  var outcomes = List<Outcome>()
+  if not app.change((edit design) => outcomes = repair.repair(edit design, tables)) { return }
+  if outcomes.is_empty() {
+    app.notice = "Nothing to repair."
+  } else {
+    app.mode = :reading("Repair", Frozen.of(report.repair_rows(outcomes)))
+  }
 }

@@ -25,6 +25,7 @@ const page = """
       s          start the highlight on this control here
 
     The design
+      f F        repair this table, or every table, with overrides of its own
       u U        undo, redo
       e          export the navigation tables
       q          quit; every change is saved as you go

@@ -53,6 +53,8 @@ pub fn walking(edit app: App) {
 fn design_keys(edit app: App) {
   if is_typed('a') { questions.ask(edit app, :new_control) }
   if is_typed('Z') { app.start_placing(:screen) }
+  if is_typed('f') { commands.repair_shown(edit app) }
+  if is_typed('F') { commands.repair_all(edit app) }
   if is_typed('u') { app.undo() }
   if is_typed('U') { app.redo() }
 }

@@ -139,6 +139,20 @@ test "whatever edits came before a key, they're in the file once it's been handl
   })
 }
 
+test "a repair is saved, and is there the next time" with scenarios {
+  scenarios.run(main, autostart: false, () => {
+    write_file("kiosk.json", station_json)
+    first = start()
+    press(first, "F", "Diesel ↓ Receipt")
+    press(first, "q", "All can be reached")
+    expect finish(first, "uUq") == (0, "")
+
+    second = start()
+    press(second, "c", "Check")
+    expect screen(second).count("✓") == 8
+  })
+}
+
 test "looking at a design doesn't rewrite its file" with scenarios {
   scenarios.run(main, autostart: false, () => {
     write_file("kiosk.json", `{ }`)

@@ -31,7 +31,7 @@ pub data Outcome {
 pub fn repair(edit design: Design, tables: [TableId]) -> List<Outcome> {
   var outcomes = List<Outcome>()
   for table in tables {
-    var situation = design.situations[table.situation_index]
+    var situation = copy design.situations[table.situation_index]
     if repair_table(design, edit situation, table.layout) is some(outcome) {
       outcomes.push(outcome)
     }

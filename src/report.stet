@@ -1,7 +1,8 @@
-// The check of a whole design: every finding of every situation, in both layouts.
+// The pages about a design's tables: the check of all their findings, and what a repair did.
 import ./design { Design }
-import ./findings
+import ./findings { Finding }
 import ./navigation { Navigation }
+import ./repair { Outcome, max_usable }
 import ./scene { Layout }
 import ./staging
 
@@ -32,11 +33,7 @@ pub fn rows(design: Design) -> List<Row> {
         details.append([Row { text: "" }, Row { text: title, tone: :heading }])
       }
 
-      for finding in found {
-        tone: Tone = if finding.is_fault { :fault } else { :plain }
-        details.push(Row { text: "  {finding.title}:", tone })
-        details.append(finding.entries.map(entry => Row { text: "    {entry}", tone }))
-      }
+      for finding in found { details.append(finding_rows(finding)) }
     }
   }
 
@@ -53,4 +50,32 @@ fn count_faults(navigation: Navigation) -> List<Text> {
   }
 
   phrases
+}
+
+fn finding_rows(finding: Finding) -> List<Row> {
+  if finding.entries.is_empty() { return [] }
+  tone: Tone = if finding.is_fault { :fault } else { :plain }
+  [Row { text: "  {finding.title}:", tone }]
+    + finding.entries.map(entry => Row { text: "    {entry}", tone })
+}
+
+pub fn repair_rows(outcomes: [Outcome]) -> List<Row> {
+  var page = List<Row>()
+  for outcome in outcomes {
+    if not page.is_empty() { page.push(Row { text: "" }) }
+    page.push(Row { text: "{outcome.situation}, {outcome.layout.title}", tone: :heading })
+    if outcome.is_too_large {
+      page.push(Row { text: "  Left alone, because it has over {max_usable} usable controls." })
+    }
+
+    added = outcome.added.map(own => "{own.control} {own.arrow.symbol} {own.to else "(stays)"}")
+    page.append(finding_rows(Finding { title: "Added", entries: added }))
+    page.append(finding_rows(Finding {
+      title: "Not repaired",
+      entries: outcome.not_repaired,
+      is_fault: true,
+    }))
+  }
+
+  page
 }

@@ -1,5 +1,7 @@
 // A Session runs the view with no terminal.
+import json
 import ./design { Control, Design, Override }
+import ./export
 import ./geometry { Arrow, Rect, Screen }
 import ./help
 import ./model { Kiosk }
@@ -372,6 +374,137 @@ test "O changes no table but the one that's shown" (visit: Visit, arrow: Arrow, 
   before = other_tables(desk.app)
   desk.press("O{[up, down, left, right][Int(arrow)]}{down.repeat(row % 6)}\r")
   expect desk.app.mode is :walking and other_tables(desk.app) == before
+}
+
+// Returns the rows of the page that these keys open, and closes it.
+fn Desk.page(edit self, keys: Str) -> ignorable List<Text> {
+  @press(keys)
+  :reading(_, page) = copy @app.mode else panic("{keys} opened no page")
+  @press(escape)
+  page.value.map(row => Text(row.text.trim()))
+}
+
+// Returns one value from each exported table, as JSON.
+fn Desk.exported(self, read_value: fn(json.Node) -> json.Node) -> List<Text> {
+  document = json.parse(export.to_json(@app.design()))
+  List.filled_by(
+    2 * @app.design().situations.size,
+    at => read_value(document.at("tables").item(at)).json(),
+  )
+}
+
+fn Desk.dead_ends(self) -> List<Text> { @exported(table => table.at("dead_ends")) }
+
+fn Desk.diesel_down(self) -> List<Text> { @exported(table => table.at("moves").item(1).at("down")) }
+
+const normal = "Normal, left to right"
+
+test "f repairs the table that's shown, and no other" {
+  var desk = Desk(station())
+  expect desk.page("f") == [normal, "Added:", "Diesel ↓ Receipt"]
+  expect desk.panel("").has("All can be reached") and desk.panel("").has("One-way moves: 5")
+  expect desk.diesel_down() == [`"Receipt"`] + List<Text>.filled(7, `"Help"`)
+  expect desk.exported(table => table.at("unreachable"))[0] == "[]" and desk.dead_ends()[0] == "[]"
+  expect desk.press("f").contains("Nothing to repair.") and desk.app.mode is :walking
+}
+
+test "F repairs every table, as one edit" {
+  var desk = Desk(station())
+  expect desk.page("F").join("|")
+    == [normal, "Normal, right to left", "Night, left to right", "Night, right to left"]
+      .map(title => "{title}|Added:|Diesel ↓ Receipt")
+      .join("||")
+  expect desk.app.design().situations.map(situation => situation.own_overrides.size) == [2, 0, 2, 0]
+  expect desk.page("c").count(row => row.starts_with("✓")) == 8
+  expect desk.page("uc").count(row => row.starts_with("✗")) == 4 and desk.app.design() == station()
+  expect desk.page("Uc").count(row => row.starts_with("✓")) == 8
+}
+
+test "a repair leaves a move that was overridden" {
+  var desk = Desk(station())
+  expect desk.page("/Diesel\ro{down}Help\rf") == [normal, "Added:", "Help ↑ Receipt"]
+  expect desk.panel("").has("↓ Help * one-way")
+}
+
+test "a dead end that can't be repaired is listed, and the repair is no edit" {
+  var desk = Desk(station())
+  expect desk.press("]/Cancel\rO{up}stay\rO{left}stay\r").contains("═#")
+  expect desk.page("c")[2..4] == [
+    "✗ Out of paper, left to right: 1 dead end",
+    "✓ Out of paper, right to left: all can be reached",
+  ]
+  expect desk.dead_ends()[2] == `["Cancel"]`
+  expect desk.page("f") == ["Out of paper, left to right", "Not repaired:", "Cancel"]
+  expect desk.panel("u").join("|").contains("Only in this table: 1|Cancel ↑ (stays)")
+}
+
+test "a repair that adds nothing keeps what can be redone" {
+  var desk = Desk(station())
+  desk.press(each("]", "]/Cancel\rO{up}stay\rO{left}stay\r"))
+  desk.press("xu")
+  before = history(desk.app)
+  desk.press("f")
+  expect history(desk.app) == before
+}
+
+test "a table with both kinds of fault is repaired in two steps" {
+  var desk = Desk(station())
+  desk.press("/Cancel\rO{left}stay\r/Cash\rO{up}stay\rO{left}stay\r")
+  expect desk.page("c")[0] == "✗ {normal}: 1 can't be reached, 2 dead ends"
+  expect desk.dead_ends()[0] == `["Cash","Cancel"]`
+  expect desk.page("f") == [normal, "Added:", "Diesel ↓ Receipt", "Cash ↓ Start pump"]
+  expect desk.page("c")[0] == "✓ {normal}: all can be reached"
+}
+
+test "a repair follows a rename, is copied by n, and goes with its target" {
+  var desk = Desk(station())
+  desk.page("f")
+  desk.press("/Receipt\rr{"\x7f".repeat(7)}Ticket\rnBusy\r")
+  expect desk.diesel_down()[..4] == [`"Ticket"`, `"Help"`, `"Ticket"`, `"Help"`]
+  desk.press("/Diesel\rO{down}\r")
+  expect desk.diesel_down()[..4] == [`"Ticket"`, `"Help"`, `"Help"`, `"Help"`]
+  expect not desk.page("/Ticket\rxc").has("Only in this table:")
+  expect Design.from_json(desk.app.design().to_json()) == desk.app.design()
+}
+
+test "a start that nothing leads back to makes every other control a dead end" {
+  var desk = Desk(station())
+  panel = desk.panel("/Receipt\rs")
+  expect panel.has("Dead ends: 10") and not panel.has("All can be reached")
+  expect desk.page("c")[0] == "✗ {normal}: 10 dead ends"
+  expect desk.page("f") == [normal, "Added:", "Diesel ↓ Receipt"]
+  expect desk.dead_ends()[0] == "[]"
+}
+
+test "the page says why a large table is left alone" {
+  var controls = List.filled_by(101, at => Control {
+    name: "k{at}",
+    rect: Rect { column: at * 4, row: 0, width: 3, height: 3 },
+  })
+
+  controls[100].overrides = [Override { arrow: :left }]
+  var desk = Desk(Design { screen: Screen { width: 500, height: 3 }, controls })
+  expect desk.page("f")
+    == [normal, "Left alone, because it has over 100 usable controls.", "Not repaired:", "k100"]
+}
+
+test "there's nothing to repair where no control is usable" {
+  var desk = Desk(Design {})
+  expect desk.press(each("f", "F")).contains("Nothing to repair.")
+}
+
+test "a repair's page opens at its top, wherever the last one was scrolled to" {
+  var desk = Desk(station(), (80, 10))
+  expect not desk.press("F{page_down}").contains(normal)
+  desk.press(escape)
+  expect desk.press("uF").contains(normal)
+}
+
+test "f changes no table but the one that's shown" (visit: Visit) {
+  var desk = Desk { app: visit.open().1, session: ui.Session.new((80, 24)) }
+  before = other_tables(desk.app)
+  desk.press("f")
+  expect other_tables(desk.app) == before
 }
 
 test "? lists the keys, and each line fits in 80 columns" {
