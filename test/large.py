@@ -3,17 +3,11 @@
 
 The exported tables are then checked against the design. An argument sets the number of controls.
 """
-import fcntl
 import json
-import os
-import pty
 import random
-import select
-import struct
-import subprocess
 import sys
-import termios
-import time
+
+from on_terminal import Run
 
 ARROWS = ["up", "down", "left", "right"]
 count = int(sys.argv[1]) if len(sys.argv) > 1 else 1000
@@ -43,38 +37,13 @@ with open("large.json", "w") as file:
     design = {"screen": {"width": 500, "height": 500}, "controls": [control(name) for name in names]}
     json.dump({**design, "situations": list(situations.values())}, file)
 
-keyboard, terminal = pty.openpty()
-fcntl.ioctl(terminal, termios.TIOCSWINSZ, struct.pack("4H", 50, 160, 0, 0))
-program = subprocess.Popen([os.environ["PROGRAM"], "large.json"], stdin=terminal, stdout=terminal)
-os.close(terminal)
-
-
-def press(keys, expected):
-    began, shown = time.monotonic(), b""
-    # Only what changes is sent, so Ctrl-L asks for the whole screen. Even then spaces may be
-    # skipped, so `expected` is one word.
-    os.write(keyboard, keys.encode() + b"\x0c")
-    while expected.encode() not in shown:
-        if not select.select([keyboard], [], [], 60)[0]:
-            program.kill()
-            sys.exit(f"{keys!r} didn't show {expected!r}")
-        shown += os.read(keyboard, 65536)
-    print(f"{keys!r}: {time.monotonic() - began:.2f} s")
-
-
-select.select([keyboard], [], [], 60)  # Keys are lost until it has taken over the terminal.
-press("", "Situation")
-press("\x1b[B" * 10 + "o", "Press")
-press("\x1b[Astay\raExtra\r", "Move")
-press("\rmc", "Storm")
-press("qe", "Exported")
-os.write(keyboard, b"q")
-try:
-    while os.read(keyboard, 65536):
-        pass
-except OSError:
-    pass  # On Linux, this is how a read says that the program has closed the terminal.
-assert program.wait() == 0
+run = Run("large.json")
+run.press("\x1b[B" * 10 + "o", "Press")
+run.press("\x1b[Astay\raExtra\r", "Move")
+run.press("\rF", "Repair")
+run.press("qmc", "Storm")
+run.press("qe", "Exported")
+run.quit()
 
 with open("large.json") as file:
     assert json.load(file)["controls"][-1]["name"] == "Extra"
