@@ -1,7 +1,7 @@
 // Decides where an arrow moves the highlight, from the overrides and the positions.
 import ./geometry { Arrow }
 import ./neighbors
-import ./scene { Item, Jump, Scene }
+import ./scene { Item, Jump, Scene, differ_in_jumps }
 
 // `set_aside` is a move by position, in place of an override whose target is hidden or disabled.
 pub type Reason = position | override | set_aside
@@ -70,4 +70,15 @@ pub fn choose_all(scene: Scene, from: Size) -> Moves {
     left: choose(scene, from, :left),
     right: choose(scene, from, :right),
   }
+}
+
+// A move is the same in two scenes, unless they have different jumps of their own for it.
+pub proof fn is_left_alone(first: Scene, second: Scene, from: Size, arrow: Arrow) {
+  require differ_in_jumps(first, second) and from < first.items.size
+
+  claim if first.items[from].own_jumps == second.items[from].own_jumps {
+    choose(first, from, arrow) == choose(second, from, arrow)
+  }
+
+  neighbors.jumps_are_ignored(first, second, from, arrow)
 }

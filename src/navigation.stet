@@ -49,6 +49,13 @@ pub fn Navigation.with_own_jump(self, from: Size, jump: Jump) -> Navigation {
   var scene = @scene, rows = @rows
   scene.items[from].own_jumps.push(jump)
   rows[from] = moves.choose_all(scene, from)
+  prove every other in 0..rows.size { rows[other] == moves.choose_all(scene, other) } by {
+    moves.is_left_alone(@scene, scene, other, :up)
+    moves.is_left_alone(@scene, scene, other, :down)
+    moves.is_left_alone(@scene, scene, other, :left)
+    moves.is_left_alone(@scene, scene, other, :right)
+  }
+
   explore(scene, rows)
 }
 
@@ -147,7 +154,9 @@ pub fn Navigation.dead_ends(self) -> List<Size> {
   claim if @start is some(start) {
     every index in 0..@scene.items.size {
       if @scene.is_usable(index) {
-        result.has(index) == (leads_to(@rows, start, index) and not leads_to(@rows, index, start))
+        result.has(index)
+          == ((any presses: List<Arrow> { walk(@rows, start, presses) == index })
+            and not leads_to(@rows, index, start))
       }
     }
   }

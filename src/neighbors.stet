@@ -1,6 +1,6 @@
 // Picks a control's neighbors by position.
 import ./geometry { Arrow, Rect }
-import ./scene { Item, Layout, Scene, are_alike, has_alike, is_read_before }
+import ./scene { Item, Layout, Scene, are_alike, differ_in_jumps, has_alike, is_read_before }
 
 // A terminal's cell is about twice as tall as it's wide, so a row is as far as two columns.
 const row_height = 2
@@ -89,6 +89,15 @@ pub fn nearest(scene: Scene, from: Item, arrow: Arrow) -> Size? {
     }
   }
 
+  // Only controls with one name and one place could still tie, and then the first is chosen.
+  claim if result is some(chosen) {
+    every index in 0..chosen {
+      if is_candidate(scene, from, arrow, index) {
+        is_better(scene.layout, from, arrow, scene.items[chosen], scene.items[index])
+      }
+    }
+  }
+
   var best: Size? = none
   for index, item in scene.items {
     if not is_candidate(scene, from, arrow, index) { continue }
@@ -111,4 +120,11 @@ pub proof fn order_is_ignored(first: Scene, second: Scene, from: Item, same: Ite
       and nearest(second, same, arrow) is some(other) {
     first.items[one].name == second.items[other].name
   }
+}
+
+// No override has a say in the neighbor that's picked by position.
+pub proof fn jumps_are_ignored(first: Scene, second: Scene, from: Size, arrow: Arrow) {
+  require differ_in_jumps(first, second) and from < first.items.size
+
+  claim nearest(first, first.items[from], arrow) == nearest(second, second.items[from], arrow)
 }

@@ -84,8 +84,11 @@ proof fn no_way_out(rows: [Moves], paths: [List<Arrow>?], start: Int, presses: [
   if presses.size > 0 { no_way_out(rows, paths, start, presses[..presses.size - 1]) }
 }
 
+// Unlike a list in the code, this may have any length, so one more press can always go before it.
+pub spec data Presses { arrows: List<Arrow> }
+
 pub spec fn leads_to(rows: [Moves], from: Int, to: Int) -> Bool {
-  any presses: List<Arrow> { walk(rows, from, presses) == to }
+  any presses: Presses { walk(rows, from, presses.arrows) == to }
 }
 
 // Returns, for each row, whether any presses lead from there to `start`.
@@ -98,19 +101,78 @@ pub fn leading_to(rows: [Moves], start: Size) -> List<Bool> {
 
   var found = List.filled(rows.size, false), has_grown = true
   found[start] = true
+  prove walk(rows, start, Presses { arrows: [] }.arrows) == start
   while has_grown {
+    invariant found.size == rows.size and found[start]
+    invariant every from in 0..rows.size {
+      if found[from] { leads_to(rows, from, start) }
+    }
+
+    invariant has_grown or every from in 0..rows.size { is_settled(rows, found, from) }
+
     has_grown = false
     for from in 0..rows.size {
-      if not found[from] and has_move_into(rows[from], found) {
+      invariant found.size == rows.size and found[start]
+      invariant every other in 0..rows.size {
+        if found[other] { leads_to(rows, other, start) }
+      }
+
+      invariant has_grown or every earlier in 0..from { is_settled(rows, found, earlier) }
+
+      if not found[from] and arrow_into(rows[from], found) is some(arrow) {
+        proof leads_on(rows, from, arrow, start)
         found[from] = true
         has_grown = true
       }
     }
   }
 
+  prove every from in 0..rows.size {
+    every presses: Presses { found[from] or walk(rows, from, presses.arrows) != start }
+  } by {
+    no_way_in(rows, found, from, presses.arrows)
+  }
+
   found
 }
 
-fn has_move_into(moves: Moves, found: [Bool]) -> Bool {
-  Arrow.all.any(arrow => moves.get(arrow).target is some(target) and found[target])
+fn arrow_into(moves: Moves, found: [Bool]) -> Arrow? {
+  Arrow.all.first_where(arrow => moves.get(arrow).target is some(target) and found[target])
+}
+
+// Whether the row is found, or else has no move to one that is.
+spec fn is_settled(rows: [Moves], found: [Bool], from: Int) -> Bool {
+  found[from] or every arrow: Arrow {
+    if rows[from].get(arrow).target is some(target) { target < found.size and not found[target] }
+  }
+}
+
+// Once every row is settled, no presses lead from one that isn't found to one that is.
+proof fn no_way_in(rows: [Moves], found: [Bool], from: Int, presses: [Arrow]) {
+  require found.size == rows.size and 0 <= from < rows.size
+  require every other in 0..rows.size { is_settled(rows, found, other) }
+
+  claim found[from]
+    or (0 <= walk(rows, from, presses) < rows.size and not found[walk(rows, from, presses)])
+
+  if presses.size > 0 { no_way_in(rows, found, from, presses[..presses.size - 1]) }
+}
+
+// A row leads wherever one of its targets does.
+proof fn leads_on(rows: [Moves], from: Int, arrow: Arrow, to: Int) {
+  spec next = walk(rows, from, [arrow])
+  claim if leads_to(rows, next, to) { leads_to(rows, from, to) }
+
+  prove every presses: Presses {
+    walk(rows, from, Presses { arrows: [arrow] + presses.arrows }.arrows)
+      == walk(rows, next, presses.arrows)
+  } by {
+    walks_join(rows, from, [arrow], presses.arrows)
+  }
+}
+
+proof fn walks_join(rows: [Moves], from: Int, first: [Arrow], second: [Arrow]) {
+  claim walk(rows, from, first + second) == walk(rows, walk(rows, from, first), second)
+
+  if second.size > 0 { walks_join(rows, from, first, second[..second.size - 1]) }
 }

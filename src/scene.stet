@@ -98,6 +98,19 @@ pub spec fn are_alike(first: Scene, second: Scene) -> Bool {
     and (every item in second.items { has_alike(first.items, item) })
 }
 
+// Whether the scenes are the same, apart from their own jumps.
+pub spec fn differ_in_jumps(first: Scene, second: Scene) -> Bool {
+  first.layout == second.layout
+    and first.items.size == second.items.size
+    and every index, item in first.items {
+      item.name == second.items[index].name
+        and item.rect == second.items[index].rect
+        and item.group == second.items[index].group
+        and item.state == second.items[index].state
+        and item.jumps == second.items[index].jumps
+    }
+}
+
 // **Ties.** The start that stands in for a missing or unusable one doesn't depend on the order in
 // which the controls are listed.
 pub proof fn start_ignores_order(first: Scene, second: Scene) {
