@@ -4,8 +4,10 @@ import ./app { App }
 import ./design { Control, Name, OwnOverride, Selection, Situation }
 import ./edits
 import ./geometry { Arrow }
+import ./preview { Preview }
 import ./repair { Outcome, TableId }
 import ./report
+import ./staging
 
 // The two ways in which a situation takes controls out of use.
 pub table Withdrawal | group_key: Str {
@@ -56,12 +58,23 @@ pub fn start_here(edit app: App) {
   change_situation(edit app, (edit situation) => situation.start = name)
 }
 
+// **Other tables.** O and f change no table but the one that's shown.
+pub spec fn changes_only_shown(before: Preview, after: Preview) -> Bool {
+  staging.changes_only(
+    before.design.value, after.design.value, before.situation_index, before.layout,
+  )
+}
+
 pub fn set_own_override(edit app: App, arrow: Arrow, to: Name?) {
+  claim changes_only_shown(old app.preview, app.preview)
+
   own = OwnOverride { layout: app.preview.layout, control: selected_control(app).name, arrow, to }
   change_situation(edit app, (edit situation) => edits.set_own_override(edit situation, own))
 }
 
 pub fn clear_own_override(edit app: App, arrow: Arrow) {
+  claim changes_only_shown(old app.preview, app.preview)
+
   (layout, name) = (app.preview.layout, selected_control(app).name)
   change_situation(
     edit app,
@@ -100,6 +113,8 @@ pub fn toggle_group_order(edit app: App) {
 }
 
 pub fn repair_shown(edit app: App) {
+  claim changes_only_shown(old app.preview, app.preview)
+
   repair_tables(edit app, [
     TableId { situation_index: app.preview.situation_index, layout: app.preview.layout },
   ])

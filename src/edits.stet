@@ -4,6 +4,7 @@ import extra/tui
 import ./design { Control, Design, Name, Override, OwnOverride, Situation }
 import ./geometry { Arrow, Rect, Screen, max_length, min_length }
 import ./scene { Layout }
+import ./staging
 
 // The room that's left around a new control, for its links.
 const spare_columns = 4
@@ -99,11 +100,16 @@ pub fn set_override(edit design: Design, index: Size, take override: Override) {
 }
 
 pub fn clear_own_override(edit situation: Situation, layout: Layout, control: Name, arrow: Arrow) {
-  situation.own_overrides.retain(own => not own.is_for(layout, control, arrow))
+  claim staging.keeps_other_layout(old situation, situation, layout)
+
+  at = situation.own_overrides.find_where(own => own.is_for(layout, control, arrow)) else return
+  _ = situation.own_overrides.remove(at)
 }
 
 // One that's replaced keeps its place, so that making it again changes nothing.
 pub fn set_own_override(edit situation: Situation, take own: OwnOverride) {
+  claim staging.keeps_other_layout(old situation, situation, (old own).layout)
+
   edit listed = situation.own_overrides
   match listed.find_where(other => other.is_for(own.layout, own.control, own.arrow)) {
     some(at) => listed[at] = own

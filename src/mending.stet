@@ -1,15 +1,58 @@
 // Chooses the next override to add to a table that has a fault.
 import ./geometry { Arrow }
-import ./navigation { Navigation }
+import ./moves
+import ./navigation { Navigation, faults_follow_scene }
 import ./neighbors
-import ./scene { Jump }
+import ./scene { Jump, adds_own_jump }
 
 pub data Mend { from: Size, arrow: Arrow, to: Size }
 
 pub fn Mend.jump(self) -> Jump { Jump { arrow: @arrow, target: @to } }
 
+// **Repairs.** No control is cut off or made a dead end, and no move that was overridden changes.
+pub spec fn is_no_worse(before: Navigation, after: Navigation) -> Bool {
+  after.scene.items.size == before.scene.items.size
+    and has_no_new_fault(before, after)
+    and every from in 0..before.scene.items.size {
+      every arrow: Arrow {
+        if is_overridden(before, from, arrow) {
+          is_overridden(after, from, arrow) and after.move(from, arrow) == before.move(from, arrow)
+        }
+      }
+    }
+}
+
+pub spec fn has_no_new_fault(before: Navigation, after: Navigation) -> Bool {
+  every index in 0..before.scene.items.size {
+    (before.is_unreachable(index) or not after.is_unreachable(index))
+      and (before.is_dead_end(index) or not after.is_dead_end(index))
+  }
+}
+
+// One of the table's own overrides counts even while it's set aside.
+pub spec fn is_overridden(navigation: Navigation, from: Size, arrow: Arrow) -> Bool {
+  navigation.move(from, arrow).reason is :override
+    or any jump in navigation.scene.items[from].own_jumps { jump.arrow == arrow }
+}
+
+pub spec fn is_allowed(navigation: Navigation, mend: Mend) -> Bool {
+  navigation.scene.is_usable(mend.from)
+    and navigation.scene.is_usable(mend.to)
+    and not is_overridden(navigation, mend.from, mend.arrow)
+}
+
+pub spec fn is_safe(navigation: Navigation, mend: Mend) -> Bool {
+  is_allowed(navigation, mend) and every after: Navigation {
+    if adds_own_jump(navigation.scene, after.scene, mend.from, mend.jump()) {
+      is_no_worse(navigation, after)
+    }
+  }
+}
+
 // Returns the best of the overrides that qualify, if any does.
 pub fn best(navigation: Navigation) -> Mend? {
+  claim if result is some(mend) { is_safe(navigation, mend) }
+
   // Trying a mend is slow, so the longer ones are only tried if all the shorter ones fail.
   by_length = candidates(navigation).sorted_by(mend => length(navigation, mend))
   for equals in by_length.chunks_by(mend => length(navigation, mend)) {
@@ -22,6 +65,8 @@ pub fn best(navigation: Navigation) -> Mend? {
 // A control can only become sound if the new move is on a round trip from the start, and one of its
 // ends isn't on such a trip already. So the other moves are left out.
 fn candidates(navigation: Navigation) -> List<Mend> {
+  claim every mend in result { is_allowed(navigation, mend) }
+
   scene = navigation.scene
   targets = scene.usable().filter(to => navigation.has_way_back(to))
   var found = List<Mend>()
@@ -53,10 +98,18 @@ fn length(navigation: Navigation, mend: Mend) -> Int {
 
 // Chooses among mends of one length.
 fn best_of(navigation: Navigation, mends: [Mend]) -> Mend? {
+  proved require every mend in mends { is_allowed(navigation, mend) }
+
+  claim if result is some(mend) { is_safe(navigation, mend) }
+
   var qualified = List<(Mend, Int)>()
   for mend in mends {
+    invariant every pair in qualified { is_safe(navigation, pair.0) }
+
     after = navigation.with_own_jump(mend.from, mend.jump())
-    if is_improvement(navigation, after) { qualified.push((mend, one_way_count(after))) }
+    if not is_improvement(navigation, after) { continue }
+    proof one_trial_is_enough(navigation, after, mend)
+    qualified.push((mend, one_way_count(after)))
   }
 
   scene = navigation.scene
@@ -74,6 +127,8 @@ fn best_of(navigation: Navigation, mends: [Mend]) -> Mend? {
 
 // If no control is cut off or becomes a dead end, then the sound ones stay sound.
 fn is_improvement(before: Navigation, after: Navigation) -> Bool {
+  claim if result { has_no_new_fault(before, after) }
+
   var is_better = false
   for index in 0..before.scene.items.size {
     if after.is_unreachable(index) and not before.is_unreachable(index) { return false }
@@ -87,4 +142,36 @@ fn is_improvement(before: Navigation, after: Navigation) -> Bool {
 fn one_way_count(navigation: Navigation) -> Int {
   navigation.scene.usable()
     .sum(from => Arrow.all.count(arrow => navigation.is_one_way(from, arrow)))
+}
+
+proof fn keeps_overridden_moves(before: Navigation, after: Navigation, mend: Mend) {
+  require is_allowed(before, mend)
+    and adds_own_jump(before.scene, after.scene, mend.from, mend.jump())
+
+  claim every from in 0..before.scene.items.size {
+    every arrow: Arrow {
+      if is_overridden(before, from, arrow) {
+        is_overridden(after, from, arrow) and after.move(from, arrow) == before.move(from, arrow)
+      }
+    }
+  } by {
+    moves.others_are_kept(before.scene, after.scene, mend.from, mend.jump(), from, arrow)
+  }
+}
+
+proof fn one_trial_is_enough(before: Navigation, tried: Navigation, mend: Mend) {
+  require is_allowed(before, mend) and has_no_new_fault(before, tried)
+  require adds_own_jump(before.scene, tried.scene, mend.from, mend.jump())
+
+  claim is_safe(before, mend)
+
+  prove every after: Navigation {
+    if adds_own_jump(before.scene, after.scene, mend.from, mend.jump()) {
+      is_no_worse(before, after)
+    }
+  } by {
+    prove after.scene.items == tried.scene.items
+    faults_follow_scene(tried, after)
+    keeps_overridden_moves(before, after, mend)
+  }
 }

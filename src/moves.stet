@@ -1,7 +1,7 @@
 // Decides where an arrow moves the highlight, from the overrides and the positions.
 import ./geometry { Arrow }
 import ./neighbors
-import ./scene { Item, Jump, Scene, differ_in_jumps }
+import ./scene { Item, Jump, Scene, adds_own_jump }
 
 // `set_aside` is a move by position, in place of an override whose target is hidden or disabled.
 pub type Reason = position | override | set_aside
@@ -72,13 +72,20 @@ pub fn choose_all(scene: Scene, from: Size) -> Moves {
   }
 }
 
-// A move is the same in two scenes, unless they have different jumps of their own for it.
-pub proof fn is_left_alone(first: Scene, second: Scene, from: Size, arrow: Arrow) {
-  require differ_in_jumps(first, second) and from < first.items.size
+// A new jump changes no move but the one that it's for.
+pub proof fn others_are_kept(
+  before: Scene,
+  after: Scene,
+  owner: Size,
+  jump: Jump,
+  from: Size,
+  arrow: Arrow,
+) {
+  require adds_own_jump(before, after, owner, jump) and from < before.items.size
 
-  claim if first.items[from].own_jumps == second.items[from].own_jumps {
-    choose(first, from, arrow) == choose(second, from, arrow)
+  claim if from != owner or arrow != jump.arrow {
+    choose(after, from, arrow) == choose(before, from, arrow)
   }
 
-  neighbors.jumps_are_ignored(first, second, from, arrow)
+  neighbors.jumps_are_ignored(before, after, from, arrow)
 }

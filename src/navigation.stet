@@ -2,7 +2,7 @@
 import ./geometry { Arrow }
 import ./moves { Move, Moves }
 import ./reach { leads_to, walk }
-import ./scene { Jump, Scene }
+import ./scene { Jump, Scene, adds_own_jump }
 
 // `rows` has the moves from each item, and `paths` the fewest presses that reach it from the start.
 // `leads_back` says whether any presses lead from it to the start.
@@ -46,14 +46,15 @@ pub fn Navigation.new(take scene: Scene) -> Navigation {
 pub fn Navigation.with_own_jump(self, from: Size, jump: Jump) -> Navigation {
   require from < @scene.items.size
 
+  claim adds_own_jump(@scene, result.scene, from, jump)
+
   var scene = @scene, rows = @rows
   scene.items[from].own_jumps.push(jump)
   rows[from] = moves.choose_all(scene, from)
-  prove every other in 0..rows.size { rows[other] == moves.choose_all(scene, other) } by {
-    moves.is_left_alone(@scene, scene, other, :up)
-    moves.is_left_alone(@scene, scene, other, :down)
-    moves.is_left_alone(@scene, scene, other, :left)
-    moves.is_left_alone(@scene, scene, other, :right)
+  prove every other in 0..rows.size {
+    every arrow: Arrow { rows[other].get(arrow) == moves.choose(scene, other, arrow) }
+  } by {
+    moves.others_are_kept(@scene, scene, from, jump, other, arrow)
   }
 
   explore(scene, rows)
@@ -122,6 +123,8 @@ pub fn Navigation.is_unreachable(self, index: Size) -> Bool {
 
 // Returns the usable items that no presses lead to from the start.
 pub fn Navigation.unreachable(self) -> List<Size> {
+  claim every index in 0..@scene.items.size { result.has(index) == @is_unreachable(index) }
+
   // **The list.** It has every control that can't be reached, and none that can.
   claim every index in result { @scene.is_usable(index) }
   claim if @start is some(start) {
@@ -149,6 +152,8 @@ pub fn Navigation.is_dead_end(self, index: Size) -> Bool {
 
 // Returns the items that can be reached from the start, but from which no presses lead back to it.
 pub fn Navigation.dead_ends(self) -> List<Size> {
+  claim every index in 0..@scene.items.size { result.has(index) == @is_dead_end(index) }
+
   // **The dead ends.** Every one is listed, and nothing else is.
   claim every index in result { @scene.is_usable(index) }
   claim if @start is some(start) {
@@ -162,4 +167,16 @@ pub fn Navigation.dead_ends(self) -> List<Size> {
   }
 
   @scene.usable().filter(index => @is_dead_end(index))
+}
+
+// A table's faults follow from its scene, however the table was made.
+pub proof fn faults_follow_scene(first: Navigation, second: Navigation) {
+  require first.scene == second.scene
+
+  claim every index in 0..first.scene.items.size {
+    first.is_unreachable(index) == second.is_unreachable(index)
+      and first.is_dead_end(index) == second.is_dead_end(index)
+  }
+
+  prove first.rows == second.rows
 }

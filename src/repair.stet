@@ -29,32 +29,81 @@ pub data Outcome {
 
 // Returns an outcome for each of these tables that had a fault.
 pub fn repair(edit design: Design, tables: [TableId]) -> List<Outcome> {
+  // **Other tables.** They're left as they were.
+  claim every at in 0..design.situations.size {
+    every layout: Layout {
+      tables.has(TableId { situation_index: at, layout })
+        or staging.keeps_table(old design, design, at, layout)
+    }
+  }
+
   var outcomes = List<Outcome>()
   for table in tables {
-    var situation = copy design.situations[table.situation_index]
-    if repair_table(design, edit situation, table.layout) is some(outcome) {
+    if repair_table(edit design, table.situation_index, table.layout) is some(outcome) {
       outcomes.push(outcome)
     }
-
-    design.situations[table.situation_index] = situation
   }
 
   outcomes
 }
 
-fn repair_table(design: Design, edit situation: Situation, layout: Layout) -> Outcome? {
+fn repair_table(edit design: Design, at: Size, layout: Layout) -> Outcome? {
+  require at < design.situations.size
+
+  claim staging.changes_only(old design, design, at, layout)
+
+  // **Repairs.** The table is no worse than it was.
+  claim if staging.has_distinct_names(old design)
+      and staging.navigate(old design, (old design).situations[at], layout) returns before
+      and staging.navigate(design, design.situations[at], layout) returns after {
+    mending.is_no_worse(before, after)
+  }
+
+  var situation = copy design.situations[at]
+  outcome = add_mends(design, edit situation, layout)
+  design.situations[at] = situation
+  proof staging.table_is_unchanged(
+    old design,
+    design.situations[at],
+    design,
+    design.situations[at],
+    layout,
+  )
+  outcome
+}
+
+fn add_mends(design: Design, edit situation: Situation, layout: Layout) -> Outcome? {
+  claim staging.keeps_other_layout(old situation, situation, layout)
+
+  claim if staging.has_distinct_names(design) {
+    mending.is_no_worse(
+      staging.navigate(design, old situation, layout),
+      staging.navigate(design, situation, layout),
+    )
+  }
+
   var navigation = staging.navigate(design, situation, layout)
+  spec first = navigation
   usable = navigation.scene.usable()
   if usable.all(index => navigation.is_sound(index)) { return none }
 
   is_too_large = usable.size > max_usable
   var added = List<OwnOverride>()
   while not is_too_large and mending.best(navigation) is some(mend) {
+    invariant navigation == staging.navigate(design, situation, layout)
+    invariant staging.keeps_other_layout(old situation, situation, layout)
+
+    invariant if staging.has_distinct_names(design) { mending.is_no_worse(first, navigation) }
+
     (from, to) = (design.controls[mend.from], design.controls[mend.to])
     own = OwnOverride { layout, control: from.name, arrow: mend.arrow, to: to.name }
+    spec (earlier, before, pushed) = (situation, navigation, own)
     added.push(own)
     situation.own_overrides.push(own)
     navigation = staging.navigate(design, situation, layout)
+    prove if staging.has_distinct_names(design) { mending.is_no_worse(before, navigation) } by {
+      staging.own_override_is_added(design, earlier, situation, pushed, mend.from, mend.to)
+    }
   }
 
   not_repaired = usable

@@ -111,6 +111,16 @@ pub spec fn differ_in_jumps(first: Scene, second: Scene) -> Bool {
     }
 }
 
+// Whether `after` is `before`, with one more jump of its own on that item.
+pub spec fn adds_own_jump(before: Scene, after: Scene, from: Int, jump: Jump) -> Bool {
+  differ_in_jumps(before, after)
+    and after.chosen_start == before.chosen_start
+    and every index, item in before.items {
+      after.items[index].own_jumps
+        == if index == from { item.own_jumps + [jump] } else { item.own_jumps }
+    }
+}
+
 // **Ties.** The start that stands in for a missing or unusable one doesn't depend on the order in
 // which the controls are listed.
 pub proof fn start_ignores_order(first: Scene, second: Scene) {

@@ -1,12 +1,12 @@
 // Works out what a customer is shown in one of a design's situations.
-part proofs/staging
+part proofs/staging, proofs/own_overrides
 
 import ./design { Control, Design, Name, Override, OwnOverride, Selection, Situation }
 import ./geometry { Arrow }
 import ./mirror
 import ./moves { Move }
 import ./navigation { Navigation }
-import ./scene { Item, Jump, Layout, Scene, State, are_alike, has_alike }
+import ./scene { Item, Jump, Layout, Scene, State, adds_own_jump, are_alike, has_alike }
 
 // Whether the selection has the control, by its own name or by its group's.
 pub spec fn is_listed(selection: Selection, control: Control) -> Bool {
@@ -87,7 +87,8 @@ fn overrides_in(design: Design, layout: Layout, control: Control) -> List<Overri
 // Returns the overrides that the control has in this table alone.
 fn own_overrides_in(situation: Situation, layout: Layout, control: Control) -> List<Override> {
   situation.own_overrides
-    .filter(own => own.layout == layout and own.control == control.name)
+    .filter(own => own.layout == layout)
+    .filter(own => own.control == control.name)
     .map(own => Override { arrow: own.arrow, to: own.to })
 }
 
@@ -145,6 +146,7 @@ pub fn navigate(
       and (result.scene.items[index].state is :hidden) == is_listed(situation.hidden, control)
   }
 
+  claim result == Navigation(result.scene)
   claim result.scene.layout == layout
   claim every index, control in design.controls {
     result.scene.items[index].rect
