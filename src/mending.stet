@@ -1,4 +1,6 @@
 // Chooses the next override to add to a table that has a fault.
+part proofs/mending
+
 import ./geometry { Arrow }
 import ./moves
 import ./navigation { Navigation, faults_follow_scene }
@@ -41,6 +43,7 @@ pub spec fn is_allowed(navigation: Navigation, mend: Mend) -> Bool {
     and not is_overridden(navigation, mend.from, mend.arrow)
 }
 
+// Whether the table is no worse with the mend, however it's then worked out.
 pub spec fn is_safe(navigation: Navigation, mend: Mend) -> Bool {
   is_allowed(navigation, mend) and every after: Navigation {
     if adds_own_jump(navigation.scene, after.scene, mend.from, mend.jump()) {
@@ -142,36 +145,4 @@ fn is_improvement(before: Navigation, after: Navigation) -> Bool {
 fn one_way_count(navigation: Navigation) -> Int {
   navigation.scene.usable()
     .sum(from => Arrow.all.count(arrow => navigation.is_one_way(from, arrow)))
-}
-
-proof fn keeps_overridden_moves(before: Navigation, after: Navigation, mend: Mend) {
-  require is_allowed(before, mend)
-    and adds_own_jump(before.scene, after.scene, mend.from, mend.jump())
-
-  claim every from in 0..before.scene.items.size {
-    every arrow: Arrow {
-      if is_overridden(before, from, arrow) {
-        is_overridden(after, from, arrow) and after.move(from, arrow) == before.move(from, arrow)
-      }
-    }
-  } by {
-    moves.others_are_kept(before.scene, after.scene, mend.from, mend.jump(), from, arrow)
-  }
-}
-
-proof fn one_trial_is_enough(before: Navigation, tried: Navigation, mend: Mend) {
-  require is_allowed(before, mend) and has_no_new_fault(before, tried)
-  require adds_own_jump(before.scene, tried.scene, mend.from, mend.jump())
-
-  claim is_safe(before, mend)
-
-  prove every after: Navigation {
-    if adds_own_jump(before.scene, after.scene, mend.from, mend.jump()) {
-      is_no_worse(before, after)
-    }
-  } by {
-    prove after.scene.items == tried.scene.items
-    faults_follow_scene(tried, after)
-    keeps_overridden_moves(before, after, mend)
-  }
 }

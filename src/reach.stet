@@ -101,7 +101,6 @@ pub fn leading_to(rows: [Moves], start: Size) -> List<Bool> {
 
   var found = List.filled(rows.size, false), has_grown = true
   found[start] = true
-  prove walk(rows, start, Presses { arrows: [] }.arrows) == start
   while has_grown {
     invariant found.size == rows.size and found[start]
     invariant every from in 0..rows.size {
@@ -112,7 +111,6 @@ pub fn leading_to(rows: [Moves], start: Size) -> List<Bool> {
 
     has_grown = false
     for from in 0..rows.size {
-      invariant found.size == rows.size and found[start]
       invariant every other in 0..rows.size {
         if found[other] { leads_to(rows, other, start) }
       }

@@ -62,13 +62,6 @@ fn repair_table(edit design: Design, at: Size, layout: Layout) -> Outcome? {
   var situation = copy design.situations[at]
   outcome = add_mends(design, edit situation, layout)
   design.situations[at] = situation
-  proof staging.table_is_unchanged(
-    old design,
-    design.situations[at],
-    design,
-    design.situations[at],
-    layout,
-  )
   outcome
 }
 
@@ -91,8 +84,8 @@ fn add_mends(design: Design, edit situation: Situation, layout: Layout) -> Outco
   var added = List<OwnOverride>()
   while not is_too_large and mending.best(navigation) is some(mend) {
     invariant navigation == staging.navigate(design, situation, layout)
-    invariant staging.keeps_other_layout(old situation, situation, layout)
 
+    // No step makes the table worse, so no series of them does.
     invariant if staging.has_distinct_names(design) { mending.is_no_worse(first, navigation) }
 
     (from, to) = (design.controls[mend.from], design.controls[mend.to])

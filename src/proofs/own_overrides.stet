@@ -58,14 +58,11 @@ pub proof fn table_is_unchanged(
     spec before_items = navigate(first, one, layout).scene.items
     spec after_items = navigate(second, other, layout).scene.items
     prove every index, control in first.controls { after_items[index] == before_items[index] } by {
-      prove mirror.block(first, control) == mirror.block(second, control)
       prove overrides_in(first, layout, control) == overrides_in(second, layout, control)
       prove own_overrides_in(one, layout, control) == own_overrides_in(other, layout, control)
       prove after_items[index].jumps == before_items[index].jumps
       prove after_items[index].own_jumps == before_items[index].own_jumps
     }
-
-    prove navigate(first, one, layout).scene == navigate(second, other, layout).scene
   }
 }
 

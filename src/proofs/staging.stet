@@ -132,6 +132,12 @@ proof fn choice_obeys(
     arrow,
     moves.choose(scene, from, arrow),
   )
+
+  // One of the table's own jumps can be followed exactly when one of its own overrides is in force.
+  prove scene.items[from].own_jumps.any(jump => moves.can_follow(scene, jump, arrow))
+    == any own in situation.own_overrides {
+      is_own_in_force(design, situation, scene.layout, design.controls[from], own, arrow)
+    }
 }
 
 pub spec fn is_reordering(first: Design, second: Design) -> Bool {
@@ -158,6 +164,8 @@ pub proof fn reordering_changes_nothing(
   } by {
     spec one_scene = navigate(first, situation, layout).scene
     spec other_scene = navigate(second, situation, layout).scene
+
+    // Each control of the first design is in the second's scene.
     prove every index in 0..first.controls.size {
       has_alike(other_scene.items, one_scene.items[index])
     } by {

@@ -1,0 +1,33 @@
+// Proves that a mend is safe if trying it shows no new fault.
+part of mending
+
+proof fn keeps_overridden_moves(before: Navigation, after: Navigation, mend: Mend) {
+  require is_allowed(before, mend)
+    and adds_own_jump(before.scene, after.scene, mend.from, mend.jump())
+
+  claim every from in 0..before.scene.items.size {
+    every arrow: Arrow {
+      if is_overridden(before, from, arrow) {
+        is_overridden(after, from, arrow) and after.move(from, arrow) == before.move(from, arrow)
+      }
+    }
+  } by {
+    moves.others_are_kept(before.scene, after.scene, mend.from, mend.jump(), from, arrow)
+  }
+}
+
+proof fn one_trial_is_enough(before: Navigation, tried: Navigation, mend: Mend) {
+  require is_allowed(before, mend) and has_no_new_fault(before, tried)
+  require adds_own_jump(before.scene, tried.scene, mend.from, mend.jump())
+
+  claim is_safe(before, mend)
+
+  prove every after: Navigation {
+    if adds_own_jump(before.scene, after.scene, mend.from, mend.jump()) {
+      is_no_worse(before, after)
+    }
+  } by {
+    faults_follow_scene(tried, after)
+    keeps_overridden_moves(before, after, mend)
+  }
+}
