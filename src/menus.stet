@@ -33,7 +33,7 @@ pub fn title(app: App, menu: Menu) -> Text {
 table title_ending(scope: Scope, is_mirrored: Bool) -> Str {
   :shared | false => ""
   :shared | true  => ", when mirrored"
-  :own    | _     => ", only in this table"
+  :own    | _     => ", in this table"
 }
 
 table no_override(scope: Scope, is_mirrored: Bool) -> Str {
