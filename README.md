@@ -14,7 +14,9 @@ when some buttons are hidden. It's a full-screen terminal program that needs 80 
 ```
 
 A solid line is two moves that undo each other. A dashed line from a `!` is a move that the opposite
-key doesn't undo, and `✗` is a control that can't be reached.
+key doesn't undo, and `✗` is a control that can't be reached. A `#` in the same place is a dead end:
+a control that can be reached from the start, but from which no presses lead back to it. Both are
+faults. A *table* is one situation in one layout.
 
 ## Run it
 
@@ -23,9 +25,9 @@ key doesn't undo, and `✗` is a control that can't be reached.
     tmp/main tmp/station.json --tables tmp/tables.json
 
 The design is saved as it changes, and a name that doesn't exist yet starts an empty one. In the
-example, no key leads to Receipt. To mend that, type `/pump` and Enter to select Start pump, `o` and
-← to override that arrow, and `rec` and Enter to choose Receipt. Then `c` checks every situation,
-and `e` exports.
+example, no key leads to Receipt. To mend that, press `f`, which makes ↓ on Diesel lead there in the
+table that's shown, and Esc to close the page that says so. `F` does the same for every table. Then
+`c` checks them all, and `e` exports.
 
 | Keys | What they do |
 |-|-|
@@ -34,7 +36,9 @@ and `e` exports.
 | `a` `r` `x` | Add, rename or remove a control |
 | `p` `z` `Z` | Place it, resize it, or resize the kiosk's screen |
 | `g` `k` | Group it, or make its group keep its order when mirrored |
-| `o` and an arrow | Override a move, or take the override off |
+| `o` and an arrow | Override a move in every situation, or take the override off |
+| `O` and an arrow | The same, for the shown table alone |
+| `f` `F` | Repair the shown table, or every table |
 | `[` `]` `n` `R` `X` | Switch, add, rename or remove a situation |
 | `h` `d` `H` `D` `s` | In this situation: hide or disable the control or its group, or start on it |
 | `m` `l` `c` | Mirror the screen, draw only the selection's links, or check everything |
@@ -57,6 +61,41 @@ that lie wholly past the edge that the arrow points at. Each of these settles wh
 4. The best centered.
 5. The first in reading order: topmost, then leftmost (rightmost when mirrored), then by name.
 
+## A table's own overrides
+
+An override that's made by `O` or by a repair belongs to one table. It's never mirrored, and comes
+before every other override. If its target is hidden or disabled, it's listed as set aside, and the
+arrow does what it would without it. The side panel and the check page list them under "Only in this
+table", and `n` copies them. In the design's file they're part of their situation, and one with no
+`to` makes the arrow stay:
+
+```json
+{"name": "Normal", "start": "Petrol", "own_overrides": [
+  {"layout": "left_to_right", "control": "Diesel", "arrow": "down", "to": "Receipt"},
+  {"layout": "right_to_left", "control": "Cancel", "arrow": "left"}
+]}
+```
+
+## Repair
+
+A control is *sound* if it can be reached and isn't a dead end. A repair gives a table overrides of
+its own, one at a time, until none qualifies. One qualifies if:
+
+- its arrow isn't decided by an override now, and has none of the table's own;
+- its target is usable, and lies wholly past the edge that the arrow points at;
+- it makes at least one more control sound, cuts no control off and makes no new dead end.
+
+Each of these settles what the last left:
+
+1. The shortest move, measured as in step 3 of picking a neighbor.
+2. The fewest one-way moves in the table afterwards.
+3. The control that's first in reading order, and then the target that is.
+4. Up or down before left or right.
+
+A page then lists what was added to each table that had a fault, and what's "Not repaired". A table
+with over 100 usable controls is left alone. One `u` undoes a whole `f` or `F`, and one that adds
+nothing is no edit.
+
 ## The export
 
 `e` writes one JSON file, with a table for each situation in each layout. Without `--tables`, the
@@ -66,7 +105,7 @@ moves, and `null` means that the highlight stays.
 ```json
 {"tables": [{
   "situation": "Normal", "layout": "left_to_right", "start": "Petrol",
-  "unreachable": ["Receipt"], "hidden": [], "disabled": [],
+  "unreachable": ["Receipt"], "dead_ends": [], "hidden": [], "disabled": [],
   "moves": [{"control": "Petrol", "up": null, "down": "Diesel", "left": null, "right": "10", "one_way": []}]
 }]}
 ```
@@ -84,11 +123,19 @@ Proved, for every design, situation and layout:
 - A table has the design's own controls, positions and groups. A mirrored control is in its mirrored
   place and on the screen, and a group that keeps its order changes sides as one block.
 - A move follows an override exactly when the design has one for that arrow and layout whose target
-  is usable, or that says to stay. One for the mirrored version comes first there.
+  is usable, or that says to stay. The table's own comes first, and then, in the mirrored version, one
+  that was made for that.
 - A table starts on the chosen control if that's usable, and otherwise on the first usable one in
   reading order.
 - A table's list of unreachable controls has exactly the usable ones that no presses of the arrows
   lead to from the start. For each other usable control, the presses that it gives do lead there.
+- A table's list of dead ends has exactly the usable controls that some presses lead to from the start,
+  and from which none lead back.
+- Repairing a table, which `F` does to each in turn, cuts no control off, makes no new dead end and
+  changes no move that an override decides there. This relies on the names being distinct, which is
+  checked at run time.
+- Making or taking off a table's own override, and repairing the shown table, leave every other table
+  exactly as it was.
 - Neither the neighbor that's picked by position nor the start depends on the order in which
   controls are listed, so a tie is always settled the same way. There's a neighbor whenever there's
   a candidate.
@@ -96,7 +143,7 @@ Proved, for every design, situation and layout:
   picture is one of the table's moves, and is one-way if that is. Every one-way move has a line.
 - The table behind the screen is that of the current design, situation and layout, and its lines and
   findings are never left over from an earlier one. The export has a table for each situation and
-  layout, with the same start, moves, one-way moves and unreachable controls.
+  layout, with the same start, moves, one-way moves, unreachable controls and dead ends.
 - Only a save and an export write files, and an export only after finding that the design has a file,
   and that its own is a different one. After a save that fails, no design counts as saved.
 - An export only replaces a file that it has just found to be empty, or taken for an earlier export.
@@ -112,10 +159,12 @@ and where a control's right edge is. Those are tested.
 
 Only tested, on generated designs against a separate model (src/model.tests):
 - Which controls are candidates, and how the first four steps above rank them.
-- The `!`, `✗`, `*`, `@` and highlight in the picture, the side panel, the check page and the exported
+- Which overrides a repair adds, in what order, and that it stops only when none qualifies.
+- The lists of a table's own overrides, and of those that are set aside.
+- The `!`, `✗`, `#`, `*`, `@` and highlight in the picture, the side panel, the check page and the exported
   JSON, including that "from the start" takes the fewest presses.
 
-Also only tested: the editing keys, the menus, undo, the list of overlaps, the paths that the lines
+Also only tested: the editing keys, the menus, the repair's page, undo, the list of overlaps, the paths that the lines
 take, that `e` exports the design that's on the screen, reading the design's file, and the rest of
 saving, which is tried with a failing disk, kills, power cuts and two runs at once.
 
@@ -127,4 +176,5 @@ Checked at run time, on opening and after every edit: names are distinct, whatev
 and every control is on the screen.
 
 An edit takes about a millisecond with 50 controls, and most of a second with 1,000 scattered over the
-largest screen.
+largest screen. `F` takes under 0.1 s with 60 scattered controls in five situations. Designs that were
+made to be slow to repair took 0.4 s with 60 controls, 3 s with 100, and 13 s with 900 hidden ones too.

@@ -12,7 +12,7 @@ import ./samples { Sketch, sketched, station, station_json }
 
 const leave_full_screen = "\x1b[?1049l"
 
-// README.md's override of ← on Start pump.
+// An override of ← on Start pump, which makes Receipt reachable.
 const override_keys = "/pump\ro\x1b[Drec\r"
 
 fn screen(program: HostProcess) -> Text {
