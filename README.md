@@ -161,12 +161,12 @@ Only tested, on generated designs against a separate model (src/model.tests):
 - Which controls are candidates, and how the first four steps above rank them.
 - Which overrides a repair adds, in what order, and that it stops only when none qualifies.
 - The lists of a table's own overrides, and of those that are set aside.
-- The `!`, `✗`, `#`, `*`, `@` and highlight in the picture, the side panel, the check page and the exported
-  JSON, including that "from the start" takes the fewest presses.
+- The `!`, `✗`, `#`, `*`, `@` and highlight in the picture, the side panel, the check page and the
+  exported JSON, including that "from the start" takes the fewest presses.
 
-Also only tested: the editing keys, the menus, the repair's page, undo, the list of overlaps, the paths that the lines
-take, that `e` exports the design that's on the screen, reading the design's file, and the rest of
-saving, which is tried with a failing disk, kills, power cuts and two runs at once.
+Also only tested: the editing keys, the menus, the repair's page, undo, the list of overlaps, the
+paths that the lines take, that `e` exports the design that's on the screen, reading the design's file,
+and the rest of saving, which is tried with a failing disk, kills, power cuts and two runs at once.
 
 A save or an export looks at its file until just before it renames the new one into place. A change
 that another program makes in that last instant can't be seen, and is lost. Two runs of this program
