@@ -133,11 +133,30 @@ proof fn choice_obeys(
     moves.choose(scene, from, arrow),
   )
 
-  // One of the table's own jumps can be followed exactly when one of its own overrides is in force.
-  prove scene.items[from].own_jumps.any(jump => moves.can_follow(scene, jump, arrow))
-    == any own in situation.own_overrides {
-      is_own_in_force(design, situation, scene.layout, design.controls[from], own, arrow)
+  // Each of the table's own jumps stands for one of its own overrides, and is in force with it.
+  spec control = design.controls[from]
+  prove every jump in scene.items[from].own_jumps {
+    if moves.can_follow(scene, jump, arrow) {
+      any own in situation.own_overrides {
+        is_own_in_force(design, situation, scene.layout, control, own, arrow)
+          and (if own.to is some(name) {
+            jump.target == design.find(name)
+          } else {
+            jump.target is none
+          })
+      }
     }
+  }
+
+  // If one is in force, then one of those jumps is followed.
+  prove every own in situation.own_overrides {
+    if is_own_in_force(design, situation, scene.layout, control, own, arrow) {
+      scene.items[from].own_jumps.has(Jump {
+        arrow,
+        target: moves.choose(scene, from, arrow).target,
+      })
+    }
+  }
 }
 
 pub spec fn is_reordering(first: Design, second: Design) -> Bool {
@@ -168,8 +187,6 @@ pub proof fn reordering_changes_nothing(
     // Each control of the first design is in the second's scene.
     prove every index in 0..first.controls.size {
       has_alike(other_scene.items, one_scene.items[index])
-    } by {
-      has_counterpart(first, second, situation, layout, index)
     }
 
     // The same holds the other way around.
