@@ -111,6 +111,11 @@ pub fn leading_to(rows: [Moves], start: Size) -> List<Bool> {
 
     has_grown = false
     for from in 0..rows.size {
+      // A row is only marked once it's known to lead back.
+      invariant every other in 0..rows.size {
+        if found[other] { leads_to(rows, other, start) }
+      }
+
       invariant has_grown or every earlier in 0..from { is_settled(rows, found, earlier) }
 
       if not found[from] and arrow_into(rows[from], found) is some(arrow) {

@@ -187,6 +187,9 @@ pub proof fn reordering_changes_nothing(
     // Each control of the first design is in the second's scene.
     prove every index in 0..first.controls.size {
       has_alike(other_scene.items, one_scene.items[index])
+    } by {
+      // Its counterpart is the same control, at another index.
+      has_counterpart(first, second, situation, layout, index)
     }
 
     // The same holds the other way around.
