@@ -1,7 +1,9 @@
 # Notes
 
 ## Open questions about the spec
-None.
+- Should a repair clear away what was added before repairs marked their overrides? An older file
+  doesn't say which of a table's own overrides came from `O`, and rule 11 protects those. So all of
+  them count as mine, and stay until I take them off by `O`.
 
 ## Rules that must always hold
 1. The highlight never lands on a hidden or disabled control, even through an override.
@@ -17,6 +19,8 @@ None.
 10. Every dead end is listed, and nothing else is listed as one.
 11. A repair never cuts a control off, makes a new dead end, or changes a move that I overrode.
 12. `O` and `f` change no table but the one that's shown.
+13. A repaired table has no needless leftover.
+14. A second `f` or `F`, straight after the first, changes nothing.
 
 ## Other rules
 - Positions are in character cells. A control is at least 3 by 3, and the screen at most 500 by 500.
@@ -52,8 +56,14 @@ None.
 - After `o` on an arrow that has one of the table's own overrides, the screen says that this still
   comes first, even if it's set aside for now. The shared override is changed all the same.
 - A repair may use an arrow whose shared override is set aside in that table, since position decides it.
+- A leftover is an override that a repair added. One that I made by `o` or `O` is never taken off,
+  however needless. `O` on a leftover's arrow makes it mine, and is an edit even with the same target.
+- `o` on a leftover's arrow doesn't make it mine. The leftover is needless if the table does as well
+  by the shared override, which decides the move once the leftover has gone.
+- A leftover that's taken off, and then added again by the same repair, is in both of the page's lists.
 - A control that couldn't be reached, and would become a dead end, counts as a new dead end.
-- A table that's too large to repair still has its faulty controls listed under "Not repaired".
+- A table that's too large to repair keeps its leftovers. It's only listed if it has a fault, with its
+  faulty controls under "Not repaired".
 - Placing or resizing switches back to left to right. Esc leaves undo and redo as they were.
 - Removing a control removes the overrides that lead to it. Undo lasts until the program ends.
 - An edit is saved before the next key is handled, or after 0.3 s. The steps of a placing wait for the
