@@ -22,8 +22,15 @@ pub data Control { name: Name, rect: Rect, group: Name? = none, overrides: List<
 // Some controls, and some whole groups.
 pub data Selection { controls: List<Name> = [], groups: List<Name> = [] }
 
-// An override for one table, which is a situation in one layout. It's never mirrored.
-pub data OwnOverride { layout: Layout, control: Name, arrow: Arrow, to: Name? = none }
+// An override for one table, which is a situation in one layout. It's never mirrored. One that's
+// `by_repair` is a leftover, which a later repair may take off. The others are the designer's.
+pub data OwnOverride {
+  layout: Layout,
+  control: Name,
+  arrow: Arrow,
+  to: Name? = none,
+  by_repair: Bool = false,
+}
 
 pub fn OwnOverride.is_for(self, layout: Layout, control: Name, arrow: Arrow) -> Bool {
   @layout == layout and @control == control and @arrow == arrow

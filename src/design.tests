@@ -53,6 +53,14 @@ test "a table has one override of its own for an arrow, between two controls tha
     == `there's no control called "30"`
 }
 
+test "a table's own override is the designer's, unless the file says that a repair made it" {
+  (field, by_repair) = each(("", false), (`, "by_repair": true`, true))
+  own = "\{\"layout\": \"left_to_right\", \"control\": \"20\", \"arrow\": \"up\"{field}}"
+  design =
+    Design.from_json(station_json.replace(`"Night",`, "\"Night\", \"own_overrides\": [{own}],"))
+  expect design.situations[2].own_overrides.map(listed => listed.by_repair) == [by_repair]
+}
+
 test "every control is on the screen" {
   expect refusal(`"height": 19`, `"height": 17`) == `"Help" doesn't fit on the screen`
 }

@@ -256,7 +256,7 @@ pub fn Kiosk.best_mend(self) -> OwnOverride? {
     )
   )
 
-  OwnOverride { layout: @layout, control: from, arrow, to }
+  OwnOverride { layout: @layout, control: from, arrow, to, by_repair: true }
 }
 
 fn is_gain(before: Standing, after: Standing) -> Bool {

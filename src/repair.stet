@@ -89,7 +89,14 @@ fn add_mends(design: Design, edit situation: Situation, layout: Layout) -> Outco
     invariant if staging.has_distinct_names(design) { mending.is_no_worse(first, navigation) }
 
     (from, to) = (design.controls[mend.from], design.controls[mend.to])
-    own = OwnOverride { layout, control: from.name, arrow: mend.arrow, to: to.name }
+    own = OwnOverride {
+      layout,
+      control: from.name,
+      arrow: mend.arrow,
+      to: to.name,
+      by_repair: true,
+    }
+
     spec (earlier, before, pushed) = (situation, navigation, own)
     added.push(own)
     situation.own_overrides.push(own)

@@ -19,7 +19,7 @@ test "the station's receipt is mended wherever it can't be reached" {
   expect outcomes.map(outcome => Text(outcome.situation)) == ["Normal", "Normal", "Night", "Night"]
   for outcome in outcomes {
     mend = OwnOverride { layout: outcome.layout, control: "Diesel", arrow: :down, to: "Receipt" }
-    expect outcome.added == [mend] and outcome.not_repaired == []
+    expect outcome.added == [OwnOverride { ..mend, by_repair: true }] and outcome.not_repaired == []
   }
 
   expect repair(edit design, all_tables(station())) == []

@@ -49,6 +49,10 @@ pub fn sketched(sketch: Sketch) -> Design {
     }
   }
 
+  for edit situation in design.situations {
+    for edit own in situation.own_overrides { own.by_repair = rng.chance(0.5) }
+  }
+
   design.check()
   design
 }

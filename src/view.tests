@@ -467,6 +467,15 @@ test "a repair follows a rename, is copied by n, and goes with its target" {
   expect Design.from_json(desk.app.design().to_json()) == desk.app.design()
 }
 
+test "O makes a repair's override the designer's, as an edit, even with the same target" {
+  var desk = Desk(station())
+  desk.page("f")
+  desk.press("/Diesel\rO{down}Receipt\r")
+  expect desk.app.preview.situation().own_overrides.map(own => own.by_repair) == [false]
+  desk.press("u")
+  expect desk.app.preview.situation().own_overrides.map(own => own.by_repair) == [true]
+}
+
 test "a start that nothing leads back to makes every other control a dead end" {
   var desk = Desk(station())
   panel = desk.panel("/Receipt\rs")
