@@ -1,4 +1,4 @@
-// Chooses the next override to add to a table that has a fault.
+// Judges the steps of a repair: which override to add to a table next, and which it can do without.
 part proofs/mending
 
 import ./geometry { Arrow }
@@ -50,6 +50,11 @@ pub spec fn is_safe(navigation: Navigation, mend: Mend) -> Bool {
       is_no_worse(navigation, after)
     }
   }
+}
+
+// Whether neither list of faults would gain a name without the table's own override of this arrow.
+pub fn is_needless(navigation: Navigation, from: Size, arrow: Arrow) -> Bool {
+  is_harmless(navigation, navigation.without_own_jump(from, arrow))
 }
 
 // Returns the best of the overrides that qualify, if any does.
@@ -132,14 +137,17 @@ fn best_of(navigation: Navigation, mends: [Mend]) -> Mend? {
 fn is_improvement(before: Navigation, after: Navigation) -> Bool {
   claim if result { has_no_new_fault(before, after) }
 
-  var is_better = false
+  is_harmless(before, after)
+    and before.scene.usable().any(index => after.is_sound(index) and not before.is_sound(index))
+}
+
+fn is_harmless(before: Navigation, after: Navigation) -> Bool {
   for index in 0..before.scene.items.size {
     if after.is_unreachable(index) and not before.is_unreachable(index) { return false }
     if after.is_dead_end(index) and not before.is_dead_end(index) { return false }
-    if after.is_sound(index) and not before.is_sound(index) { is_better = true }
   }
 
-  is_better
+  true
 }
 
 fn one_way_count(navigation: Navigation) -> Int {

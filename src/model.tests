@@ -226,6 +226,30 @@ pub fn Kiosk.with_own(self, own: OwnOverride) -> Kiosk {
   kiosk
 }
 
+pub fn Kiosk.without_own(self, own: OwnOverride) -> Kiosk {
+  var kiosk = copy self
+  kiosk.design.situations[@situation_index].own_overrides.retain(other => other != own)
+  kiosk
+}
+
+// Returns what repairs have left in this table, from the oldest.
+pub fn Kiosk.leftovers(self) -> List<OwnOverride> {
+  @situation().own_overrides.filter(own => own.layout == @layout and own.by_repair)
+}
+
+pub fn Kiosk.is_needless(self, own: OwnOverride) -> Bool {
+  without = @without_own(own)
+  Set.of(@unreachable()).has_all(Set.of(without.unreachable()))
+    and Set.of(@dead_ends()).has_all(Set.of(without.dead_ends()))
+}
+
+// Whether the designer has the say on this arrow. A leftover isn't hers, and comes before what is.
+pub fn Kiosk.is_designers(self, from: Str, arrow: Arrow) -> Bool {
+  is_left_over = @own_override(from, arrow) is some(own) and own.by_repair
+  if is_left_over and not @is_own_set_aside(from, arrow) { return false }
+  @is_overridden(from, arrow)
+}
+
 // Returns the override that a repair adds next, by trying every arrow with every target.
 pub fn Kiosk.best_mend(self) -> OwnOverride? {
   start = try @start()

@@ -60,6 +60,16 @@ pub fn Navigation.with_own_jump(self, from: Size, jump: Jump) -> Navigation {
   explore(scene, rows)
 }
 
+// The same, for the table without its own override of this arrow.
+pub fn Navigation.without_own_jump(self, from: Size, arrow: Arrow) -> Navigation {
+  require from < @scene.items.size
+
+  var scene = @scene, rows = @rows
+  scene.items[from].own_jumps.retain(jump => jump.arrow != arrow)
+  rows[from] = moves.choose_all(scene, from)
+  explore(scene, rows)
+}
+
 fn explore(take scene: Scene, take rows: List<Moves>) -> Navigation {
   proved require rows.size == scene.items.size
   proved require every from in 0..rows.size { rows[from] == moves.choose_all(scene, from) }

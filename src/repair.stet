@@ -1,6 +1,9 @@
-// Repairs a design's tables, by giving each overrides of its own.
+// Repairs a design's tables, by giving each overrides of its own, and taking off those that earlier
+// repairs left and that it no longer needs.
 import ./design { Design, Name, OwnOverride, Situation }
+import ./edits
 import ./mending
+import ./navigation { Navigation }
 import ./scene { Layout }
 import ./staging
 
@@ -18,16 +21,18 @@ pub fn all_tables(design: Design) -> List<TableId> {
   tables
 }
 
-// What became of a table that had a fault.
+// What became of a table that had a fault or was changed. An override that was added and then taken
+// off is in neither list.
 pub data Outcome {
   situation: Name,
   layout: Layout,
   is_too_large: Bool,
-  added: List<OwnOverride>,  // in the order added
+  taken_off: List<OwnOverride>,  // in the order that they went
+  added: List<OwnOverride>,      // in the order added
   not_repaired: List<Text>,
 }
 
-// Returns an outcome for each of these tables that had a fault.
+// Returns an outcome for each of these tables that had a fault or was changed.
 pub fn repair(edit design: Design, tables: [TableId]) -> List<Outcome> {
   // **Other tables.** They're left as they were.
   claim every at in 0..design.situations.size {
@@ -60,12 +65,12 @@ fn repair_table(edit design: Design, at: Size, layout: Layout) -> Outcome? {
   }
 
   var situation = copy design.situations[at]
-  outcome = add_mends(design, edit situation, layout)
+  outcome = take_steps(design, edit situation, layout)
   design.situations[at] = situation
   outcome
 }
 
-fn add_mends(design: Design, edit situation: Situation, layout: Layout) -> Outcome? {
+fn take_steps(design: Design, edit situation: Situation, layout: Layout) -> Outcome? {
   claim staging.keeps_other_layout(old situation, situation, layout)
 
   claim if staging.has_distinct_names(design) {
@@ -78,36 +83,43 @@ fn add_mends(design: Design, edit situation: Situation, layout: Layout) -> Outco
   var navigation = staging.navigate(design, situation, layout)
   spec first = navigation
   usable = navigation.scene.usable()
-  if usable.all(index => navigation.is_sound(index)) { return none }
-
+  had_fault = usable.any(index => not navigation.is_sound(index))
   is_too_large = usable.size > max_usable
-  var added = List<OwnOverride>()
-  while not is_too_large and mending.best(navigation) is some(mend) {
+  var taken_off = List<OwnOverride>(), added = List<OwnOverride>()
+
+  // This ends, since each addition makes another control sound, and no step makes one unsound.
+  while not is_too_large {
     invariant navigation == staging.navigate(design, situation, layout)
 
     // No step makes the table worse, so no series of them does.
     invariant if staging.has_distinct_names(design) { mending.is_no_worse(first, navigation) }
 
-    (from, to) = (design.controls[mend.from], design.controls[mend.to])
-    own = OwnOverride {
-      layout,
-      control: from.name,
-      arrow: mend.arrow,
-      to: to.name,
-      by_repair: true,
+    if oldest_needless(design, situation, navigation) is some(own) {
+      edits.clear_own_override(edit situation, layout, own.control, own.arrow)
+      if added.has(own) { added.retain(other => other != own) } else { taken_off.push(own) }
+    } else {
+      mend = mending.best(navigation) else break
+      (from, to) = (design.controls[mend.from].name, design.controls[mend.to].name)
+      own = OwnOverride { layout, control: from, arrow: mend.arrow, to, by_repair: true }
+      added.push(own)
+      situation.own_overrides.push(own)
     }
 
-    spec (earlier, before, pushed) = (situation, navigation, own)
-    added.push(own)
-    situation.own_overrides.push(own)
     navigation = staging.navigate(design, situation, layout)
-    prove if staging.has_distinct_names(design) { mending.is_no_worse(before, navigation) } by {
-      staging.own_override_is_added(design, earlier, situation, pushed, mend.from, mend.to)
-    }
   }
 
+  if not had_fault and taken_off.is_empty() { return none }
   not_repaired = usable
     .filter(index => not navigation.is_sound(index))
     .map(index => navigation.scene.items[index].name)
-  Outcome { situation: situation.name, layout, is_too_large, added, not_repaired }
+  Outcome { situation: situation.name, layout, is_too_large, taken_off, added, not_repaired }
+}
+
+// A situation lists its own overrides from the oldest.
+fn oldest_needless(design: Design, situation: Situation, navigation: Navigation) -> OwnOverride? {
+  situation.own_overrides.first_where(
+    own => own.by_repair
+      and own.layout == navigation.scene.layout
+      and mending.is_needless(navigation, staging.index_of(design, own.control), own.arrow)
+  )
 }

@@ -70,6 +70,7 @@ test "a table with a fault is left alone if it has over 100 usable controls" {
       situation: "Normal",
       layout: :left_to_right,
       is_too_large: true,
+      taken_off: [],
       added: [],
       not_repaired: ["c"],
     },
@@ -84,40 +85,63 @@ test "a table with a fault is left alone if it has over 100 usable controls" {
   expect repair(edit design, [first_table]) == []
 }
 
-test "a repair adds what the model does, in the same order" (sketch: Sketch, choice: u8) {
-  set_time_limit(120s)
-  var design = sketched(sketch)
-  kiosks = model.kiosks(design)
-  kiosk = kiosks[choice % kiosks.size]
-  var expected = copy kiosk, mends = List<OwnOverride>()
-  while expected.best_mend() is some(mend) {
-    expected = expected.with_own(mend)
-    mends.push(mend)
+// Returns the table after a repair by the model, and what the page should say of it.
+fn model_repair(kiosk: Kiosk) -> (Kiosk, Outcome?) {
+  var now = copy kiosk, inherited = kiosk.leftovers(), taken_off = List<OwnOverride>()
+  loop {
+    if now.leftovers().first_where(own => now.is_needless(own)) is some(own) {
+      if inherited.find(own) is some(at) { taken_off.push(inherited.remove(at)) }
+      now = now.without_own(own)
+    } else {
+      now = now.with_own(now.best_mend() else break)
+    }
   }
 
+  if kiosk.sound() == kiosk.names() and now == kiosk { return (now, none) }
+  sound = now.sound()
+  outcome = Outcome {
+    situation: kiosk.situation().name,
+    layout: kiosk.layout,
+    is_too_large: false,
+    taken_off,
+    added: now.leftovers().filter(own => not inherited.has(own)),
+    not_repaired: kiosk.names().filter(name => not sound.has(name)),
+  }
+
+  (now, outcome)
+}
+
+// Repairs the table, and returns the design after that.
+fn compare_repair(kiosk: Kiosk) -> Design {
+  (expected, outcome) = model_repair(kiosk)
+  var design = copy kiosk.design
   outcomes =
     repair(edit design, [TableId { situation_index: kiosk.situation_index, layout: kiosk.layout }])
   expect design == expected.design
-  expect outcomes
-    == if kiosk.sound() == kiosk.names() {
-      []
-    } else {
-      sound = expected.sound()
-      [
-        Outcome {
-          situation: kiosk.situation().name,
-          layout: kiosk.layout,
-          is_too_large: false,
-          added: mends,
-          not_repaired: kiosk.names().filter(name => not sound.has(name)),
-        },
-      ]
-    }
+  expect outcomes == if outcome is some(listed) { [listed] } else { [] }
+  design
 }
 
-test "a repair cuts nothing off, makes no dead end, and keeps each move that was overridden" (
+test "a repair takes off and adds what the model does, in order, and again once a control has moved" (
+  sketch: Sketch,
+  choice: u8,
+  moved: u8,
+) {
+  set_time_limit(120s)
+  kiosks = model.kiosks(sketched(sketch))
+  kiosk = kiosks[choice % kiosks.size]
+  var design = compare_repair(kiosk)
+  if design.controls.is_empty() { return }
+
+  edit rect = design.controls[moved % design.controls.size].rect
+  (rect.column, rect.row) = (36 - rect.column, 12 - rect.row)
+  _ = compare_repair(Kiosk { ..kiosk, design })
+}
+
+test "a repair cuts nothing off, makes no dead end, and keeps what the designer overrode" (
   sketch: Sketch,
 ) {
+  set_time_limit(120s)
   var design = sketched(sketch)
   before = model.kiosks(design)
   _ = repair(edit design, all_tables(design))
@@ -125,12 +149,26 @@ test "a repair cuts nothing off, makes no dead end, and keeps each move that was
   for at, after in model.kiosks(design) {
     expect Set.of(before[at].unreachable()).has_all(Set.of(after.unreachable()))
     expect Set.of(before[at].dead_ends()).has_all(Set.of(after.dead_ends()))
+    expect after.situation().own_overrides.filter(own => not own.by_repair)
+      == before[at].situation().own_overrides.filter(own => not own.by_repair)
     for name in after.names() {
-      for arrow in Arrow.all.filter(arrow => before[at].is_overridden(name, arrow)) {
+      for arrow in Arrow.all.filter(arrow => before[at].is_designers(name, arrow)) {
         expect after.target(name, arrow) == before[at].target(name, arrow)
       }
     }
   }
+}
 
-  expect repair(edit design, all_tables(design)).all(outcome => outcome.added == [])
+test "a repair leaves no needless leftover, and a second one changes nothing" (sketch: Sketch) {
+  set_time_limit(120s)
+  var design = sketched(sketch)
+  _ = repair(edit design, all_tables(design))
+  for kiosk in model.kiosks(design) {
+    expect not kiosk.leftovers().any(own => kiosk.is_needless(own))
+  }
+
+  repaired = copy design
+  outcomes = repair(edit design, all_tables(design))
+  expect design == repaired
+  expect outcomes.all(outcome => outcome.taken_off == [] and outcome.added == [])
 }

@@ -1,5 +1,5 @@
 // The pages about a design's tables: the check of all their findings, and what a repair did.
-import ./design { Design }
+import ./design { Design, OwnOverride }
 import ./findings { Finding }
 import ./navigation { Navigation }
 import ./repair { Outcome, max_usable }
@@ -68,8 +68,8 @@ pub fn repair_rows(outcomes: [Outcome]) -> List<Row> {
       page.push(Row { text: "  Left alone, because it has over {max_usable} usable controls." })
     }
 
-    added = outcome.added.map(own => "{own.control} {own.arrow.symbol} {own.to else "(stays)"}")
-    page.append(finding_rows(Finding { title: "Added", entries: added }))
+    page.append(override_rows("Taken off", outcome.taken_off))
+    page.append(override_rows("Added", outcome.added))
     page.append(finding_rows(Finding {
       title: "Not repaired",
       entries: outcome.not_repaired,
@@ -78,4 +78,9 @@ pub fn repair_rows(outcomes: [Outcome]) -> List<Row> {
   }
 
   page
+}
+
+fn override_rows(title: Str, overrides: [OwnOverride]) -> List<Row> {
+  entries = overrides.map(own => "{own.control} {own.arrow.symbol} {own.to else "(stays)"}")
+  finding_rows(Finding { title, entries })
 }

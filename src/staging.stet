@@ -28,7 +28,7 @@ fn state_of(situation: Situation, control: Control) -> State {
   if situation.disabled.covers(control) { :disabled } else { :usable }
 }
 
-fn index_of(design: Design, name: Name) -> Size {
+pub fn index_of(design: Design, name: Name) -> Size {
   claim result < design.controls.size and design.controls[result].name == name
 
   design.find(name) else panic("a checked design has every control that it names")
