@@ -85,6 +85,44 @@ test "a table with a fault is left alone if it has over 100 usable controls" {
   expect repair(edit design, [first_table]) == []
 }
 
+test "a table with over 100 usable controls keeps its leftovers, and with no fault isn't listed" {
+  leftover = OwnOverride {
+    layout: :left_to_right,
+    control: "k0",
+    arrow: :down,
+    to: "k1",
+    by_repair: true,
+  }
+
+  var design = Design {
+    screen: Screen { width: 500, height: 3 },
+    controls: List.filled_by(101, at => key("k{at}", at * 4, 0)),
+    situations: [Situation { name: "Normal", own_overrides: [leftover] }],
+  }
+
+  expect repair(edit design, [first_table]) == []
+    and design.situations[0].own_overrides == [leftover]
+  design.situations[0].hidden.controls = ["k100"]
+  expect repair(edit design, [first_table])[0].taken_off == [leftover]
+}
+
+test "of two leftovers that would each do alone, the older goes" {
+  by_diesel = OwnOverride {
+    layout: :left_to_right,
+    control: "Diesel",
+    arrow: :down,
+    to: "Receipt",
+    by_repair: true,
+  }
+
+  by_help = OwnOverride { ..by_diesel, control: "Help", arrow: :up }
+  (older, newer) = each((by_diesel, by_help), (by_help, by_diesel))
+  var design = station()
+  design.situations[0].own_overrides = [older, newer]
+  expect repair(edit design, [first_table])[0].taken_off == [older]
+  expect design.situations[0].own_overrides == [newer]
+}
+
 // Returns the table after a repair by the model, and what the page should say of it.
 fn model_repair(kiosk: Kiosk) -> (Kiosk, Outcome?) {
   var now = copy kiosk, inherited = kiosk.leftovers(), taken_off = List<OwnOverride>()

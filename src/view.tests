@@ -485,6 +485,103 @@ test "a start that nothing leads back to makes every other control a dead end" {
   expect desk.dead_ends()[0] == "[]"
 }
 
+// Moves Receipt under Card, where ↓ reaches it anyway.
+const move_receipt = "/Receipt\rp{right.repeat(11)}\r"
+
+const receipt_taken_off: List<Text> = [normal, "Taken off:", "Diesel ↓ Receipt"]
+
+test "f takes off a leftover that the shown table no longer needs" {
+  var desk = Desk(station())
+  desk.page("F")
+  expect desk.panel(move_receipt).has("One-way moves: 5") and desk.panel("").has("9x3 at 24,10")
+  expect desk.page("f") == receipt_taken_off
+  expect desk.panel("").has("All can be reached") and desk.panel("").has("One-way moves: 3")
+  expect desk.diesel_down().map(to => to.trim_chars(`"`)).join(" ")
+    == "Help Receipt Help Help Receipt Receipt Help Help"
+  expect desk.press("f").contains("Nothing to repair.")
+}
+
+test "a leftover that's still needed stays, and the repair is no edit" {
+  var desk = Desk(station())
+  desk.page("f")
+  expect desk.press("/Cancel\rhf").contains("Nothing to repair.")
+  expect desk.diesel_down()[0] == `"Receipt"`
+  desk.press("u")
+  expect desk.app.preview.situation().hidden.controls == []
+}
+
+test "a leftover that's still needed stays, even if its target is no longer that way" {
+  var desk = Desk(station())
+  desk.page("f")
+  desk.press("/Receipt\rp{up.repeat(5)}{left.repeat(12)}\r")  // to where Diesel is
+  expect desk.press("f").contains("Nothing to repair.") and desk.diesel_down()[0] == `"Receipt"`
+}
+
+test "a leftover whose target is hidden stays until a repair takes it off" {
+  var desk = Desk(station())
+  desk.page("f")
+  panel = desk.panel("/Receipt\rh")
+  expect panel.join("|")
+    .contains("set aside: 1|Diesel ↓ Help|Only in this table: 1|Diesel ↓ Receipt")
+  expect desk.page("f") == receipt_taken_off
+  expect not desk.press("").contains("set aside")
+}
+
+test "what's taken off is listed before what's added, and they're one edit" {
+  var desk = Desk(station())
+  desk.page("f")
+  expect desk.panel("/Diesel\rh/Card\rh").join("|").contains("Can't be reached: 1|Receipt")
+  before = copy desk.app.design()
+  expect desk.page("f") == receipt_taken_off + ["Added:", "Help ↑ Receipt"]
+  expect desk.panel("").has("All can be reached")
+  desk.press("u")
+  expect desk.app.design() == before
+}
+
+test "a leftover is still one after a rename, and in a situation that n copied" {
+  var desk = Desk(station())
+  desk.page("f")
+  desk.press("/Receipt\rr{"\x7f".repeat(7)}Ticket\rnBusy\r/Help\rh")
+  expect desk.page("f") == ["Busy, left to right", "Taken off:", "Diesel ↓ Ticket"]
+  expect desk.panel("").has("All can be reached")
+  expect desk.app.design().situations[..2].map(situation => situation.own_overrides.size) == [1, 0]
+}
+
+test "an override that one repair adds and then takes off is in neither list" {
+  controls = [("A", 0, 10), ("B", 10, 10), ("C", 0, 15), ("D", 40, 15)].map(
+    ((name, column, row)) => Control {
+      name,
+      rect: Rect { column, row, width: 5, height: 3 },
+      group: if name is "A" | "D" { "Pair" } else { none },
+    }
+  )
+
+  var desk = Desk(Design { controls })
+  expect desk.panel("s").join("|").contains("Can't be reached: 2|B|C")
+  expect desk.page("f") == [normal, "Added:", "A → B"]
+  expect desk.panel("").join("|").contains("Only in this table: 1|A → B")
+  expect desk.panel("").has("All can be reached")
+  desk.press(down)
+  expect desk.highlighted() == "D"
+}
+
+test "an override that O made is never taken off, even where a repair had made it first" {
+  var desk = Desk(station())
+  if each(false, true) { desk.page("f") }
+  desk.press("/Diesel\rO{down}Receipt\r{each(move_receipt, "/Receipt\rh", "/Diesel\rh")}")
+  before = copy desk.app.preview.situation().own_overrides
+  desk.press("f")
+  expect desk.app.preview.situation().own_overrides.starts_with(before) and before.size == 1
+}
+
+test "a leftover gives way to the shared override behind it, once the table does as well by that" {
+  var desk = Desk(station())
+  desk.page("f")
+  expect desk.press("/Diesel\ro{down}Cancel\rf").contains("Nothing to repair.")
+  expect desk.page("{move_receipt}f") == receipt_taken_off
+  expect desk.diesel_down()[0] == `"Cancel"`
+}
+
 test "the page says why a large table is left alone" {
   var controls = List.filled_by(101, at => Control {
     name: "k{at}",
