@@ -30,6 +30,19 @@ def scattered(count, width, height, stay_share, hidden_count=0):
     return {"screen": {"width": width, "height": height}, "controls": controls, "situations": situations}
 
 
+def swap_places(design):
+    """Gives each control another's place, so that most of what repairs have added is needless."""
+    rects = [control["rect"] for control in design["controls"]]
+    random.Random(2).shuffle(rects)
+    for control, rect in zip(design["controls"], rects):
+        control["rect"] = rect
+
+
+def saved():
+    with open("design.json") as file:
+        return json.load(file)
+
+
 def export(run):
     run.press("e", "Exported")
     with open("design.tables.json") as file:
@@ -40,16 +53,20 @@ def fault_count(tables):
     return sum(len(table["unreachable"]) + len(table["dead_ends"]) for table in tables)
 
 
-def repair(design):
-    """Returns how many seconds F took."""
+def repair(design, heading):
+    """Returns how many seconds F took to show a page with that heading."""
     with open("design.json", "w") as file:
         json.dump(design, file)
     run = Run("design.json")
     before = export(run)
-    seconds = run.press("F", "Repair")
+    seconds = run.press("F", heading)
     run.press("q", "Situation")
     after = export(run)
+    repaired = saved()
+    run.press("F", "epair")  # which is in the page's title, and in "Nothing to repair."
+    run.press("\x1b[27u", "Situation")  # Esc, in a form that can't run into the next key
     run.quit()
+    assert saved() == repaired
 
     print(f"{len(design['controls'])} controls: {fault_count(before)} faults, then {fault_count(after)}")
     assert fault_count(after) < fault_count(before)
@@ -63,10 +80,18 @@ def repair(design):
     return seconds
 
 
+def repair_twice(design):
+    """Repairs the design, and again once its controls have moved. Returns the longer time."""
+    first = repair(design, "Added")
+    moved = saved()
+    swap_places(moved)
+    return max(first, repair(moved, "Taken"))
+
+
 if __name__ == "__main__":
     for width, height, stay_share in [(500, 500, 0), (52, 19, 0), (200, 60, 0.3)]:
-        assert repair(scattered(60, width, height, stay_share)) < 2
+        assert repair_twice(scattered(60, width, height, stay_share)) < 2
 
     # These have the most usable controls that a repair takes.
-    repair(scattered(100, 200, 60, 0.3))
-    repair(scattered(1000, 500, 500, 0.3, hidden_count=900))
+    repair_twice(scattered(100, 200, 60, 0.3))
+    repair_twice(scattered(1000, 500, 500, 0.3, hidden_count=900))
