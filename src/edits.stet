@@ -101,9 +101,11 @@ pub fn set_override(edit design: Design, index: Size, take override: Override) {
 
 pub fn clear_own_override(edit situation: Situation, layout: Layout, control: Name, arrow: Arrow) {
   claim staging.keeps_other_layout(old situation, situation, layout)
+  claim staging.drops_own_override(old situation, situation, layout, control, arrow)
 
-  at = situation.own_overrides.find_where(own => own.is_for(layout, control, arrow)) else return
-  _ = situation.own_overrides.remove(at)
+  spec before = situation
+  situation.own_overrides.retain(own => not own.is_for(layout, control, arrow))
+  proof staging.drop_keeps_other_layout(before, situation, layout, control, arrow)
 }
 
 // One that's replaced keeps its place, so that making it again changes nothing.

@@ -5,13 +5,14 @@ import ./geometry { Arrow }
 import ./moves
 import ./navigation { Navigation, faults_follow_scene }
 import ./neighbors
-import ./scene { Jump, adds_own_jump }
+import ./scene { Jump, adds_own_jump, drops_own_jump }
 
 pub data Mend { from: Size, arrow: Arrow, to: Size }
 
 pub fn Mend.jump(self) -> Jump { Jump { arrow: @arrow, target: @to } }
 
-// **Repairs.** No control is cut off or made a dead end, and no move that was overridden changes.
+// What an addition has to keep to. No control is cut off or made a dead end, and no move that was
+// overridden changes.
 pub spec fn is_no_worse(before: Navigation, after: Navigation) -> Bool {
   after.scene.items.size == before.scene.items.size
     and has_no_new_fault(before, after)
@@ -52,9 +53,22 @@ pub spec fn is_safe(navigation: Navigation, mend: Mend) -> Bool {
   }
 }
 
+// Whether the table would have a new fault without its own override of this arrow.
+pub spec fn is_needed(navigation: Navigation, from: Size, arrow: Arrow) -> Bool {
+  every after: Navigation {
+    if drops_own_jump(navigation.scene, after.scene, from, arrow) {
+      not has_no_new_fault(navigation, after)
+    }
+  }
+}
+
 // Whether neither list of faults would gain a name without the table's own override of this arrow.
 pub fn is_needless(navigation: Navigation, from: Size, arrow: Arrow) -> Bool {
-  is_harmless(navigation, navigation.without_own_jump(from, arrow))
+  claim result == not is_needed(navigation, from, arrow)
+
+  tried = navigation.without_own_jump(from, arrow)
+  proof one_drop_is_enough(navigation, tried, from, arrow)
+  is_harmless(navigation, tried)
 }
 
 // Returns the best of the overrides that qualify, if any does.
@@ -142,6 +156,8 @@ fn is_improvement(before: Navigation, after: Navigation) -> Bool {
 }
 
 fn is_harmless(before: Navigation, after: Navigation) -> Bool {
+  claim result == has_no_new_fault(before, after)
+
   for index in 0..before.scene.items.size {
     if after.is_unreachable(index) and not before.is_unreachable(index) { return false }
     if after.is_dead_end(index) and not before.is_dead_end(index) { return false }

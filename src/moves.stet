@@ -1,7 +1,7 @@
 // Decides where an arrow moves the highlight, from the overrides and the positions.
 import ./geometry { Arrow }
 import ./neighbors
-import ./scene { Item, Jump, Scene, adds_own_jump }
+import ./scene { Item, Jump, Scene, adds_own_jump, drops_own_jump }
 
 // `set_aside` is a move by position, in place of an override whose target is hidden or disabled.
 pub type Reason = position | override | set_aside
@@ -84,6 +84,30 @@ pub proof fn others_are_kept(
   require adds_own_jump(before, after, owner, jump) and from < before.items.size
 
   claim if from != owner or arrow != jump.arrow {
+    choose(after, from, arrow) == choose(before, from, arrow)
+  }
+
+  neighbors.jumps_are_ignored(before, after, from, arrow)
+}
+
+// Whether a shared override decides the move, with none of the table's own in force before it.
+pub spec fn follows_shared(scene: Scene, from: Size, arrow: Arrow) -> Bool {
+  (any jump in scene.items[from].jumps { can_follow(scene, jump, arrow) })
+    and every jump in scene.items[from].own_jumps { not can_follow(scene, jump, arrow) }
+}
+
+// Dropping a jump changes no move but the one that it's for, nor that if a shared one decides it.
+pub proof fn others_outlast_drop(
+  before: Scene,
+  after: Scene,
+  owner: Size,
+  dropped: Arrow,
+  from: Size,
+  arrow: Arrow,
+) {
+  require drops_own_jump(before, after, owner, dropped) and from < before.items.size
+
+  claim if from != owner or arrow != dropped or follows_shared(before, from, arrow) {
     choose(after, from, arrow) == choose(before, from, arrow)
   }
 

@@ -2,7 +2,7 @@
 import ./geometry { Arrow }
 import ./moves { Move, Moves }
 import ./reach { leads_to, walk }
-import ./scene { Jump, Scene, adds_own_jump }
+import ./scene { Jump, Scene, adds_own_jump, drops_own_jump }
 
 // `rows` has the moves from each item, and `paths` the fewest presses that reach it from the start.
 // `leads_back` says whether any presses lead from it to the start.
@@ -64,9 +64,19 @@ pub fn Navigation.with_own_jump(self, from: Size, jump: Jump) -> Navigation {
 pub fn Navigation.without_own_jump(self, from: Size, arrow: Arrow) -> Navigation {
   require from < @scene.items.size
 
+  claim drops_own_jump(@scene, result.scene, from, arrow)
+
   var scene = @scene, rows = @rows
   scene.items[from].own_jumps.retain(jump => jump.arrow != arrow)
   rows[from] = moves.choose_all(scene, from)
+  prove every other in 0..rows.size {
+    every pressed: Arrow {
+      rows[other].get(pressed) == moves.choose(scene, other, pressed)
+    }
+  } by {
+    moves.others_outlast_drop(@scene, scene, from, arrow, other, pressed)
+  }
+
   explore(scene, rows)
 }
 

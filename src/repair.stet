@@ -1,10 +1,14 @@
 // Repairs a design's tables, by giving each overrides of its own, and taking off those that earlier
 // repairs left and that it no longer needs.
+part proofs/repair
+
 import ./design { Design, Name, OwnOverride, Situation }
 import ./edits
-import ./mending
+import ./geometry { Arrow }
+import ./mending { Mend }
+import ./moves
 import ./navigation { Navigation }
-import ./scene { Layout }
+import ./scene { Layout, adds_own_jump, drops_own_jump }
 import ./staging
 
 // A table with more usable controls than this is left alone.
@@ -30,6 +34,47 @@ pub data Outcome {
   taken_off: List<OwnOverride>,  // in the order that they went
   added: List<OwnOverride>,      // in the order added
   not_repaired: List<Text>,
+}
+
+spec fn has_leftover(situation: Situation, layout: Layout, control: Str, arrow: Arrow) -> Bool {
+  any own in situation.own_overrides {
+    own.by_repair and own.layout == layout and own.control == control and own.arrow == arrow
+  }
+}
+
+// Whether the designer overrode this move. A leftover isn't hers, and while it's in force it comes
+// before what is.
+spec fn is_designers(situation: Situation, table: Navigation, from: Size, arrow: Arrow) -> Bool {
+  moves.follows_shared(table.scene, from, arrow)
+    or (mending.is_overridden(table, from, arrow)
+      and not has_leftover(situation, table.scene.layout, table.scene.items[from].name, arrow))
+}
+
+// **Repairs.** No control is cut off or made a dead end, and no move that the designer overrode
+// changes.
+spec fn does_no_harm(
+  was: Situation,
+  before: Navigation,
+  now: Situation,
+  after: Navigation,
+) -> Bool {
+  after.scene.items.size == before.scene.items.size
+    and mending.has_no_new_fault(before, after)
+    and every from in 0..before.scene.items.size {
+      every arrow: Arrow {
+        if is_designers(was, before, from, arrow) {
+          is_designers(now, after, from, arrow)
+            and after.move(from, arrow) == before.move(from, arrow)
+        }
+      }
+    }
+}
+
+spec fn is_needless_leftover(design: Design, table: Navigation, own: OwnOverride) -> Bool {
+  own.by_repair
+    and own.layout == table.scene.layout
+    and design.find(own.control) is some(from)
+    and not mending.is_needed(table, from, own.arrow)
 }
 
 // Returns an outcome for each of these tables that had a fault or was changed.
@@ -61,7 +106,7 @@ fn repair_table(edit design: Design, at: Size, layout: Layout) -> Outcome? {
   claim if staging.has_distinct_names(old design)
       and staging.navigate(old design, (old design).situations[at], layout) returns before
       and staging.navigate(design, design.situations[at], layout) returns after {
-    mending.is_no_worse(before, after)
+    does_no_harm((old design).situations[at], before, design.situations[at], after)
   }
 
   var situation = copy design.situations[at]
@@ -74,8 +119,10 @@ fn take_steps(design: Design, edit situation: Situation, layout: Layout) -> Outc
   claim staging.keeps_other_layout(old situation, situation, layout)
 
   claim if staging.has_distinct_names(design) {
-    mending.is_no_worse(
+    does_no_harm(
+      old situation,
       staging.navigate(design, old situation, layout),
+      situation,
       staging.navigate(design, situation, layout),
     )
   }
@@ -92,20 +139,29 @@ fn take_steps(design: Design, edit situation: Situation, layout: Layout) -> Outc
     invariant navigation == staging.navigate(design, situation, layout)
 
     // No step makes the table worse, so no series of them does.
-    invariant if staging.has_distinct_names(design) { mending.is_no_worse(first, navigation) }
+    invariant if staging.has_distinct_names(design) {
+      does_no_harm(old situation, first, situation, navigation)
+    }
 
+    spec (earlier, before) = (situation, navigation)
     if oldest_needless(design, situation, navigation) is some(own) {
       edits.clear_own_override(edit situation, layout, own.control, own.arrow)
+      proof taking_off_does_no_harm(design, earlier, situation, own)
       if added.has(own) { added.retain(other => other != own) } else { taken_off.push(own) }
     } else {
       mend = mending.best(navigation) else break
       (from, to) = (design.controls[mend.from].name, design.controls[mend.to].name)
       own = OwnOverride { layout, control: from, arrow: mend.arrow, to, by_repair: true }
+      spec pushed = own
       added.push(own)
       situation.own_overrides.push(own)
+      proof adding_does_no_harm(design, earlier, situation, pushed, mend)
     }
 
     navigation = staging.navigate(design, situation, layout)
+    prove if staging.has_distinct_names(design) {
+      does_no_harm(earlier, before, situation, navigation)
+    }
   }
 
   if not had_fault and taken_off.is_empty() { return none }
@@ -117,6 +173,12 @@ fn take_steps(design: Design, edit situation: Situation, layout: Layout) -> Outc
 
 // A situation lists its own overrides from the oldest.
 fn oldest_needless(design: Design, situation: Situation, navigation: Navigation) -> OwnOverride? {
+  claim if result is some(own) {
+    situation.own_overrides.has(own) and is_needless_leftover(design, navigation, own)
+  } else {
+    every own in situation.own_overrides { not is_needless_leftover(design, navigation, own) }
+  }
+
   situation.own_overrides.first_where(
     own => own.by_repair
       and own.layout == navigation.scene.layout

@@ -121,6 +121,20 @@ pub spec fn adds_own_jump(before: Scene, after: Scene, from: Int, jump: Jump) ->
     }
 }
 
+// Whether `after` is `before`, with no jump of its own for that arrow of that item.
+pub spec fn drops_own_jump(before: Scene, after: Scene, from: Int, arrow: Arrow) -> Bool {
+  differ_in_jumps(before, after)
+    and after.chosen_start == before.chosen_start
+    and every index, item in before.items {
+      after.items[index].own_jumps
+        == if index == from {
+          item.own_jumps.filter(jump => jump.arrow != arrow)
+        } else {
+          item.own_jumps
+        }
+    }
+}
+
 // **Ties.** The start that stands in for a missing or unusable one doesn't depend on the order in
 // which the controls are listed.
 pub proof fn start_ignores_order(first: Scene, second: Scene) {

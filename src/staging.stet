@@ -1,12 +1,14 @@
 // Works out what a customer is shown in one of a design's situations.
-part proofs/staging, proofs/own_overrides
+part proofs/staging, proofs/own_overrides, proofs/taking_off
 
 import ./design { Control, Design, Name, Override, OwnOverride, Selection, Situation }
 import ./geometry { Arrow }
 import ./mirror
 import ./moves { Move }
 import ./navigation { Navigation }
-import ./scene { Item, Jump, Layout, Scene, State, adds_own_jump, are_alike, has_alike }
+import ./scene {
+  Item, Jump, Layout, Scene, State, adds_own_jump, are_alike, drops_own_jump, has_alike,
+}
 
 // Whether the selection has the control, by its own name or by its group's.
 pub spec fn is_listed(selection: Selection, control: Control) -> Bool {

@@ -1,4 +1,5 @@
-// Proves that a mend is safe if trying it shows no new fault.
+// Proves that a mend is safe if trying it shows no new fault, and that one trial shows whether
+// an override is needed.
 part of mending
 
 proof fn keeps_overridden_moves(before: Navigation, after: Navigation, mend: Mend) {
@@ -29,5 +30,19 @@ proof fn one_trial_is_enough(before: Navigation, tried: Navigation, mend: Mend) 
   } by {
     faults_follow_scene(tried, after)
     keeps_overridden_moves(before, after, mend)
+  }
+}
+
+pub proof fn one_drop_is_enough(before: Navigation, tried: Navigation, from: Size, arrow: Arrow) {
+  require drops_own_jump(before.scene, tried.scene, from, arrow)
+
+  claim is_needed(before, from, arrow) == not has_no_new_fault(before, tried)
+
+  prove every after: Navigation {
+    if drops_own_jump(before.scene, after.scene, from, arrow) {
+      has_no_new_fault(before, after) == has_no_new_fault(before, tried)
+    }
+  } by {
+    faults_follow_scene(tried, after)
   }
 }

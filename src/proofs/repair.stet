@@ -1,0 +1,98 @@
+// Proves that neither kind of step in a repair does any harm.
+part of repair
+
+proof fn taking_off_does_no_harm(design: Design, was: Situation, now: Situation, own: OwnOverride) {
+  require was.own_overrides.has(own)
+  require staging.drops_own_override(was, now, own.layout, own.control, own.arrow)
+
+  claim if staging.has_distinct_names(design)
+      and staging.navigate(design, was, own.layout) returns before
+      and staging.navigate(design, now, own.layout) returns after
+      and is_needless_leftover(design, before, own) {
+    does_no_harm(was, before, now, after)
+  } by {
+    spec before_table = staging.navigate(design, was, own.layout)
+    spec after_table = staging.navigate(design, now, own.layout)
+    spec owner = design.find(own.control) else 0
+    staging.own_override_is_dropped(design, was, now, own.layout, owner, own.arrow)
+    mending.one_drop_is_enough(before_table, after_table, owner, own.arrow)
+    dropping_keeps_designers(was, before_table, now, after_table, own, owner)
+  }
+}
+
+proof fn dropping_keeps_designers(
+  was: Situation,
+  before: Navigation,
+  now: Situation,
+  after: Navigation,
+  own: OwnOverride,
+  owner: Size,
+) {
+  require was.own_overrides.has(own) and own.by_repair and own.layout == before.scene.layout
+  require staging.drops_own_override(was, now, own.layout, own.control, own.arrow)
+  require owner < before.scene.items.size and before.scene.items[owner].name == own.control
+  require drops_own_jump(before.scene, after.scene, owner, own.arrow)
+
+  claim every from in 0..before.scene.items.size {
+    every arrow: Arrow {
+      if is_designers(was, before, from, arrow) {
+        is_designers(now, after, from, arrow)
+          and after.move(from, arrow) == before.move(from, arrow)
+      }
+    }
+  } by {
+    moves.others_outlast_drop(before.scene, after.scene, owner, own.arrow, from, arrow)
+  }
+}
+
+proof fn adding_does_no_harm(
+  design: Design,
+  was: Situation,
+  now: Situation,
+  own: OwnOverride,
+  mend: Mend,
+) {
+  require mend.from < design.controls.size and mend.to < design.controls.size
+  require own.control == design.controls[mend.from].name
+    and own.to == design.controls[mend.to].name
+    and own.arrow == mend.arrow
+  require now.start == was.start and now.hidden == was.hidden and now.disabled == was.disabled
+  require now.own_overrides == was.own_overrides + [own]
+
+  claim if staging.has_distinct_names(design)
+      and staging.navigate(design, was, own.layout) returns before
+      and staging.navigate(design, now, own.layout) returns after
+      and mending.is_safe(before, mend) {
+    does_no_harm(was, before, now, after)
+  } by {
+    spec before_table = staging.navigate(design, was, own.layout)
+    spec after_table = staging.navigate(design, now, own.layout)
+    staging.own_override_is_added(design, was, now, own, mend.from, mend.to)
+    prove mending.is_no_worse(before_table, after_table)
+    adding_keeps_designers(was, before_table, now, after_table, own, mend)
+  }
+}
+
+proof fn adding_keeps_designers(
+  was: Situation,
+  before: Navigation,
+  now: Situation,
+  after: Navigation,
+  own: OwnOverride,
+  mend: Mend,
+) {
+  require now.own_overrides == was.own_overrides + [own] and own.arrow == mend.arrow
+  require mending.is_allowed(before, mend)
+  require adds_own_jump(before.scene, after.scene, mend.from, mend.jump())
+  require every index, item in before.scene.items { item.name != own.control or index == mend.from }
+
+  claim every from in 0..before.scene.items.size {
+    every arrow: Arrow {
+      if is_designers(was, before, from, arrow) {
+        is_designers(now, after, from, arrow) and mending.is_overridden(before, from, arrow)
+      }
+    }
+  } by {
+    moves.others_are_kept(before.scene, after.scene, mend.from, mend.jump(), from, arrow)
+  }
+}
