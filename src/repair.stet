@@ -77,6 +77,24 @@ spec fn is_needless_leftover(design: Design, table: Navigation, own: OwnOverride
     and not mending.is_needed(table, from, own.arrow)
 }
 
+// Whether a repair has no step to take in this table.
+spec fn is_finished(design: Design, situation: Situation, table: Navigation) -> Bool {
+  table.scene.usable().size > max_usable
+    or ((every own in situation.own_overrides { not is_needless_leftover(design, table, own) })
+      and mending.best(table) returns _
+      and mending.best(table) is none)
+}
+
+// Whether the table is finished, in this design and after any edit that leaves that table alone.
+pub spec fn is_repaired(design: Design, at: Size, layout: Layout) -> Bool {
+  every later: Design {
+    if staging.keeps_table(design, later, at, layout)
+        and staging.navigate(later, later.situations[at], layout) returns table {
+      is_finished(later, later.situations[at], table)
+    }
+  }
+}
+
 // Returns an outcome for each of these tables that had a fault or was changed.
 pub fn repair(edit design: Design, tables: [TableId]) -> List<Outcome> {
   // **Other tables.** They're left as they were.
@@ -87,8 +105,26 @@ pub fn repair(edit design: Design, tables: [TableId]) -> List<Outcome> {
     }
   }
 
+  // **Leftovers.** No table is left with a step to take, so none has a needless leftover.
+  claim every table in tables { is_repaired(design, table.situation_index, table.layout) }
+
+  // **A second repair.** It changes nothing.
+  claim if every table in tables { is_repaired(old design, table.situation_index, table.layout) } {
+    design == old design
+  }
+
   var outcomes = List<Outcome>()
-  for table in tables {
+  for done, table in tables {
+    invariant every earlier in tables[..done] {
+      is_repaired(design, earlier.situation_index, earlier.layout)
+    }
+
+    invariant if every other in tables {
+      is_repaired(old design, other.situation_index, other.layout)
+    } {
+      design == old design
+    }
+
     if repair_table(edit design, table.situation_index, table.layout) is some(outcome) {
       outcomes.push(outcome)
     }
@@ -101,6 +137,8 @@ fn repair_table(edit design: Design, at: Size, layout: Layout) -> Outcome? {
   require at < design.situations.size
 
   claim staging.changes_only(old design, design, at, layout)
+  claim is_repaired(design, at, layout)
+  claim if is_repaired(old design, at, layout) { design == old design }
 
   // **Repairs.** The table is no worse than it was.
   claim if staging.has_distinct_names(old design)
@@ -111,12 +149,20 @@ fn repair_table(edit design: Design, at: Size, layout: Layout) -> Outcome? {
 
   var situation = copy design.situations[at]
   outcome = take_steps(design, edit situation, layout)
+  spec (former, finished) = (design, situation)
   design.situations[at] = situation
+  proof stays_finished(former, finished, design, at, layout)
   outcome
 }
 
 fn take_steps(design: Design, edit situation: Situation, layout: Layout) -> Outcome? {
   claim staging.keeps_other_layout(old situation, situation, layout)
+  claim staging.navigate(design, old situation, layout) returns _
+  claim staging.navigate(design, situation, layout) returns _
+  claim is_finished(design, situation, staging.navigate(design, situation, layout))
+  claim if is_finished(design, old situation, staging.navigate(design, old situation, layout)) {
+    situation == old situation
+  }
 
   claim if staging.has_distinct_names(design) {
     does_no_harm(
@@ -137,6 +183,8 @@ fn take_steps(design: Design, edit situation: Situation, layout: Layout) -> Outc
   // This ends, since each addition makes another control sound, and no step makes one unsound.
   while not is_too_large {
     invariant navigation == staging.navigate(design, situation, layout)
+
+    invariant if is_finished(design, old situation, first) { situation == old situation }
 
     // No step makes the table worse, so no series of them does.
     invariant if staging.has_distinct_names(design) {

@@ -1,4 +1,4 @@
-// Proves that neither kind of step in a repair does any harm.
+// Proves that neither kind of step in a repair does any harm, and what a finished repair leaves.
 part of repair
 
 proof fn taking_off_does_no_harm(design: Design, was: Situation, now: Situation, own: OwnOverride) {
@@ -94,5 +94,65 @@ proof fn adding_keeps_designers(
     }
   } by {
     moves.others_are_kept(before.scene, after.scene, mend.from, mend.jump(), from, arrow)
+  }
+}
+
+proof fn stays_finished(
+  former: Design,
+  situation: Situation,
+  design: Design,
+  at: Size,
+  layout: Layout,
+) {
+  require staging.have_same_controls(former, design)
+  require at < design.situations.size and design.situations[at] == situation
+  require staging.navigate(former, situation, layout) returns _
+  require is_finished(former, situation, staging.navigate(former, situation, layout))
+
+  claim is_repaired(design, at, layout)
+
+  prove every later: Design {
+    if staging.keeps_table(design, later, at, layout)
+        and staging.navigate(later, later.situations[at], layout) returns table {
+      is_finished(later, later.situations[at], table)
+    }
+  } by {
+    staging.table_is_unchanged(former, situation, later, later.situations[at], layout)
+    prove every own in later.situations[at].own_overrides {
+      own.layout != layout
+        or situation.own_overrides.filter(other => other.layout == layout).has(own)
+    } by {
+      filter_is(later.situations[at].own_overrides, other => other.layout == layout)
+    }
+  }
+}
+
+// **Leftovers.** Without any one of a repaired table's leftovers, it would have a new fault.
+pub proof fn leftovers_are_needed(design: Design, at: Size, own: OwnOverride, lesser: Situation) {
+  require staging.has_distinct_names(design) and design.find(own.control) is not none
+  require at < design.situations.size and is_repaired(design, at, own.layout)
+  require design.situations[at].own_overrides.has(own) and own.by_repair
+  require staging.drops_own_override(
+    design.situations[at],
+    lesser,
+    own.layout,
+    own.control,
+    own.arrow,
+  )
+
+  claim if staging.navigate(design, design.situations[at], own.layout) returns table
+      and staging.navigate(design, lesser, own.layout) returns without {
+    table.scene.usable().size > 100 or not mending.has_no_new_fault(table, without)
+  } by {
+    spec from = design.find(own.control) else 0
+    prove staging.keeps_table(design, design, at, own.layout)
+    staging.own_override_is_dropped(
+      design,
+      design.situations[at],
+      lesser,
+      own.layout,
+      from,
+      own.arrow,
+    )
   }
 }
