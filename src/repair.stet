@@ -70,6 +70,21 @@ spec fn does_no_harm(
     }
 }
 
+// `Design.check` sees to this.
+spec fn has_one_per_arrow(situation: Situation) -> Bool {
+  every own in situation.own_overrides {
+    every other in situation.own_overrides {
+      own == other or not own.is_for(other.layout, other.control, other.arrow)
+    }
+  }
+}
+
+// Whether each override that isn't a leftover is still there, and no arrow has gained a second.
+spec fn keeps_designers(was: Situation, now: Situation) -> Bool {
+  has_one_per_arrow(now)
+    and every own in was.own_overrides { own.by_repair or now.own_overrides.has(own) }
+}
+
 spec fn is_needless_leftover(design: Design, table: Navigation, own: OwnOverride) -> Bool {
   own.by_repair
     and own.layout == table.scene.layout
@@ -147,6 +162,12 @@ fn repair_table(edit design: Design, at: Size, layout: Layout) -> Outcome? {
     does_no_harm((old design).situations[at], before, design.situations[at], after)
   }
 
+  // Only leftovers are taken off.
+  claim if staging.has_distinct_names(old design)
+      and has_one_per_arrow((old design).situations[at]) {
+    keeps_designers((old design).situations[at], design.situations[at])
+  }
+
   var situation = copy design.situations[at]
   outcome = take_steps(design, edit situation, layout)
   spec (former, finished) = (design, situation)
@@ -173,6 +194,10 @@ fn take_steps(design: Design, edit situation: Situation, layout: Layout) -> Outc
     )
   }
 
+  claim if staging.has_distinct_names(design) and has_one_per_arrow(old situation) {
+    keeps_designers(old situation, situation)
+  }
+
   var navigation = staging.navigate(design, situation, layout)
   spec first = navigation
   usable = navigation.scene.usable()
@@ -185,6 +210,10 @@ fn take_steps(design: Design, edit situation: Situation, layout: Layout) -> Outc
     invariant navigation == staging.navigate(design, situation, layout)
 
     invariant if is_finished(design, old situation, first) { situation == old situation }
+
+    invariant if staging.has_distinct_names(design) and has_one_per_arrow(old situation) {
+      keeps_designers(old situation, situation)
+    }
 
     // No step makes the table worse, so no series of them does.
     invariant if staging.has_distinct_names(design) {
@@ -204,6 +233,7 @@ fn take_steps(design: Design, edit situation: Situation, layout: Layout) -> Outc
       added.push(own)
       situation.own_overrides.push(own)
       proof adding_does_no_harm(design, earlier, situation, pushed, mend)
+      proof adding_keeps_one_per_arrow(design, earlier, situation, pushed, mend)
     }
 
     navigation = staging.navigate(design, situation, layout)

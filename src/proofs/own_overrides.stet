@@ -112,3 +112,21 @@ pub proof fn own_override_is_added(
     }
   }
 }
+
+// An arrow with no own jump in the table has no own override in the situation.
+pub proof fn own_overrides_have_jumps(
+  design: Design,
+  situation: Situation,
+  layout: Layout,
+  from: Size,
+) {
+  require from < design.controls.size
+
+  claim if navigate(design, situation, layout) returns table {
+    every own in situation.own_overrides {
+      if own.layout == layout and own.control == design.controls[from].name {
+        any jump in table.scene.items[from].own_jumps { jump.arrow == own.arrow }
+      }
+    }
+  }
+}

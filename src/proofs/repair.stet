@@ -97,6 +97,25 @@ proof fn adding_keeps_designers(
   }
 }
 
+proof fn adding_keeps_one_per_arrow(
+  design: Design,
+  was: Situation,
+  now: Situation,
+  own: OwnOverride,
+  mend: Mend,
+) {
+  require mend.from < design.controls.size
+  require own.control == design.controls[mend.from].name and own.arrow == mend.arrow
+  require now.own_overrides == was.own_overrides + [own]
+  require staging.navigate(design, was, own.layout) returns _
+  require mending.is_allowed(staging.navigate(design, was, own.layout), mend)
+
+  claim if has_one_per_arrow(was) { has_one_per_arrow(now) }
+
+  staging.own_overrides_have_jumps(design, was, own.layout, mend.from)
+  prove every other in was.own_overrides { not other.is_for(own.layout, own.control, own.arrow) }
+}
+
 proof fn stays_finished(
   former: Design,
   situation: Situation,
