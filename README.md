@@ -38,7 +38,7 @@ table that's shown, and Esc to close the page that says so. `F` does the same fo
 | `g` `k` | Group it, or make its group keep its order when mirrored |
 | `o` and an arrow | Override a move in every situation, or take the override off |
 | `O` and an arrow | The same, for the shown table alone |
-| `f` `F` | Repair the shown table, or every table |
+| `f` `F` | Repair the shown table, or every table, and clear away needless leftovers |
 | `[` `]` `n` `R` `X` | Switch, add, rename or remove a situation |
 | `h` `d` `H` `D` `s` | In this situation: hide or disable the control or its group, or start on it |
 | `m` `l` `c` | Mirror the screen, draw only the selection's links, or check everything |
@@ -66,20 +66,29 @@ that lie wholly past the edge that the arrow points at. Each of these settles wh
 An override that's made by `O` or by a repair belongs to one table. It's never mirrored, and comes
 before every other override. If its target is hidden or disabled, it's listed as set aside, and the
 arrow does what it would without it. The side panel and the check page list them under "Only in this
-table", and `n` copies them. In the design's file they're part of their situation, and one with no
-`to` makes the arrow stay:
+table", and `n` copies them. In the design's file they're part of their situation, from the oldest.
+One with no `to` makes the arrow stay, and `by_repair` marks one that a repair added:
 
 ```json
 {"name": "Normal", "start": "Petrol", "own_overrides": [
-  {"layout": "left_to_right", "control": "Diesel", "arrow": "down", "to": "Receipt"},
+  {"layout": "left_to_right", "control": "Diesel", "arrow": "down", "to": "Receipt", "by_repair": true},
   {"layout": "right_to_left", "control": "Cancel", "arrow": "left"}
 ]}
 ```
 
 ## Repair
 
-A control is *sound* if it can be reached and isn't a dead end. A repair gives a table overrides of
-its own, one at a time, until none qualifies. One qualifies if:
+A repair gives a table overrides of its own, and takes off those of them that it no longer needs. At
+each step it takes off the table's oldest needless leftover, or if there's none, adds an override
+that qualifies. It ends when it can do neither, and does this whether or not the table has a fault.
+
+A *leftover* is an override that a repair added, even this one. It's *needless* if, without it, "Can't
+be reached" and "Dead ends" would each gain no name. One that's still needed stays, even if its target
+has moved, and only `f` and `F` clear leftovers away. An override that you made by `O` is never taken
+off, so `O` on a leftover's arrow is the way to keep it. Nor is one from a file that was saved before
+there was `by_repair`, since nothing says who made it.
+
+A control is *sound* if it can be reached and isn't a dead end. An override qualifies if:
 
 - its arrow isn't decided by an override now, and has none of the table's own;
 - its target is usable, and lies wholly past the edge that the arrow points at;
@@ -92,9 +101,10 @@ Each of these settles what the last left:
 3. The control that's first in reading order, and then the target that is.
 4. Up or down before left or right.
 
-A page then lists what was added to each table that had a fault, and what's "Not repaired". A table
-with over 100 usable controls is left alone. One `u` undoes a whole `f` or `F`, and one that adds
-nothing is no edit.
+A page then lists each table that had a fault or was changed, with what was "Taken off" and "Added",
+each in order, and what's "Not repaired". An override that one repair adds and then takes off is in
+neither list. A table with over 100 usable controls is left alone. One `u` undoes a whole `f` or `F`,
+and one that takes off nothing and adds nothing is no edit.
 
 ## The export
 
@@ -131,9 +141,12 @@ Proved, for every design, situation and layout:
   lead to from the start. For each other usable control, the presses that it gives do lead there.
 - A table's list of dead ends has exactly the usable controls that some presses lead to from the start,
   and from which none lead back.
-- Repairing a table, which `F` does to each in turn, cuts no control off, makes no new dead end and
-  changes no move that an override decides there. This relies on the names being distinct, which is
-  checked at run time.
+- Repairing a table, which `F` does to each in turn, cuts no control off, makes no new dead end,
+  changes no move that one of your overrides decides there, and takes off nothing but leftovers.
+- After a repair, a table with up to 100 usable controls has no needless leftover. This and the last
+  rely on the names being distinct, and on a table having one override of its own for an arrow, which
+  are checked at run time.
+- Repairing the same tables again changes nothing in the design.
 - Making or taking off a table's own override, and repairing the shown table, leave every other table
   exactly as it was.
 - Neither the neighbor that's picked by position nor the start depends on the order in which
@@ -159,14 +172,16 @@ and where a control's right edge is. Those are tested.
 
 Only tested, on generated designs against a separate model (src/model.tests):
 - Which controls are candidates, and how the first four steps above rank them.
-- Which overrides a repair adds, in what order, and that it stops only when none qualifies.
+- Which overrides a repair adds, the order in which it adds and takes off, its two lists, and that it
+  stops only when none qualifies.
 - The lists of a table's own overrides, and of those that are set aside.
 - The `!`, `✗`, `#`, `*`, `@` and highlight in the picture, the side panel, the check page and the
   exported JSON, including that "from the start" takes the fewest presses.
 
 Also only tested: the editing keys, the menus, the repair's page, undo, the list of overlaps, the
-paths that the lines take, that `e` exports the design that's on the screen, reading the design's file,
-and the rest of saving, which is tried with a failing disk, kills, power cuts and two runs at once.
+paths that the lines take, that just a repair's overrides are marked as leftovers and stay marked, that
+`e` exports the design that's on the screen, reading the design's file, and the rest of saving, which
+is tried with a failing disk, kills, power cuts and two runs at once.
 
 A save or an export looks at its file until just before it renames the new one into place. A change
 that another program makes in that last instant can't be seen, and is lost. Two runs of this program
@@ -178,3 +193,4 @@ and every control is on the screen.
 An edit takes about a millisecond with 50 controls, and most of a second with 1,000 scattered over the
 largest screen. `F` takes under 0.1 s with 60 scattered controls in five situations. Designs that were
 made to be slow to repair took 0.4 s with 60 controls, 3 s with 100, and 13 s with 900 hidden ones too.
+Clearing a leftover off every arrow in five situations took 0.4 s, 2 s and 31 s at those sizes.

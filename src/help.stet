@@ -25,7 +25,8 @@ const page = """
       s          start the highlight on this control here
 
     The design
-      f F        repair this table, or every table, with overrides of its own
+      f F        repair this table, or every table, with overrides of its own,
+                 and take off those that repairs left and it no longer needs
       u U        undo, redo
       e          export the navigation tables
       q          quit; every change is saved as you go

@@ -617,6 +617,7 @@ test "? lists the keys, and each line fits in 80 columns" {
   var desk = Desk(station())
   expect desk.press("").contains("? keys  q quit")
   expect desk.press("?").contains("override that move")
+  expect desk.press(page_down).contains("take off those that repairs left")
   expect help.rows().all(row => row.text.char_count() <= 75)
 }
 
