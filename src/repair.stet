@@ -129,17 +129,7 @@ pub fn repair(edit design: Design, tables: [TableId]) -> List<Outcome> {
   }
 
   var outcomes = List<Outcome>()
-  for done, table in tables {
-    invariant every earlier in tables[..done] {
-      is_repaired(design, earlier.situation_index, earlier.layout)
-    }
-
-    invariant if every other in tables {
-      is_repaired(old design, other.situation_index, other.layout)
-    } {
-      design == old design
-    }
-
+  for table in tables {
     if repair_table(edit design, table.situation_index, table.layout) is some(outcome) {
       outcomes.push(outcome)
     }

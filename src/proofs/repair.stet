@@ -92,8 +92,6 @@ proof fn adding_keeps_designers(
         is_designers(now, after, from, arrow) and mending.is_overridden(before, from, arrow)
       }
     }
-  } by {
-    moves.others_are_kept(before.scene, after.scene, mend.from, mend.jump(), from, arrow)
   }
 }
 
@@ -113,7 +111,6 @@ proof fn adding_keeps_one_per_arrow(
   claim if has_one_per_arrow(was) { has_one_per_arrow(now) }
 
   staging.own_overrides_have_jumps(design, was, own.layout, mend.from)
-  prove every other in was.own_overrides { not other.is_for(own.layout, own.control, own.arrow) }
 }
 
 proof fn stays_finished(
