@@ -192,5 +192,5 @@ and every control is on the screen.
 
 An edit takes about a millisecond with 50 controls, and most of a second with 1,000 scattered over the
 largest screen. `F` takes under 0.1 s with 60 scattered controls in five situations. Designs that were
-made to be slow to repair took 0.4 s with 60 controls, 3 s with 100, and 13 s with 900 hidden ones too.
-Clearing a leftover off every arrow in five situations took 0.4 s, 2 s and 31 s at those sizes.
+made to be slow to repair took about 0.4 s with 60 controls, 3 s with 100, and 13 s with 900 hidden
+ones too. Clearing a leftover off every arrow in five situations took 0.4 s, 2 s and 31 s.
