@@ -127,68 +127,73 @@ yourself.
 
 ## What's proved, and what isn't
 
-Proved, for every design, situation and layout:
+Proved about tables, for every design, situation and layout:
 - The highlight is never on a control that the situation hides or disables, by name or by group,
   and no move in a table leads to one, even through an override.
 - A table has the design's own controls, positions and groups. A mirrored control is in its mirrored
   place and on the screen, and a group that keeps its order changes sides as one block.
 - A move follows an override exactly when the design has one for that arrow and layout whose target
-  is usable, or that says to stay. The table's own comes first, and then, in the mirrored version, one
-  that was made for that.
+  is usable, or that says to stay. The table's own comes first. In the mirrored version, one that was
+  made for that version comes next.
 - A table starts on the chosen control if that's usable, and otherwise on the first usable one in
   reading order.
-- A table's list of unreachable controls has exactly the usable ones that no presses of the arrows
-  lead to from the start. For each other usable control, the presses that it gives do lead there.
-- A table's list of dead ends has exactly the usable controls that some presses lead to from the start,
-  and from which none lead back.
-- Repairing a table, which `F` does to each in turn, cuts no control off, makes no new dead end,
-  changes no move that one of your overrides decides there, and takes off nothing but leftovers.
-- After a repair, a table with up to 100 usable controls has no needless leftover. This and the last
-  rely on the names being distinct, and on a table having one override of its own for an arrow, which
-  are checked at run time.
-- Repairing the same tables again changes nothing in the design.
-- Making or taking off a table's own override, and repairing the shown table, leave every other table
-  exactly as it was.
+- "Can't be reached" has exactly the usable controls that no presses of the arrows lead to from the
+  start. For each other usable control, the keys given "from the start" do lead there.
+- "Dead ends" has exactly the usable controls that some presses lead to from the start, and from
+  which none lead back.
 - Neither the neighbor that's picked by position nor the start depends on the order in which
-  controls are listed, so a tie is always settled the same way. There's a neighbor whenever there's
-  a candidate.
+  controls are listed, so those ties are always settled the same way. There's a neighbor whenever
+  there's a candidate.
 - A table calls a move one-way exactly when the opposite key doesn't lead back. Each line for the
   picture is one of the table's moves, and is one-way if that is. Every one-way move has a line.
 - The table behind the screen is that of the current design, situation and layout, and its lines and
   findings are never left over from an earlier one. The export has a table for each situation and
   layout, with the same start, moves, one-way moves, unreachable controls and dead ends.
-- Only a save and an export write files, and an export only after finding that the design has a file,
-  and that its own is a different one. After a save that fails, no design counts as saved.
+
+Proved about repairs:
+- Repairing a table cuts no control off, makes no new dead end, and takes off nothing but leftovers.
+  It changes no move that one of your overrides decides there at the time.
+- A repaired table with up to 100 usable controls has no needless leftover.
+- Repairing the same tables again changes nothing in the design.
+- `O` and `f` leave every table but the shown one exactly as it was.
+
+That `f` does repair the shown table, and `F` every table, is only tested.
+
+Proved about files:
+- Only a save and an export write files. An export is only written after finding that the design has
+  a file, and that the export's file is a different one.
 - An export only replaces a file that it has just found to be empty, or taken for an earlier export.
   Telling an earlier export from other contents is only tested.
-- The last step of a run that has saved, or has something to save, only succeeds if it saves the
-  design or reads exactly that design from the file, and it never forces a save as `W` does. In any
-  other run it succeeds and writes nothing. That the design, the reason and the exit code follow a
-  failure is only tested, as is noticing another program's change during a save.
+- After a save that fails, no design counts as saved.
+- If a run has saved, or has something to save, its last look at the file only passes if it finds
+  exactly the design there, or if a last save succeeds. Unlike `W`, it never forces that save. Any
+  other run writes nothing as it ends.
 
-The proofs are about calls that return, so they don't rule out a panic. They stop at the tables and
-the lines, before those become characters or JSON. They take for granted which key is opposite which,
-and where a control's right edge is. Those are tested.
+The rest of saving is only tested, with a failing disk, kills, power cuts and two runs at once. That
+includes that a save writes your design to its file, that it notices another program's change, and
+that a design that can't be saved is printed, with the reason and the exit code.
+
+The proofs don't rule out a panic. They stop at the tables and the lines, before those become
+characters or JSON. They take for granted which key is opposite which, and where a control's right
+edge is. Those are tested. Some also rely on what's checked at run time, on opening and after every
+edit: names are distinct, whatever is named exists, every control is on the screen, and a table has at
+most one override of its own for each arrow of a control.
 
 Only tested, on generated designs against a separate model (src/model.tests):
-- Which controls are candidates, and how the first four steps above rank them.
-- Which overrides a repair adds, the order in which it adds and takes off, its two lists, and that it
-  stops only when none qualifies.
+- Which controls are candidates for a neighbor, and how steps 1 to 4 of picking one rank them.
+- Which overrides a repair adds and how it settles ties, the order in which it adds and takes off, its
+  two lists, and that it stops only when no override qualifies.
 - The lists of a table's own overrides, and of those that are set aside.
 - The `!`, `✗`, `#`, `*`, `@` and highlight in the picture, the side panel, the check page and the
   exported JSON, including that "from the start" takes the fewest presses.
 
 Also only tested: the editing keys, the menus, the repair's page, undo, the list of overlaps, the
 paths that the lines take, that just a repair's overrides are marked as leftovers and stay marked, that
-`e` exports the design that's on the screen, reading the design's file, and the rest of saving, which
-is tried with a failing disk, kills, power cuts and two runs at once.
+`e` exports the design that's on the screen, and reading the design's file.
 
 A save or an export looks at its file until just before it renames the new one into place. A change
 that another program makes in that last instant can't be seen, and is lost. Two runs of this program
 take turns, so they aren't affected.
-
-Checked at run time, on opening and after every edit: names are distinct, whatever is named exists,
-and every control is on the screen.
 
 An edit takes about a millisecond with 50 controls, and most of a second with 1,000 scattered over the
 largest screen. `F` takes under 0.1 s with 60 scattered controls in five situations. Designs that were
