@@ -1,9 +1,7 @@
 # Notes
 
 ## Open questions about the spec
-- Should a repair clear away what was added before repairs marked their overrides? An older file
-  doesn't say which of a table's own overrides came from `O`, and rule 11 protects those. So all of
-  them count as mine, and stay until I take them off by `O`.
+None.
 
 ## Rules that must always hold
 1. The highlight never lands on a hidden or disabled control, even through an override.
@@ -20,7 +18,7 @@
 11. A repair never cuts a control off, makes a new dead end, or changes a move that I overrode.
 12. `O` and `f` change no table but the one that's shown.
 13. A repaired table has no needless leftover.
-14. A second `f` or `F`, straight after the first, changes nothing.
+14. `f` straight after `f` changes nothing, and nor does `F` straight after `F`.
 
 ## Other rules
 - Positions are in character cells. A control is at least 3 by 3, and the screen at most 500 by 500.
@@ -58,6 +56,7 @@
 - A repair may use an arrow whose shared override is set aside in that table, since position decides it.
 - A leftover is an override that a repair added. One that I made by `o` or `O` is never taken off,
   however needless. `O` on a leftover's arrow makes it mine, and is an edit even with the same target.
+- An override from a file that was saved before repairs marked theirs is mine, and stays.
 - `o` on a leftover's arrow doesn't make it mine. The leftover is needless if the table does as well
   by the shared override, which decides the move once the leftover has gone.
 - A leftover that's taken off, and then added again by the same repair, is in both of the page's lists.
