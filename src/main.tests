@@ -739,3 +739,24 @@ test "whatever fails during a save, the file is whole, and the design is saved o
     }
   })
 }
+
+// Types the keys, and returns the screen once a lone Esc among them would have been handled.
+fn screen_after(program: HostProcess, keys: Str) -> ignorable Text {
+  program.type_text(keys)
+  wait(100ms)
+  screen(program)
+}
+
+test "Alt doesn't close a dialog or a menu, or run a command, and Esc alone still closes them"
+    with scenarios {
+  scenarios.run(main, autostart: false, () => {
+    write_file("kiosk.json", station_json)
+    program = start()
+    for keys in ["r", "\x1b\x7f", "\x15", "Express\r", "\x1bx"] { screen_after(program, keys) }
+    expect screen_after(program, "/").contains("Find a control")
+    expect screen_after(program, "\x1bf").contains("Find a control")
+    expect not screen_after(program, "\x1b").contains("Find a control")
+    expect finish(program, "q") == (0, "") and saved_names().size == 11
+    expect read_file("kiosk.json") == station_after("r\x15Express\r").to_json()
+  })
+}
