@@ -19,6 +19,7 @@ None.
 12. `O` and `f` change no table but the one that's shown.
 13. A repaired table has no needless leftover.
 14. `f` straight after `f` changes nothing, and nor does `F` straight after `F`.
+15. A key that's pressed with Alt never closes what I'm in, or runs a command.
 
 ## Other rules
 - Positions are in character cells. A control is at least 3 by 3, and the screen at most 500 by 500.

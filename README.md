@@ -44,6 +44,12 @@ table that's shown, and Esc to close the page that says so. `F` does the same fo
 | `m` `l` `c` | Mirror the screen, draw only the selection's links, or check everything |
 | `u` `U` `e` `?` `q` | Undo, redo, export, help, quit |
 
+A key that's pressed with Alt never closes anything or runs a command. In a name, Alt-B, Alt-F and
+Alt-D work on words as they do in a shell. A terminal sends Alt as Esc, so Esc with another key within
+50 ms is read as Alt and that key. The limit is that a key that quickly follows a real Esc is lost along
+with it, as is one that you type ahead after Esc while the program is busy. And if a slow connection
+puts over 50 ms between the two halves of an Alt key, they count as Esc and that key.
+
 A run that has saved the design looks at its file again as it ends, whether by `q`, Ctrl-C or a
 signal. If the file is missing, it's saved again. If it has changed, it's left alone. Then, or if it
 can't be read or saved, the design is printed with the reason, and the exit code is 1, or the signal's.

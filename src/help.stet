@@ -30,6 +30,7 @@ const page = """
       u U        undo, redo
       e          export the navigation tables
       q          quit; every change is saved as you go
+      Alt        runs no command; a key within 50 ms of Esc counts as Alt
 
     The picture
       ◄──►       two moves that undo each other

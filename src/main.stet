@@ -6,6 +6,7 @@ import io
 import screen_io { ScreenIo }
 import terminal
 import extra/term_ui as ui
+import ./alt_escape { WithoutAltEscape }
 import ./app { App }
 import ./design { Design }
 import ./storage { Storage }
@@ -104,13 +105,15 @@ fn tables_path_for(options: Options) -> Path {
 
 // Takes over the terminal, runs the view until it ends, and then puts the terminal back.
 fn run_on_screen(path: Path, tables_path: Path, edit state: State) -> ui.Ending {
-  options = ui.Options { uses_mouse: false, uses_alt: false }
+  options = ui.Options { uses_mouse: false }
   (ending, received) = terminal.full_screen(time_to_stop, screen => with ScreenIo = screen.io() {
-    ui.run(edit state, options, (edit draft, edit provider) => with ui.View = edit provider {
-      autosave(path, edit draft)  // This comes first, so that the view shows how it went.
-      view.show(edit draft.app)
-      export_on_request(path, tables_path, edit draft)
-    })
+    with ScreenIo = WithoutAltEscape {} {
+      ui.run(edit state, options, (edit draft, edit provider) => with ui.View = edit provider {
+        autosave(path, edit draft)  // This comes first, so that the view shows how it went.
+        view.show(edit draft.app)
+        export_on_request(path, tables_path, edit draft)
+      })
+    }
   })
 
   // If a signal stopped the program, it exits by that signal once main has returned.

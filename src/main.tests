@@ -119,7 +119,7 @@ const steps: List<Text> = [
 
 fn station_after(keys: Str) -> Design {
   var app = App(station()), session = ui.Session.new((80, 24))
-  session.send_keys(keys, uses_alt: false)
+  session.send_keys(keys)
   _ = session.render((edit provider) => with ui.View = edit provider { view.show(edit app) })
   app.design()
 }

@@ -30,7 +30,7 @@ fn Desk.frame(edit self) -> tui.Frame {
 
 // Returns the text on the screen after these keys.
 fn Desk.press(edit self, keys: Str) -> ignorable Text {
-  @session.send_keys(keys, uses_alt: false)
+  @session.send_keys(keys)
   @frame().text()
 }
 
