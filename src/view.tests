@@ -725,3 +725,61 @@ test "a notice outlasts a redraw, but not another key" {
   expect desk.press("u\x0c").contains("nothing to undo")
   expect not desk.press(down).contains("nothing to undo")
 }
+
+// Returns what the check lists under "Overruled", each after the title of its table.
+fn Desk.overruled(edit self) -> List<Text> {
+  var found = List<Text>(), table_title = "", list_title = ""
+  for row in @page("c") {
+    if row.ends_with("left to right") or row.ends_with("right to left") {
+      table_title = row
+    } else if row.is_empty() or row.ends_with(":") {
+      list_title = row
+    } else if list_title == "Overruled:" {
+      found.push("{table_title}: {row}")
+    }
+  }
+
+  found
+}
+
+test "an override that repairs overrule in other tables is counted, and listed in each" {
+  var desk = Desk(station())
+  desk.page("F")
+  expect desk.press("[/Diesel\ro{down}stay\r").contains("overruled in 4 tables")
+  listed = [normal, "Normal, right to left", "Night, left to right", "Night, right to left"].map(
+    title => "{title}: Diesel ↓ (stays)"
+  )
+  expect desk.overruled() == listed
+  expect desk.page("c").count(row => row.starts_with("✓")) == 8
+  expect desk.diesel_down().map(to => to.trim_chars(`"`)).join(" ")
+    == "Receipt Receipt null null Receipt Receipt null null"
+  desk.press("]O{down}\r")
+  expect desk.overruled() == listed[1..]
+}
+
+test "an override is only overruled while its target is usable, and the two moves differ" {
+  var desk = Desk(station())
+  expect desk.page("/Diesel\ro{down}Cancel\r/Cancel\rhf") == [normal, "Added:", "Diesel ↓ Receipt"]
+  expect desk.overruled() == []
+  expect desk.panel("h").join("|").contains("Overruled: 1|Diesel ↓ Cancel")
+  screen = desk.press("/Diesel\ro{down}Receipt\r")
+  expect screen.contains("own override still comes first") and not screen.contains("verruled")
+  expect desk.overruled() == []
+}
+
+test "O overrules an override in its table alone, while the control is usable" {
+  var desk = Desk(station())
+  expect desk.panel("/20\rO{down}Card\r").join("|").contains("Overruled: 1|20 ↓ Cash")
+  expect desk.overruled() == ["{normal}: 20 ↓ Cash"]
+  desk.press(each("h", "d"))
+  expect desk.overruled() == []
+}
+
+test "both of o's notices can be read at 80 columns" {
+  var desk = Desk(station())
+  desk.page("f")
+  expect desk.press("/Diesel\ro{down}stay\r").lines()[21..23].map(line => Text(line.trim())) == [
+    "The table's own override still comes first. O changes it, or takes it off.",
+    "The new override is overruled in 1 table. c lists it there.",
+  ]
+}
