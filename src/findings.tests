@@ -71,6 +71,9 @@ test "the lists agree with the model" (sketch: Sketch) {
       (name, arrow) => kiosk.is_set_aside(name, arrow) or kiosk.is_own_set_aside(name, arrow),
     )
 
+    expect (lists.get("Overruled") else [])
+      == model_moves(kiosk.shared_only(), (name, arrow) => kiosk.is_overruled(name, arrow))
+
     expect (lists.get("Only in this table") else []) == kiosk.design.controls.flat_map(
       control => Arrow.all
         .filter_map(arrow => kiosk.own_override(control.name, arrow))

@@ -1,5 +1,5 @@
 // A plain model of the rules in README.md and NOTES.md. It calls none of the code that it checks.
-import ./design { Control, Design, OwnOverride, Situation }
+import ./design { Control, Design, Override, OwnOverride, Situation }
 import ./geometry { Arrow, Rect }
 import ./scene { Layout, State }
 
@@ -230,6 +230,39 @@ pub fn Kiosk.without_own(self, own: OwnOverride) -> Kiosk {
   var kiosk = copy self
   kiosk.design.situations[@situation_index].own_overrides.retain(other => other != own)
   kiosk
+}
+
+// Returns the table as it would be with no overrides of its own.
+pub fn Kiosk.shared_only(self) -> Kiosk {
+  var kiosk = copy self
+  kiosk.design.situations[@situation_index].own_overrides.clear()
+  kiosk
+}
+
+// Whether a shared override would decide the arrow, but the table's own gives a different move.
+pub fn Kiosk.is_overruled(self, from: Str, arrow: Arrow) -> Bool {
+  if @own_override(from, arrow) is none or @is_own_set_aside(from, arrow) { return false }
+  without = @shared_only()
+  @state(from) is :usable
+    and without.is_overridden(from, arrow)
+    and without.target(from, arrow) != @target(from, arrow)
+}
+
+// Whether it's this override of the control that's overruled, and not one that comes before it.
+pub fn Kiosk.overrules(self, from: Str, override: Override) -> Bool {
+  Arrow.all.any(
+    arrow => @is_overruled(from, arrow)
+      and @is_overridden_by(from, arrow, other => other == override)
+      and (override.mirrored_only
+        or not @is_overridden_by(from, arrow, other => other.mirrored_only))
+  )
+}
+
+// Whether the arrow would be overridden if the only overrides were the shared ones that pass.
+fn Kiosk.is_overridden_by(self, from: Str, arrow: Arrow, passes: fn(Override) -> Bool) -> Bool {
+  var kiosk = @shared_only()
+  for edit control in kiosk.design.controls { control.overrides.retain(passes) }
+  kiosk.is_overridden(from, arrow)
 }
 
 // Returns what repairs have left in this table, from the oldest.
