@@ -20,6 +20,7 @@ None.
 13. A repaired table has no needless leftover.
 14. `f` straight after `f` changes nothing, and nor does `F` straight after `F`.
 15. A key that's pressed with Alt never closes what I'm in, or runs a command.
+16. Every overruled override is listed as that, and nothing else is.
 
 ## Other rules
 - Positions are in character cells. A control is at least 3 by 3, and the screen at most 500 by 500.
@@ -54,6 +55,8 @@ None.
   hidden or disabled. "Overrides set aside" gives the move that takes its place.
 - After `o` on an arrow that has one of the table's own overrides, the screen says that this still
   comes first, even if it's set aside for now. The shared override is changed all the same.
+- Only the shared override that would decide an arrow can be overruled. So an ordinary one isn't, or
+  counted by `o`, where one that was made for the mirrored version comes before it.
 - A repair may use an arrow whose shared override is set aside in that table, since position decides it.
 - A leftover is an override that a repair added. One that I made by `o` or `O` is never taken off,
   however needless. `O` on a leftover's arrow makes it mine, and is an edit even with the same target.

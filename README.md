@@ -82,6 +82,11 @@ One with no `to` makes the arrow stay, and `by_repair` marks one that a repair a
 ]}
 ```
 
+A shared override, which is one that `o` made, is *overruled* in a table if it would decide a usable
+control's arrow there, but the table's own override decides it and gives a different move. That table's
+side panel and the check page list it under "Overruled", as the move that it would have made. After `o`,
+the screen says in how many tables the new override is overruled, if any. It isn't a fault.
+
 ## Repair
 
 A repair gives a table overrides of its own, and takes off those of them that it no longer needs. At

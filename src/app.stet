@@ -75,6 +75,12 @@ pub fn App.selected_control(self) -> read Control? { @design().controls[try @sel
 // For the commands that are only offered while there's a selection.
 pub fn App.selected_index(self) -> Size { @selected else panic("a control is selected") }
 
+// Puts the text on a row of its own, below what the notice says already.
+pub fn App.add_notice(edit self, text: Str) {
+  if not @notice.is_empty() { @notice.push('\n') }
+  @notice.add(text)
+}
+
 pub fn App.select(edit self, index: Size) {
   require index < @design().controls.size
 

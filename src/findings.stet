@@ -22,6 +22,7 @@ pub fn of(navigation: Navigation) -> List<Finding> {
     },
     Finding { title: "Start replaced", entries: replaced_start(navigation) },
     Finding { title: "Overlapping", entries: overlapping(scene) },
+    Finding { title: "Overruled", entries: overruled(scene) },
     Finding {
       title: "Overrides set aside",
       entries: moves_where(navigation, (from, arrow) => is_set_aside(navigation, from, arrow)),
@@ -55,6 +56,19 @@ fn own_overrides(scene: Scene) -> List<Text> {
       .sorted_by(jump => Int(jump.arrow))
       .map(jump => "{item.name} {describe(scene, jump.arrow, jump.target)}")
   )
+}
+
+// Each is given as the move that it would have made.
+fn overruled(scene: Scene) -> List<Text> {
+  var entries = List<Text>()
+  for from, item in scene.items {
+    for arrow in Arrow.all {
+      at = moves.find_overruled(scene, from, arrow) else continue
+      entries.push("{item.name} {describe(scene, arrow, item.jumps[at].target)}")
+    }
+  }
+
+  entries
 }
 
 fn moves_where(navigation: Navigation, test: fn(Size, Arrow) -> Bool) -> List<Text> {

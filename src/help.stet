@@ -16,7 +16,8 @@ const page = """
       g          put it in a group; arrows stay in a group while they can
       k          make its group keep its order when mirrored, as a keypad does
       o, arrow   override that move; in the mirrored version, only for that
-      O, arrow   override it in this table alone: this situation, this layout
+      O, arrow   override it in this table alone: this situation, this layout;
+                 an override by o that then loses is listed as "Overruled"
 
     Situations
       n R X      copy this situation to a new one, rename it, remove it

@@ -5,6 +5,7 @@ import ./commands
 import ./design { Design, Name, Override }
 import ./edits
 import ./geometry { Arrow }
+import ./staging
 
 // Whether an override is shared by all situations, or is the shown table's own.
 pub type Scope = shared | own
@@ -102,12 +103,25 @@ pub fn choose(edit app: App, action: Action) {
     :set_group(group) => app.change((edit design) => edits.set_group(edit design, selected, group))
     :set_override(arrow, :own, to) => commands.set_own_override(edit app, arrow, to)
     :clear_override(arrow, :own) => commands.clear_own_override(edit app, arrow)
-    :set_override(arrow, :shared, to) => change_shared(edit app, arrow, (edit design) => {
-      edits.set_override(edit design, selected, Override { arrow, to, mirrored_only })
-    })
+    :set_override(arrow, :shared, to) => set_shared(edit app, Override { arrow, to, mirrored_only })
     :clear_override(arrow, :shared) => change_shared(edit app, arrow, (edit design) => {
       edits.clear_override(edit design, selected, arrow, mirrored_only)
     })
+  }
+}
+
+fn set_shared(edit app: App, override: Override) {
+  selected = app.selected_index()
+  change_shared(
+    edit app,
+    override.arrow,
+    (edit design) => edits.set_override(edit design, selected, override),
+  )
+
+  count = staging.count_overruling(app.design(), selected, override)
+  if count > 0 {
+    tables = count.with_noun("table", "tables")
+    app.add_notice("The new override is overruled in {tables}. c lists it there.")
   }
 }
 

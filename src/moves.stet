@@ -47,6 +47,16 @@ pub fn choose(scene: Scene, from: Size, arrow: Arrow) -> Move {
   Move { target: neighbors.nearest(scene, item, arrow), reason }
 }
 
+// A shared override is overruled if it would decide a usable item's arrow, but the table's own
+// decides it and gives a different move. Returns where that one is in the item's `jumps`.
+pub fn find_overruled(scene: Scene, from: Size, arrow: Arrow) -> Size? {
+  if not scene.is_usable(from) { return none }
+  item = scene.items[from]
+  own = try item.own_jumps.first_where(jump => can_follow(scene, jump, arrow))
+  at = try item.jumps.find_where(jump => can_follow(scene, jump, arrow))
+  if item.jumps[at].target == own.target { none } else { at }
+}
+
 // The moves from one control.
 pub data Moves { up: Move, down: Move, left: Move, right: Move }
 

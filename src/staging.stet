@@ -134,6 +134,14 @@ fn item_for(design: Design, situation: Situation, layout: Layout, control: Contr
   }
 }
 
+fn scene_for(design: Design, situation: Situation, layout: Layout) -> Scene {
+  Scene {
+    items: design.controls.map(control => item_for(design, situation, layout, control)),
+    layout,
+    chosen_start: situation.start.map(name => index_of(design, name)),
+  }
+}
+
 // Each control has the same index in the scene as in the design.
 pub fn navigate(
   design: Design,
@@ -173,9 +181,24 @@ pub fn navigate(
     result.start is some(start) and design.controls[start].name == name
   }
 
-  Navigation(Scene {
-    items: design.controls.map(control => item_for(design, situation, layout, control)),
-    layout,
-    chosen_start: situation.start.map(name => index_of(design, name)),
-  })
+  Navigation(scene_for(design, situation, layout))
+}
+
+// Returns how many tables overrule this one of a control's shared overrides.
+pub fn count_overruling(design: Design, from: Size, override: Override) -> Int {
+  control = design.controls[from]
+  alone = Control { ..control, overrides: [override] }
+  var count = 0
+  for layout in Layout.all {
+    [wanted] = overrides_in(design, layout, alone) else continue  // Its arrow may be swapped.
+    shared = overrides_in(design, layout, control)
+    for situation in design.situations {
+      // This only saves making a scene for every table.
+      if own_overrides_in(situation, layout, control).is_empty() { continue }
+      at = moves.find_overruled(scene_for(design, situation, layout), from, wanted.arrow)
+      if at is some(found) and shared[found] == wanted { count += 1 }
+    }
+  }
+
+  count
 }
