@@ -785,3 +785,38 @@ test "no key that's pressed with Alt closes what's open, or runs a command" with
     expect read_file("kiosk.tables.json") is none
   })
 }
+
+const file_changed =
+  "Warning: the design's file has changed since this run opened or last saved it."
+
+const file_unreadable = "Warning: the design's file can no longer be read."
+const file_removed = "Warning: the design's file had been removed. An export saves it again."
+
+// Presses e, and returns the rows of the screen that warn.
+fn export_warnings(program: HostProcess) -> List<Text> {
+  shown = screen_after(program, "e")
+  expect shown.contains("Exported")
+  shown.lines().filter(line => line.contains("Warning")).map(line => Text(line.trim()))
+}
+
+test "e warns that the design's file has changed, and that changes nothing else" with scenarios {
+  goes_on = each(false, true)
+  with_gas = station().to_json().replace("Petrol", "Gas")
+  scenarios.run(main, autostart: false, () => {
+    write_file("kiosk.json", station_json)
+    program = start()
+    expect export_warnings(program) == []
+    write_file("kiosk.json", with_gas)
+    expect export_warnings(program) == [file_changed]
+    expect read_file("kiosk.tables.json") == export.to_json(station())
+    if goes_on {
+      press(program, "h", "Not saved: {changed}")
+      expect export_warnings(program) == [file_changed] and read_file("kiosk.json") == with_gas
+      program.type_text("W")
+      expect export_warnings(program) == []
+    }
+
+    expect finish(program, "q") == (0, "")
+    expect read_file("kiosk.json") == if goes_on { station_after("h").to_json() } else { with_gas }
+  })
+}
