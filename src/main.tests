@@ -820,3 +820,62 @@ test "e warns that the design's file has changed, and that changes nothing else"
     expect read_file("kiosk.json") == if goes_on { station_after("h").to_json() } else { with_gas }
   })
 }
+
+test "whatever happens to the file, e warns exactly when it isn't as this run last left it" (
+  events: List<Event>,
+  is_new: Bool,
+) with scenarios {
+  scenarios.run(main, autostart: false, () => {
+    if not is_new { write_file("kiosk.json", station_json) }
+    program = start()
+    var left = read_file("kiosk.json")
+    for at, event in events.first_items(8) + [:export] {
+      // Half of the replacements put back the same bytes.
+      if event is :replace_file {
+        write_file("kiosk.json", "{left else ""}{" ".repeat(at % 2)}")
+      }
+
+      if event is :remove_file { remove_file("kiosk.json") }
+      found = read_file("kiosk.json")
+      warning = if found is none { file_removed } else { file_changed }
+      match event {
+        :edit_design => program.type_text("n{at}\r")
+        :undo => program.type_text("u")
+        :overwrite => program.type_text("W")
+        :export => expect export_warnings(program) == if found == left { [] } else { [warning] }
+        :replace_file | :remove_file => {}
+      }
+
+      wait(2 * save_interval)
+      if read_file("kiosk.json") != found { left = read_file("kiosk.json") }
+    }
+  })
+}
+
+test "e's warning says what became of the file, however long the export's path is" with scenarios {
+  folder = "{"f".repeat(200)}/".repeat(each(0, 1, 15))
+  (fault, warning) = each(
+    ("unreadable", file_unreadable),
+    ("pipe", file_unreadable),
+    ("folder", file_unreadable),
+    ("same size", file_changed),
+    ("removed", file_removed),
+  )
+  scenarios.run(main, autostart: false, () => {
+    write_file("kiosk.json", station().to_json())
+    write_file("{folder}out", "")
+    program = start("kiosk.json --tables {folder}out")
+    if fault != "unreadable" { remove_file("kiosk.json") }
+    match fault {
+      "folder" => write_file("kiosk.json/notes", "")
+      "same size" => write_file("kiosk.json", station().to_json().replace("Petrol", "Benzin"))
+      else => main_host().edit_disk(disk => with Fs, Disk, FileInfo, FileControl = edit disk {
+        if fault == "unreadable" { file_details.chmod("kiosk.json", 0o200) }
+        if fault == "pipe" { file_details.make_pipe("kiosk.json", 0o600) }
+      })
+    }
+
+    expect export_warnings(program) == [warning]
+    expect read_file("{folder}out") == export.to_json(station()) and finish(program, "q") == (0, "")
+  })
+}
