@@ -131,6 +131,11 @@ moves, and `null` means that the highlight stays.
 }]}
 ```
 
+`e` exports the design that's on the screen. It also warns if the design's file has changed since this
+run opened or last saved it, has been removed, or can no longer be read. The warning doesn't change
+whether the design is saved, or how the run ends. To see a change that you made by hand, open the
+design again.
+
 An export is written only where there's no file, an empty file or an earlier export, which is a JSON
 object whose only field is `tables`, a list. The file is judged at each `e`. Anything else, or a file
 that can't be read, is left as it is, and the screen says why. No key forces it, so remove the file

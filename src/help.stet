@@ -29,7 +29,7 @@ const page = """
       f F        repair this table, or every table, with overrides of its own,
                  and take off those that repairs left and it no longer needs
       u U        undo, redo
-      e          export the navigation tables
+      e          export the tables as shown, and warn if the file has changed
       q          quit; every change is saved as you go
       Alt        runs no command; a key within 50 ms of Esc counts as Alt
 

@@ -9,7 +9,7 @@ import extra/term_ui as ui
 import ./alt_escape { WithoutAltEscape }
 import ./app { App }
 import ./design { Design }
-import ./storage { Storage }
+import ./storage { Drift, Storage }
 import ./tables_file
 import ./view
 
@@ -89,11 +89,21 @@ fn export_tables(design_path: Path, tables_path: Path, edit state: State) -> Tex
   "Exported {design.situations.size.with_noun("situation", "situations")} to {tables_path.display()}"
 }
 
+table warning_for(drift: Drift) -> Str {
+  :changed    => "has changed since this run opened or last saved it."
+  :removed    => "had been removed. An export saves it again."
+  :unreadable => "can no longer be read."
+}
+
 fn export_on_request(design_path: Path, tables_path: Path, edit state: State) {
   if state.app.mode is :walking and ui.is_pressed(:char('e')) {
-    state.app.notice = export_tables(design_path, tables_path, edit state) catch e {
-      "Not exported: {e}"
+    // The warning comes first, so that a long path can't push it off the screen.
+    if state.storage.drift(design_path) is some(drift) {
+      state.app.add_notice("Warning: the design's file {warning_for(drift)}")
     }
+
+    outcome = export_tables(design_path, tables_path, edit state) catch e { "Not exported: {e}" }
+    state.app.add_notice(outcome)
   }
 }
 

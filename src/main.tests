@@ -879,3 +879,19 @@ test "e's warning says what became of the file, however long the export's path i
     expect read_file("{folder}out") == export.to_json(station()) and finish(program, "q") == (0, "")
   })
 }
+
+test "if the design's name can't even be looked up, e warns, and can't rule out overwriting it"
+    with scenarios {
+  scenarios.run(main, autostart: false, () => {
+    write_file("kiosk.json", station_json)
+    program = start()
+    remove_file("kiosk.json")
+    main_host().edit_disk(disk => with Fs, Disk, FileInfo, FileControl = edit disk {
+      file_details.make_symlink("kiosk.json", "kiosk.json")
+    })
+
+    shown = screen_after(program, "e")
+    expect shown.contains(file_unreadable) and shown.contains("Not exported")
+    expect finish(program, "q") == (0, "") and read_file("kiosk.tables.json") is none
+  })
+}

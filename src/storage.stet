@@ -6,11 +6,13 @@ import ./design { Design }
 pub const max_wait = 2s
 
 // `contents` is what the file was last seen to hold, and `attempt` is what was last written to it.
-// A save that fails may have left either.
+// A save that fails may have left either. `original` is what it held when it was opened or last
+// saved, which `contents` isn't after an overwrite that fails.
 pub type Storage {
   pub readonly saved: Frozen<Design>,
   contents: Frozen<List<u8>>? = none,
   attempt: Frozen<List<u8>>? = none,
+  original: Frozen<List<u8>>? = none,
   is_in_doubt: Bool = false,
   has_saved: Bool = false,  // in this run
 }
@@ -33,12 +35,33 @@ pub fn open(path: Path) -> Storage {
     return Storage { saved: Frozen.of(Design {}) }
   }
 
-  Storage { saved: Frozen.of(Design.from_json(bytes)), contents: Frozen.of(bytes) }
+  contents = Frozen.of(bytes)
+  Storage { saved: Frozen.of(Design.from_json(contents.value)), contents, original: contents }
 }
 
 // After a save that failed, the file may hold either design or someone else's, so none counts as
 // saved.
 pub fn Storage.holds(self, design: Design) -> Bool { not @is_in_doubt and design == @saved.value }
+
+// What can become of the file behind a run's back.
+pub type Drift = changed | removed | unreadable
+
+// Returns none if the file is as this run opened or last wrote it.
+pub fn Storage.drift(self, path: Path) -> Drift? {
+  claim never uses files except [files.read]
+
+  {
+    stat = io.stat(path) else return if @original is none { none } else { :removed }
+
+    // Reading a pipe or a device might never end, and a huge file might not fit in memory.
+    if stat.kind is not :file { return :unreadable }
+    if not [@original, @attempt].any(known => known?.size == stat.size) { return :changed }
+    found = io.read(path)
+    if is_same(@original, found) or is_same(@attempt, found) { none } else { :changed }
+  } catch _ {
+    :unreadable
+  }
+}
 
 pub fn Storage.save(edit self, path: Path, design: Frozen<Design>, overwrites: Bool = false) {
   claim never uses files except [io.update]
@@ -62,7 +85,7 @@ pub fn Storage.save(edit self, path: Path, design: Frozen<Design>, overwrites: B
     copy bytes.value
   })
 
-  self = Storage { saved: design, contents: bytes, has_saved: true }
+  self = Storage { saved: design, contents: bytes, original: bytes, has_saved: true }
 }
 
 // Ends a run with the design in its file, or fails. A run that has only looked leaves the file

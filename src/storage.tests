@@ -52,3 +52,19 @@ test "whatever came before, a save leaves any contents that aren't this run's un
   storage.save("kiosk.json", named("last"), overwrites: true)
   expect open("kiosk.json").saved == named("last")
 }
+
+test "another program's change is still one after an overwrite that fails" {
+  var storage = open("kiosk.json")
+  storage.save("kiosk.json", named("first"))
+  io.save("kiosk.json", "theirs")
+  Fs.free_bytes = 0
+  expect storage.save("kiosk.json", named("last"), overwrites: true) fails io.Error { .. }
+  expect storage.drift("kiosk.json") == :changed
+}
+
+test "whatever a save that fails leaves in the file isn't taken for a change" {
+  var storage = open("kiosk.json")
+  storage.save("kiosk.json", named("first"))
+  simulate(() => storage.save("kiosk.json", named("second")) catch io.Error(_) {})
+  expect storage.drift("kiosk.json") is none
+}
