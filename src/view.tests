@@ -1,6 +1,6 @@
 // A Session runs the view with no terminal.
 import json
-import ./design { Control, Design, Override }
+import ./design { Control, Design, Name, Override }
 import ./export
 import ./geometry { Arrow, Rect, Screen }
 import ./help
@@ -782,4 +782,35 @@ test "both of o's notices can be read at 80 columns" {
     "The table's own override still comes first. O changes it, or takes it off.",
     "The new override is overruled in 1 table. c lists it there.",
   ]
+}
+
+// Mirroring puts OK exactly on the keypad's 0.
+fn keypad() -> Design {
+  places = List.filled_by(9, at => ("{at + 1}", 10 + at % 3 * 10, at / 3 * 4))
+    + [("0", 10, 12), ("OK", 30, 12)]
+  controls = places.map(((name, column, row)) => Control {
+    name,
+    rect: Rect { column, row, width: 7, height: 3 },
+    group: if name == "OK" { none } else { "Keypad" },
+  })
+
+  Design { controls, unmirrored_groups: ["Keypad"] }
+}
+
+test "a table with an overlap gets a ✗, which a repair ignores, until one of the two is hidden" {
+  var desk = Desk(keypad())
+  mirrored = "Normal, right to left"
+  expect desk.page("c")[1] == "✗ {mirrored}: 1 can't be reached, 1 overlap"
+  desk.page("F")
+  expect desk.page("c")[..2] == ["✓ {normal}: all can be reached", "✗ {mirrored}: 1 overlap"]
+  expect desk.press("F").contains("Nothing to repair.")
+  expect desk.page("/OK\rdc")[1] == "✗ {mirrored}: 1 overlap"
+  expect desk.page("hc").count(row => row.starts_with("✓")) == 2
+}
+
+test "disabled controls that overlap get a ✗, even where no control is usable" {
+  rect = Rect { column: 0, row: 0, width: 3, height: 3 }
+  var desk = Desk(Design { controls: [Name("A"), "B", "C"].map(name => Control { name, rect }) })
+  expect desk.page("d{tab}d{tab}dc")[0] == "✗ {normal}: no control is usable, 3 overlaps"
+  expect desk.page("h{tab}hc")[0] == "- {normal}: no control is usable"
 }
