@@ -1,13 +1,8 @@
 import ./model
 import ./samples { Sketch, sketched }
 
-fn summary(missed: Int, dead_ends: Int) -> Text {
-  match (missed, dead_ends) {
-    (_, 0) => "{missed} can't be reached"
-    (0, 1) => "1 dead end"
-    (0, _) => "{dead_ends} dead ends"
-    else => "{summary(missed, 0)}, {summary(0, dead_ends)}"
-  }
+fn counted(count: Int, one: Str, several: Str) -> List<Text> {
+  if count == 0 { [] } else { ["{count} {if count == 1 { one } else { several }}"] }
 }
 
 fn listed(title: Str, names: [Text]) -> List<Text> {
@@ -20,12 +15,17 @@ test "the check sums up every table, and lists its faults under its title" (sket
   for at, kiosk in model.kiosks(design) {
     (title, missed) = ("{kiosk.situation().name}, {kiosk.layout.title}", kiosk.unreachable())
     dead_ends = kiosk.dead_ends()
-    if kiosk.names().is_empty() {
+    counts = counted(missed.size, "can't be reached", "can't be reached")
+      + counted(dead_ends.size, "dead end", "dead ends")
+      + counted(kiosk.overlaps().size, "overlap", "overlaps")
+    if kiosk.names().is_empty() and counts.is_empty() {
       expect page[at] == "- {title}: no control is usable"
-    } else if missed.is_empty() and dead_ends.is_empty() {
+    } else if kiosk.names().is_empty() {
+      expect page[at] == "✗ {title}: no control is usable, {counts.join(", ")}"
+    } else if counts.is_empty() {
       expect page[at] == "✓ {title}: all can be reached"
     } else {
-      expect page[at] == "✗ {title}: {summary(missed.size, dead_ends.size)}"
+      expect page[at] == "✗ {title}: {counts.join(", ")}"
       heading = page.find(title) else panic("{title} has no details")
       faults = listed("Can't be reached", missed) + listed("Dead ends", dead_ends)
       expect page[heading + 1..=heading + faults.size] == faults
