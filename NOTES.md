@@ -23,6 +23,8 @@
 14. `f` straight after `f` changes nothing, and nor does `F` straight after `F`.
 15. A key that's pressed with Alt never closes what I'm in, or runs a command.
 16. Every overruled override is listed as that, and nothing else is.
+17. A table has a ✓ exactly when it has a usable control, and no unreachable control, dead end or
+    overlap.
 
 ## Other rules
 - Positions are in character cells. A control is at least 3 by 3, and the screen at most 500 by 500.
@@ -38,6 +40,7 @@
 - Controls may overlap, as alternatives for different situations. A situation that shows both lists
   the pair as overlapping, and position never links one to the other. A `!`, a `✗` or a `#` shows
   through the control on top, and they win in that order if several need one cell.
+- A table with no usable control has a `-` in the summary, or a ✗ if its disabled controls overlap.
 - Each situation has its own start. Overrides that are made by `o` are shared by all situations.
 - If the starting control is hidden or disabled, the highlight starts on the first usable control in
   reading order.

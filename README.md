@@ -56,6 +56,13 @@ can't be read or saved, the design is printed with the reason, and the exit code
 A run that has saved nothing, and has nothing to save, doesn't look, and says nothing whatever became
 of the file. So you can view a design while you edit it by hand.
 
+## The check
+
+`c` begins with a row for each table. A table has a ✓ if it has a usable control, and no unreachable
+control, dead end or overlap. If it has any of those three it gets a ✗, with the number of each, and
+overlaps are counted in pairs. A disabled control is still shown, so it can overlap. A repair ignores
+overlaps: move or hide one of the two.
+
 ## How a neighbor is picked
 
 An override comes first, if its target is usable. Otherwise the candidates are the usable controls

@@ -100,15 +100,7 @@ fn replaced_start(navigation: Navigation) -> List<Text> {
   if start == chosen { [] } else { ["{items[chosen].name} by {items[start].name}"] }
 }
 
-// Two controls may share a place, as long as no situation shows both.
 fn overlapping(scene: Scene) -> List<Text> {
-  shown = scene.items.filter(item => item.state is not :hidden)
-  var entries = List<Text>()
-  for at, item in shown {
-    for other in shown[..at] {
-      if other.rect.overlaps(item.rect) { entries.push("{other.name} and {item.name}") }
-    }
-  }
-
-  entries
+  items = scene.items
+  scene.overlaps().map(((first, second)) => "{items[first].name} and {items[second].name}")
 }

@@ -8,7 +8,8 @@ const page = """
       [ ]        show the previous or the next situation
       m          show the mirrored, right-to-left version, or go back
       l          draw only the selected control's links, or all of them
-      c          check every situation, with the full lists of findings
+      c          check every situation, with the full lists of findings;
+                 a table gets a ✗ for a fault, or for controls that overlap
 
     Controls
       a r x      add a control, rename it, remove it

@@ -17,17 +17,7 @@ pub fn rows(design: Design) -> List<Row> {
     for layout in Layout.all {
       navigation = staging.navigate(design, situation, layout)
       title = "{situation.name}, {layout.title}"
-      faults = count_faults(navigation)
-      summary.push(
-        if navigation.start is none {
-          Row { text: "- {title}: no control is usable" }
-        } else if not faults.is_empty() {
-          Row { text: "✗ {title}: {faults.join(", ")}", tone: :fault }
-        } else {
-          Row { text: "✓ {title}: all can be reached", tone: :fine }
-        }
-      )
-
+      summary.push(summary_row(title, navigation))
       found = findings.of(navigation)
       if not found.is_empty() {
         details.append([Row { text: "" }, Row { text: title, tone: :heading }])
@@ -40,13 +30,33 @@ pub fn rows(design: Design) -> List<Row> {
   summary + details
 }
 
-// Returns a phrase such as "2 dead ends" for each kind of fault that the table has.
-fn count_faults(navigation: Navigation) -> List<Text> {
+fn summary_row(title: Str, navigation: Navigation) -> Row {
+  counts = count_problems(navigation)
+  if navigation.start is none {
+    if counts.is_empty() { return Row { text: "- {title}: no control is usable" } }
+    return Row { text: "✗ {title}: no control is usable, {counts.join(", ")}", tone: :fault }
+  }
+
+  if counts.is_empty() {
+    return Row { text: "✓ {title}: all can be reached", tone: :fine }
+  }
+
+  Row { text: "✗ {title}: {counts.join(", ")}", tone: :fault }
+}
+
+// Returns a phrase such as "2 dead ends" for each kind of fault that the table has, and for its
+// overlaps.
+fn count_problems(navigation: Navigation) -> List<Text> {
   (missed, dead_ends) = (navigation.unreachable().size, navigation.dead_ends().size)
+  overlaps = navigation.scene.overlaps().size
   var phrases = List<Text>()
   if missed > 0 { phrases.push("{missed} can't be reached") }
   if dead_ends > 0 {
     phrases.push(if dead_ends == 1 { "1 dead end" } else { "{dead_ends} dead ends" })
+  }
+
+  if overlaps > 0 {
+    phrases.push(if overlaps == 1 { "1 overlap" } else { "{overlaps} overlaps" })
   }
 
   phrases

@@ -81,6 +81,22 @@ pub fn Scene.names_in_state(self, state: State) -> List<Text> {
   @items.filter(item => item.state == state).map(item => item.name)
 }
 
+// Returns each pair of items that are shown and share a cell. Two controls may share a place, as
+// long as no situation shows both.
+pub fn Scene.overlaps(self) -> List<(Size, Size)> {
+  var pairs = List<(Size, Size)>()
+  for second, item in @items {
+    if item.state is :hidden { continue }
+    for first, other in @items[..second] {
+      if other.state is not :hidden and other.rect.overlaps(item.rect) {
+        pairs.push((first, second))
+      }
+    }
+  }
+
+  pairs
+}
+
 // Overrides are left out, since they hold indexes, which change with the order.
 pub spec fn has_alike(items: [Item], item: Item) -> Bool {
   any other in items {
