@@ -814,3 +814,31 @@ test "disabled controls that overlap get a ✗, even where no control is usable"
   expect desk.page("d{tab}d{tab}dc")[0] == "✗ {normal}: no control is usable, 3 overlaps"
   expect desk.page("h{tab}hc")[0] == "- {normal}: no control is usable"
 }
+
+// Returns the screen after these keys, without its title, which names the shown situation.
+fn Desk.below_title(edit self, keys: Str) -> Text { @press(keys).lines()[1..].join("\n") }
+
+fn Desk.situations_named(edit self, keys: Str) -> List<Text> {
+  screen = @below_title(keys)
+  @app.design().situations
+    .map(situation => Text(situation.name))
+    .filter(name => screen.contains(name))
+}
+
+test "g names the situations in which the control has changed, and no others" {
+  var desk = Desk(station())
+  expect desk.situations_named("/Card\rgCards\r") == ["Prepaid"]
+  expect desk.press("").contains("Card has changed in 1 situation: Prepaid (now usable).")
+  expect desk.situations_named("/Help\rgFuel\r") == []
+  expect desk.situations_named("gPayment\r") == ["Prepaid"]
+  expect desk.press("").contains("Help has changed in 1 situation: Prepaid (now hidden).")
+}
+
+test "g says that the control has left or joined a group that keeps its order" {
+  var desk = Desk(station())
+  expect desk.situations_named("/50\rgSums\r") == ["Prepaid"]
+  expect desk.press("").contains("50 has left a group that keeps its order.")
+  expect desk.press("gAmounts\r").contains("50 has joined a group that keeps its order.")
+  desk.press("gAmounts\r")
+  expect desk.app.notice == ""
+}
