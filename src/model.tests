@@ -35,7 +35,7 @@ pub fn Kiosk.names(self, state: State = :usable) -> List<Text> {
   @design.controls.map(control => Text(control.name)).filter(name => @state(name) == state)
 }
 
-fn Kiosk.keeps_order(self, name: Str) -> Bool {
+pub fn Kiosk.keeps_order(self, name: Str) -> Bool {
   @design.unmirrored_groups.any(group => group == @control(name).group)
 }
 

@@ -1,6 +1,6 @@
 // A Session runs the view with no terminal.
 import json
-import ./design { Control, Design, Name, Override }
+import ./design { Control, Design, Name, Override, Selection, Situation }
 import ./export
 import ./geometry { Arrow, Rect, Screen }
 import ./help
@@ -841,4 +841,25 @@ test "g says that the control has left or joined a group that keeps its order" {
   expect desk.press("gAmounts\r").contains("50 has joined a group that keeps its order.")
   desk.press("gAmounts\r")
   expect desk.app.notice == ""
+}
+
+test "at 80 by 24, each situation that g changes is named in full, or counted among the rest" (
+  lengths: List<u8>,
+  name_length: u8,
+) {
+  var design = station()
+  design.controls[4].name = "5{"給".repeat(name_length)}"
+  design.unmirrored_groups.push("Fuel")
+  names = List.filled_by(lengths.size, at => "<{at}{"給x".repeat(lengths[at] / 4)}>")
+  design.situations = [Situation { name: "Normal" }]
+    + names.map(name => Situation { name: Name(name), disabled: Selection { groups: ["Fuel"] } })
+
+  var desk = Desk(design)
+  screen = desk.press("{tab.repeat(4)}gFuel\r")
+  unwrapped = screen.words().list().join("")
+  more = names.count(name => not unwrapped.contains("{name}(nowdisabled)"))
+  expect screen.contains(if more == 0 { "more" } else { "and {more} more." }) == (more > 0)
+  expect screen.contains("has left a group that keeps its order.")
+  expect screen.contains("has joined a group that keeps its order.") and screen.contains("q quit")
+  if names.size <= 2 { expect more < names.size or names.is_empty() }
 }
