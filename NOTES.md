@@ -34,6 +34,8 @@
 - A control's name is also its label, so no two controls share one. Case matters. A menu ignores
   case as it narrows, but a name that's typed exactly comes first.
 - A control is in at most one group, and a group ends when its last member leaves.
+- What `g` says is laid out for 80 by 24, on any terminal. The situations get eight rows, in the
+  design's order, and one whose name doesn't fit is counted among the rest. The shown one is named too.
 - An arrow stays in its group while any usable member lies that way. A situation can hide or disable
   a whole group, and a group such as a keypad can keep its order in the mirrored version.
 - The highlight doesn't wrap around at an edge, unless an override says so.

@@ -44,6 +44,10 @@ table that's shown, and Esc to close the page that says so. `F` does the same fo
 | `m` `l` `c` | Mirror the screen, draw only the selection's links, or check everything |
 | `u` `U` `e` `?` `q` | Undo, redo, export, help, quit |
 
+A situation can hide or disable a whole group, so `g` can change situations that aren't shown. The screen
+then names each one in which the control has changed between usable, disabled and hidden, and counts
+any that don't fit. It also says if the control has joined or left a group that keeps its order.
+
 A key that's pressed with Alt never closes anything or runs a command. In a name, Alt-B, Alt-F and
 Alt-D work on words as they do in a shell. A terminal sends Alt as Esc, so Esc with another key within
 50 ms is read as Alt and that key. The limit is that a key that quickly follows a real Esc is lost along

@@ -5,6 +5,7 @@ import ./design { Control, Name, OwnOverride, Selection, Situation }
 import ./edits
 import ./geometry { Arrow }
 import ./preview { Preview }
+import ./regrouping
 import ./repair { Outcome, TableId }
 import ./report
 import ./staging
@@ -103,6 +104,12 @@ pub fn toggle_group(edit app: App, withdrawal: Withdrawal) {
     edit app,
     (edit situation) => edits.toggle(edit selection(edit situation, withdrawal).groups, group),
   )
+}
+
+pub fn set_group(edit app: App, group: Name?) {
+  (index, before) = (app.selected_index(), app.preview.design)
+  app.change((edit design) => edits.set_group(edit design, index, group))
+  for effect in regrouping.effects(before.value, app.design(), index) { app.add_notice(effect) }
 }
 
 pub fn toggle_group_order(edit app: App) {

@@ -14,7 +14,8 @@ const page = """
     Controls
       a r x      add a control, rename it, remove it
       p z        place it, resize it; Z resizes the kiosk's screen
-      g          put it in a group; arrows stay in a group while they can
+      g          put it in a group; arrows stay in a group while they can,
+                 and the screen names the situations that this changes
       k          make its group keep its order when mirrored, as a keypad does
       o, arrow   override that move; in the mirrored version, only for that
       O, arrow   override it in this table alone: this situation, this layout;

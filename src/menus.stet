@@ -100,7 +100,7 @@ pub fn choose(edit app: App, action: Action) {
   (selected, mirrored_only) = (app.selected_index(), app.is_mirrored())
   match action {
     :select(index) => app.select(index)
-    :set_group(group) => app.change((edit design) => edits.set_group(edit design, selected, group))
+    :set_group(group) => commands.set_group(edit app, group)
     :set_override(arrow, :own, to) => commands.set_own_override(edit app, arrow, to)
     :clear_override(arrow, :own) => commands.clear_own_override(edit app, arrow)
     :set_override(arrow, :shared, to) => set_shared(edit app, Override { arrow, to, mirrored_only })

@@ -25,7 +25,7 @@ pub spec fn is_in_use(design: Design, situation: Situation, name: Name) -> Bool 
   design.find(name) is some(index) and not is_withdrawn(situation, design.controls[index])
 }
 
-fn state_of(situation: Situation, control: Control) -> State {
+pub fn state_of(situation: Situation, control: Control) -> State {
   if situation.hidden.covers(control) { return :hidden }
   if situation.disabled.covers(control) { :disabled } else { :usable }
 }
