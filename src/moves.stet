@@ -50,6 +50,24 @@ pub fn choose(scene: Scene, from: Size, arrow: Arrow) -> Move {
 // A shared override is overruled if it would decide a usable item's arrow, but the table's own
 // decides it and gives a different move. Returns where that one is in the item's `jumps`.
 pub fn find_overruled(scene: Scene, from: Size, arrow: Arrow) -> Size? {
+  require from < scene.items.size
+
+  // **Overruled.** It's found exactly if a shared override would make a different move once the
+  // table's own was taken off, and it's the one that would.
+  claim every without: Scene {
+    if drops_own_jump(scene, without, from, arrow) {
+      shared = choose(without, from, arrow)
+      is_overruled = scene.is_usable(from)
+        and shared.reason is :override
+        and shared.target != choose(scene, from, arrow).target
+      if result is some(at) {
+        is_overruled and scene.items[from].jumps.get(at) == Jump { arrow, target: shared.target }
+      } else {
+        not is_overruled
+      }
+    }
+  }
+
   if not scene.is_usable(from) { return none }
   item = scene.items[from]
   own = try item.own_jumps.first_where(jump => can_follow(scene, jump, arrow))

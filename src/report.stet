@@ -3,7 +3,7 @@ import ./design { Design, OwnOverride }
 import ./findings { Finding }
 import ./navigation { Navigation }
 import ./repair { Outcome, max_usable }
-import ./scene { Layout }
+import ./scene { Layout, Scene, is_overlap }
 import ./staging
 
 pub type Tone = plain | heading | fine | fault
@@ -30,7 +30,24 @@ pub fn rows(design: Design) -> List<Row> {
   summary + details
 }
 
+spec fn has_usable(scene: Scene) -> Bool {
+  any index in 0..scene.items.size { scene.is_usable(index) }
+}
+
+spec fn has_problem(navigation: Navigation) -> Bool {
+  any index in 0..navigation.scene.items.size {
+    navigation.is_unreachable(index)
+      or navigation.is_dead_end(index)
+      or any other in 0..index { is_overlap(navigation.scene, other, index) }
+  }
+}
+
 fn summary_row(title: Str, navigation: Navigation) -> Row {
+  // **The ✓.** A table has one exactly when it has a usable control, and no unreachable control,
+  // dead end or overlap.
+  claim result.text.starts_with("✓")
+    == (has_usable(navigation.scene) and not has_problem(navigation))
+
   counts = count_problems(navigation)
   if navigation.start is none {
     if counts.is_empty() { return Row { text: "- {title}: no control is usable" } }
@@ -47,6 +64,14 @@ fn summary_row(title: Str, navigation: Navigation) -> Row {
 // Returns a phrase such as "2 dead ends" for each kind of fault that the table has, and for its
 // overlaps.
 fn count_problems(navigation: Navigation) -> List<Text> {
+  claim result.is_empty() == not has_problem(navigation)
+
+  prove if navigation.unreachable().first() is some(index) { navigation.is_unreachable(index) }
+  prove if navigation.dead_ends().first() is some(index) { navigation.is_dead_end(index) }
+  prove if navigation.scene.overlaps().first() is some(pair) {
+    is_overlap(navigation.scene, pair.0, pair.1)
+  }
+
   (missed, dead_ends) = (navigation.unreachable().size, navigation.dead_ends().size)
   overlaps = navigation.scene.overlaps().size
   var phrases = List<Text>()

@@ -81,9 +81,26 @@ pub fn Scene.names_in_state(self, state: State) -> List<Text> {
   @items.filter(item => item.state == state).map(item => item.name)
 }
 
+// Whether both items are shown, and some cell is in both.
+pub spec fn is_overlap(scene: Scene, first: Int, second: Int) -> Bool {
+  if not (0 <= first < second < scene.items.size) { return false }
+  (one, other) = (scene.items[first], scene.items[second])
+  one.state is not :hidden
+    and other.state is not :hidden
+    and max(one.rect.column, other.rect.column) < min(one.rect.right(), other.rect.right())
+    and max(one.rect.row, other.rect.row) < min(one.rect.bottom(), other.rect.bottom())
+}
+
 // Returns each pair of items that are shown and share a cell. Two controls may share a place, as
 // long as no situation shows both.
 pub fn Scene.overlaps(self) -> List<(Size, Size)> {
+  claim every pair in result { is_overlap(self, pair.0, pair.1) }
+  claim every second in 0..@items.size {
+    every first in 0..second {
+      if is_overlap(self, first, second) { result.has((first, second)) }
+    }
+  }
+
   var pairs = List<(Size, Size)>()
   for second, item in @items {
     if item.state is :hidden { continue }
