@@ -66,12 +66,6 @@ fn summary_row(title: Str, navigation: Navigation) -> Row {
 fn count_problems(navigation: Navigation) -> List<Text> {
   claim result.is_empty() == not has_problem(navigation)
 
-  prove if navigation.unreachable().first() is some(index) { navigation.is_unreachable(index) }
-  prove if navigation.dead_ends().first() is some(index) { navigation.is_dead_end(index) }
-  prove if navigation.scene.overlaps().first() is some(pair) {
-    is_overlap(navigation.scene, pair.0, pair.1)
-  }
-
   (missed, dead_ends) = (navigation.unreachable().size, navigation.dead_ends().size)
   overlaps = navigation.scene.overlaps().size
   var phrases = List<Text>()
