@@ -895,3 +895,11 @@ test "if the design's name can't even be looked up, e warns, and can't rule out 
     expect finish(program, "q") == (0, "") and read_file("kiosk.tables.json") is none
   })
 }
+
+test "a key that saves the edit before it also clears that edit's notice" with scenarios {
+  scenarios.run(main, autostart: false, () => {
+    write_file("kiosk.json", station_json)
+    shown = screen_after(start(), "xe")
+    expect shown.contains("Exported") and not shown.contains("Removed Petrol")
+  })
+}
