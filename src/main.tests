@@ -903,3 +903,14 @@ test "a key that saves the edit before it also clears that edit's notice" with s
     expect shown.contains("Exported") and not shown.contains("Removed Petrol")
   })
 }
+
+test "saving doesn't change what the screen shows after any edit and one more key" with scenarios {
+  keys = "{steps[each(0..steps.size)].replace("#", "new")}{each("l", "O", "u", "W")}"
+  var app = App(station()), session = ui.Session.new((80, 24))
+  session.send_keys(keys)
+  alone = session.render((edit provider) => with ui.View = edit provider { view.show(edit app) })
+  scenarios.run(main, autostart: false, () => {
+    write_file("kiosk.json", station_json)
+    expect screen_after(start(), keys) == alone.text()
+  })
+}
