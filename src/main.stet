@@ -37,17 +37,16 @@ fn State.is_saved(self) -> Bool { @storage.holds(@app.design()) }
 
 // Work goes on after a failure, and the timer tries the save again.
 fn autosave(path: Path, edit state: State) {
-  if state.is_saved() { return state.app.save_problem.clear() }
-
   // Keys that are slow to handle hold up both the timer and a signal, so an edit is saved before
-  // the next one. The steps of a placing come too quickly for that.
+  // the next one. The steps of a placing come too quickly for that. This call is made even with
+  // nothing to save, since the view's own handler would miss a key if this one went away during it.
   ui.intercept_keys(_ => {
-    if state.app.save_problem.is_empty() and state.app.mode is not :placing(_, true) {
-      save_or_warn(path, edit state)
-    }
-
+    may_save = state.app.save_problem.is_empty() and state.app.mode is not :placing(_, true)
+    if may_save and not state.is_saved() { save_or_warn(path, edit state) }
     false
   })
+
+  if state.is_saved() { return state.app.save_problem.clear() }
 
   overwrites = state.app.mode is :walking and ui.is_pressed(:char('W'))
   if ui.every("save", save_interval) or overwrites { save_or_warn(path, edit state, overwrites) }
