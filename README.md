@@ -44,15 +44,16 @@ table that's shown, and Esc to close the page that says so. `F` does the same fo
 | `m` `l` `c` | Mirror the screen, draw only the selection's links, or check everything |
 | `u` `U` `e` `?` `q` | Undo, redo, export, help, quit |
 
-A situation can hide or disable a whole group, so `g` can change situations that aren't shown. The screen
-then names each one in which the control has changed between usable, disabled and hidden, and counts
-any that don't fit. It also says if the control has joined or left a group that keeps its order.
+A situation can hide or disable a whole group, so `g` can change situations that aren't shown. The
+screen then names each one in which the control has changed between usable, disabled and hidden, and
+counts any that don't fit. It also says if the control has joined or left a group that keeps its
+order.
 
 A key that's pressed with Alt never closes anything or runs a command. In a name, Alt-B, Alt-F and
 Alt-D work on words as they do in a shell. A terminal sends Alt as Esc, so Esc with another key within
-50 ms is read as Alt and that key. The limit is that a key that quickly follows a real Esc is lost along
-with it, as is one that you type ahead after Esc while the program is busy. And if a slow connection
-puts over 50 ms between the two halves of an Alt key, they count as Esc and that key.
+50 ms is read as Alt and that key. The limit is that a key that quickly follows a real Esc is lost
+along with it, as is one that you type ahead after Esc while the program is busy. And if a slow
+connection puts over 50 ms between the two halves of an Alt key, they count as Esc and that key.
 
 A run that has saved the design looks at its file again as it ends, whether by `q`, Ctrl-C or a
 signal. If the file is missing, it's saved again. If it has changed, it's left alone. Then, or if it
@@ -94,9 +95,9 @@ One with no `to` makes the arrow stay, and `by_repair` marks one that a repair a
 ```
 
 A shared override, which is one that `o` made, is *overruled* in a table if it would decide a usable
-control's arrow there, but the table's own override decides it and gives a different move. That table's
-side panel and the check page list it under "Overruled", as the move that it would have made. After `o`,
-the screen says in how many tables the new override is overruled, if any. It isn't a fault.
+control's arrow there, but the table's own override decides it and gives a different move. That
+table's side panel and the check page list it under "Overruled", as the move that it would have made.
+After `o`, the screen says in how many tables the new override is overruled, if any. It isn't a fault.
 
 ## Repair
 
@@ -173,6 +174,11 @@ Proved about tables, for every design, situation and layout:
   there's a candidate.
 - A table calls a move one-way exactly when the opposite key doesn't lead back. Each line for the
   picture is one of the table's moves, and is one-way if that is. Every one-way move has a line.
+- An arrow is found to have an overruled override exactly when its control is usable, and a shared
+  override would make a different move if the table's own were taken off. It's that one that's found.
+- A table's overlaps are exactly the pairs of controls that share a cell, with neither hidden.
+- The check's row for a table begins with a ✓ exactly when the table has a usable control, and no
+  unreachable control, dead end or overlap.
 - The table behind the screen is that of the current design, situation and layout, and its lines and
   findings are never left over from an earlier one. The export has a table for each situation and
   layout, with the same start, moves, one-way moves, unreachable controls and dead ends.
@@ -195,28 +201,30 @@ Proved about files:
 - If a run has saved, or has something to save, its last look at the file only passes if it finds
   exactly the design there, or if a last save succeeds. Unlike `W`, it never forces that save. Any
   other run writes nothing as it ends.
+- The look at the design's file for `e`'s warning writes nothing. When it warns is only tested.
 
 The rest of saving is only tested, with a failing disk, kills, power cuts and two runs at once. That
 includes that a save writes your design to its file, that it notices another program's change, and
 that a design that can't be saved is printed, with the reason and the exit code.
 
-The proofs don't rule out a panic. They stop at the tables and the lines, before those become
-characters or JSON. They take for granted which key is opposite which, and where a control's right
-edge is. Those are tested. Some also rely on what's checked at run time, on opening and after every
-edit: names are distinct, whatever is named exists, every control is on the screen, and a table has at
-most one override of its own for each arrow of a control.
+The proofs don't rule out a panic. Apart from the ✓, they stop at the tables and the lines, before
+those become characters or JSON. They take for granted which key is opposite which, and where a
+control's right edge is. Those are tested. Some also rely on what's checked at run time, on opening
+and after every edit: names are distinct, whatever is named exists, every control is on the screen,
+and a table has at most one override of its own for each arrow of a control.
 
 Only tested, on generated designs against a separate model (src/model.tests):
 - Which controls are candidates for a neighbor, and how steps 1 to 4 of picking one rank them.
 - Which overrides a repair adds and how it settles ties, the order in which it adds and takes off, its
   two lists, and that it stops only when no override qualifies.
-- The lists of a table's own overrides, and of those that are set aside.
+- The lists of a table's own overrides, of those that are set aside or overruled, and of overlaps, as
+  they're put into words. So are the numbers in the check's summary, and what `o` and `g` say.
 - The `!`, `✗`, `#`, `*`, `@` and highlight in the picture, the side panel, the check page and the
   exported JSON, including that "from the start" takes the fewest presses.
 
-Also only tested: the editing keys, the menus, the repair's page, undo, the list of overlaps, the
-paths that the lines take, that just a repair's overrides are marked as leftovers and stay marked, that
-`e` exports the design that's on the screen, and reading the design's file.
+Also only tested: the editing keys, keys with Alt, the menus, the repair's page, undo, the paths that
+the lines take, that just a repair's overrides are marked as leftovers and stay marked, that `e`
+exports the design that's on the screen, and reading the design's file.
 
 A save or an export looks at its file until just before it renames the new one into place. A change
 that another program makes in that last instant can't be seen, and is lost. Two runs of this program
