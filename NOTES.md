@@ -1,10 +1,5 @@
 # Notes
 
-## Open questions about the spec
-- Should `e` export when the design's name can't even be looked up, as in a folder that may no longer be
-  entered? It can't then tell whether the export would replace the design's file, against rule 9. So it
-  warns that the file can't be read, and refuses.
-
 ## Rules that must always hold
 1. The highlight never lands on a hidden or disabled control, even through an override.
 2. Every control that can't be reached from the starting one is listed, and none that can.
@@ -88,6 +83,8 @@
   that's refused for what's in its way doesn't save it.
 - `e` gives its warning even if the export is refused. A removed file gets a warning of its own, but a
   new design that has never had one doesn't. A file that has its old bytes back hasn't changed.
+- If the design's name can't even be looked up, as in a folder that may no longer be entered, `e` warns
+  and refuses. It can't then tell whether the export would replace the design's file.
 - An export is written even if some controls can't be reached, or are dead ends. If the file already
   has the same bytes, it keeps its modification time.
 - A folder, a pipe or a device such as /dev/null is neither an empty file nor an earlier export. Nor
