@@ -153,6 +153,19 @@ object whose only field is `tables`, a list. The file is judged at each `e`. Any
 that can't be read, is left as it is, and the screen says why. No key forces it, so remove the file
 yourself.
 
+## Limits
+
+- A design that can't be saved is printed as the run ends, so it's lost if the terminal has closed.
+- The steps of a placing aren't saved while more of its keys are queued, which can take seconds in a
+  large design.
+- Any JSON object with just a `tables` list counts as an earlier export, even if it's another
+  design's, or isn't an export at all.
+- The default export can't be a link to a file in another folder. Name that file with `--tables`.
+- If a new group's name is part of "(no group)", as "Group" is, the menu finds that entry first. Use ↓
+  to choose "(new group)".
+- `U` can show another situation than the one that it changes.
+- A placing that moves, and then ends where it began, still clears what can be redone.
+
 ## What's proved, and what isn't
 
 Proved about tables, for every design, situation and layout:
