@@ -7,6 +7,7 @@ import server/scenarios {
   HostProcess, becomes_true, main_host, power_loss, read_file, read_file_bytes, remove_file,
   run_command, start_command, wait, write_file,
 }
+import ./desk { Desk, station_after }
 import ./export
 import ./samples { Sketch, sketched, station, station_json }
 
@@ -116,13 +117,6 @@ const steps: List<Text> = [
   "a#\r\r", "r#\r", "x", "p\x1b[C\r", "z\x1b[B\x1b[B\r", "Z\x1b[C\r", "g#\r", "k", "o\x1b[Dstay\r",
   "O\x1b[Astay\r", "n#\r", "R#\r", "X", "h", "d", "H", "D", "s", "u", "U", "\t", "]", "m",
 ]
-
-fn station_after(keys: Str) -> Design {
-  var app = App(station()), session = ui.Session.new((80, 24))
-  session.send_keys(keys)
-  _ = session.render((edit provider) => with ui.View = edit provider { view.show(edit app) })
-  app.design()
-}
 
 test "whatever edits came before a key, they're in the file once it's been handled" (
   choices: List<u8>,
@@ -906,11 +900,10 @@ test "a key that saves the edit before it also clears that edit's notice" with s
 
 test "saving doesn't change what the screen shows after any edit and one more key" with scenarios {
   keys = "{steps[each(0..steps.size)].replace("#", "new")}{each("l", "O", "u", "W")}"
-  var app = App(station()), session = ui.Session.new((80, 24))
-  session.send_keys(keys)
-  alone = session.render((edit provider) => with ui.View = edit provider { view.show(edit app) })
+  var desk = Desk(station())
+  alone = desk.press(keys)
   scenarios.run(main, autostart: false, () => {
     write_file("kiosk.json", station_json)
-    expect screen_after(start(), keys) == alone.text()
+    expect screen_after(start(), keys) == alone
   })
 }

@@ -1,11 +1,11 @@
+import ./desk { Desk }
 import ./model { Kiosk }
 import ./samples { Visit }
 
-// Returns the rows of a panel that has room for everything, with single spaces between words.
+// Returns the rows below the title, on a terminal that gives the panel room for everything.
 fn rows(app: App) -> List<Text> {
-  var session = ui.Session.new((44, 120))
-  frame = session.render((edit provider) => with ui.View = edit provider { show(app, 44, 120) })
-  frame.text().lines().map(line => line.words().list().join(" "))
+  var desk = Desk.of(app, (98, 123))
+  desk.panel("")[1..]
 }
 
 fn move_in_words(kiosk: Kiosk, from: Str, arrow: Arrow) -> Text {

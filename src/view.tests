@@ -1,40 +1,13 @@
-// A Session runs the view with no terminal.
 import json
 import ./design { Control, Design, Name, Override, Selection, Situation }
+import ./desk {
+  Desk, back_tab, down, escape, history, home, key_for, left, page_down, right, shift_down, tab, up,
+}
 import ./export
 import ./geometry { Arrow, Rect, Screen }
 import ./help
 import ./model { Kiosk }
 import ./samples { Sketch, Visit, sketched, station }
-
-const up = "\x1b[A"
-const down = "\x1b[B"
-const right = "\x1b[C"
-const left = "\x1b[D"
-const shift_down = "\x1b[1;2B"
-const home = "\x1b[H"
-const page_down = "\x1b[6~"
-const escape = "\x1b"
-const tab = "\t"
-const back_tab = "\x1b[Z"
-
-type Desk { app: App, session: ui.Session }
-
-fn Desk.new(design: Design, size: (Int, Int) = (80, 24)) -> Desk {
-  Desk { app: App(design), session: ui.Session.new(size) }
-}
-
-fn Desk.frame(edit self) -> tui.Frame {
-  @session.render((edit provider) => with ui.View = edit provider { show(edit @app) })
-}
-
-// Returns the text on the screen after these keys.
-fn Desk.press(edit self, keys: Str) -> ignorable Text {
-  @session.send_keys(keys)
-  @frame().text()
-}
-
-fn Desk.highlighted(edit self) -> Text { ui.highlighted_text(@frame()).trim() }
 
 test "the arrows move the highlight" {
   var desk = Desk(station())
@@ -101,21 +74,6 @@ test "l leaves only the selected control's links" {
   var desk = Desk(station())
   screen = desk.press("l")
   expect screen.contains("Petrol ├◄─") and not screen.contains("Diesel ├◄─")
-}
-
-// Returns the lines of the side panel.
-fn Desk.panel(edit self, keys: Str) -> List<Text> {
-  @press(keys)
-    .lines()
-    .map(
-      line => line.char_list()
-        .last_items(max(line.char_count() - 54, 0))
-        .map(c => "{c}")
-        .join("")
-        .words()
-        .list()
-        .join(" ")
-    )
 }
 
 test "the panel has the selected control's moves, and what can't be reached" {
@@ -370,18 +328,10 @@ fn other_tables(app: App) -> List<(Text?, Bool, Bool)> {
 }
 
 test "O changes no table but the one that's shown" (visit: Visit, arrow: Arrow, row: u8) {
-  var desk = Desk { app: visit.open().1, session: ui.Session.new((80, 24)) }
+  var desk = Desk.of(visit.open().1)
   before = other_tables(desk.app)
-  desk.press("O{[up, down, left, right][Int(arrow)]}{down.repeat(row % 6)}\r")
+  desk.press("O{key_for(arrow)}{down.repeat(row % 6)}\r")
   expect desk.app.mode is :walking and other_tables(desk.app) == before
-}
-
-// Returns the rows of the page that these keys open, and closes it.
-fn Desk.page(edit self, keys: Str) -> ignorable List<Text> {
-  @press(keys)
-  :reading(_, page) = copy @app.mode else panic("{keys} opened no page")
-  @press(escape)
-  page.value.map(row => Text(row.text.trim()))
 }
 
 // Returns one value from each exported table, as JSON.
@@ -607,7 +557,7 @@ test "a repair's page opens at its top, wherever the last one was scrolled to" {
 }
 
 test "f changes no table but the one that's shown" (visit: Visit) {
-  var desk = Desk { app: visit.open().1, session: ui.Session.new((80, 24)) }
+  var desk = Desk.of(visit.open().1)
   before = other_tables(desk.app)
   desk.press("f")
   expect other_tables(desk.app) == before
@@ -667,36 +617,8 @@ test "after any keys the table is the model's, and undo and redo lose nothing" (
     }
   }
 
-  var undone = 0
-  desk.app.notice.clear()
-  loop {
-    desk.app.undo()
-    if not desk.app.notice.is_empty() { break }
-    undone += 1
-  }
-
-  expect desk.app.design() == original
-  for _ in 0..undone { desk.app.redo() }
-  expect desk.app.design() == edited
-}
-
-// Returns every design that undo and redo lead to, from the oldest, and where this one is in that.
-fn history(take app: App) -> (List<Design>, Int) {
-  var undone = -1
-  app.notice.clear()
-  while app.notice.is_empty() {
-    app.undo()
-    undone += 1
-  }
-
-  var designs = List<Design>()
-  app.notice.clear()
-  while app.notice.is_empty() {
-    designs.push(app.design())
-    app.redo()
-  }
-
-  (designs, undone)
+  (designs, at) = history(desk.app)
+  expect designs[0] == original and designs[at] == edited
 }
 
 test "whatever Esc cancels leaves the design, undo and redo as they were" (
@@ -709,7 +631,7 @@ test "whatever Esc cancels leaves the design, undo and redo as they were" (
   desk.press("aOne\r\raTwo\r\ru")
   before = history(desk.app)
   desk.press(begun)
-  for arrow in arrows.first_items(4) { desk.press([up, down, left, right][Int(arrow)]) }
+  for arrow in arrows.first_items(4) { desk.press(key_for(arrow)) }
   desk.press(escape)
   expect desk.app.mode is :walking and history(desk.app) == before
 }
