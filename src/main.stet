@@ -130,7 +130,7 @@ fn run_on_screen(path: Path, tables_path: Path, edit state: State) -> ui.Ending 
   ending
 }
 
-fn main() -> u8 {
+pub fn main() -> u8 {
   claim after run_on_screen(_, _, _) returned _ {
     Storage.finish returned _ or Console.print called
   }

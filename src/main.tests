@@ -1,32 +1,19 @@
-// These tests run the real main on a simulated machine, where waiting takes no time.
-import file_details
 import json
 import sim
-import extra/tui
 import server/scenarios {
   HostProcess, becomes_true, main_host, power_loss, read_file, read_file_bytes, remove_file,
   run_command, start_command, wait, write_file,
 }
 import ./desk { Desk, station_after }
 import ./export
+import ./runs {
+  Event, changed, fill_disk, finish, holds, make_link, make_pipe, make_unreadable, on_machine,
+  press, saved_names, screen, screen_after, start, start_example,
+}
 import ./samples { Sketch, sketched, station, station_json }
-
-const leave_full_screen = "\x1b[?1049l"
 
 // An override of ← on Start pump, which makes Receipt reachable.
 const override_keys = "/pump\ro\x1b[Drec\r"
-
-fn screen(program: HostProcess) -> Text {
-  var pane = tui.Pane.new(80, 24, 0)
-  _ = pane.push(program.terminal_output().bytes)
-  pane.frame(0).text()
-}
-
-// Types the keys, and waits for the screen to show the text.
-fn press(program: HostProcess, keys: Str, expected: Str) {
-  program.type_text(keys)
-  expect becomes_true(5s, () => screen(program).contains(expected))
-}
 
 // Types the keys, and kills the program once it shows the text, before the timer's next save.
 fn kill_after(program: HostProcess, keys: Str, expected: Str) {
@@ -36,45 +23,18 @@ fn kill_after(program: HostProcess, keys: Str, expected: Str) {
   program.signal(:kill)
 }
 
-fn start(arguments: Str = "kiosk.json") -> HostProcess {
-  program = start_command(arguments, has_terminal: true)
-  press(program, "", "Situation")
-  program
-}
-
-fn holds(name: Str, contents: [u8]) -> Bool { read_file_bytes(name) == copy contents }
-
 fn disk_changes() -> Int {
   var count = 0
   main_host().edit_disk(disk => count = disk.changes_tried)
   count
 }
 
-fn saved_names() -> List<Text> {
-  design = Design.from_json(read_file("kiosk.json") else return []) catch e {
-    panic("damaged: {e}")
-  }
-
-  design.controls.map(control => control.name)
-}
-
-// Ends the run by a key, or by "signal", and returns its exit code and what it then printed.
-fn finish(program: HostProcess, ending: Str) -> (Int?, Text) {
-  if ending == "signal" { program.signal(:term) } else { program.type_text(ending) }
-  code = program.wait_for_exit(5s)
-  output = program.terminal_output()
-  (_, some(after)) = output.cut_text(leave_full_screen) else panic("it kept the screen")
-  (code, after.replace("\r\n", "\n"))
-}
-
-const changed = "another program has changed the file"
-
 fn printed_with_reason(design: Design, reason: Str) -> Text {
   "{design.to_json()}kiosk-paths: the design was printed, because it couldn't be saved: {reason}\n"
 }
 
 test "a design is saved as it changes, and is there the next time" with scenarios {
-  scenarios.run(main, autostart: false, () => {
+  on_machine(() => {
     first = start()
     press(first, "aPay\r\r", "7x3")
     expect becomes_true(1s, () => saved_names() == ["Pay"])
@@ -85,18 +45,11 @@ test "a design is saved as it changes, and is there the next time" with scenario
 
 test "the last change is saved, and the terminal put back, however the program ends"
     with scenarios {
-  ending = each("q", "\x03", "signal")
-  scenarios.run(main, autostart: false, () => {
+  (ending, code) = each(("q", 0), ("\x03", 130), ("signal", 143))
+  on_machine(() => {
     program = start()
     press(program, "aPay\r\r", "7x3")
-    if ending == "signal" { program.signal(:term) } else { program.type_text(ending) }
-    code = program.wait_for_exit(5s)
-    expect saved_names() == ["Pay"] and program.terminal_output().contains(leave_full_screen)
-    expect code == match ending {
-      "q" => 0
-      "signal" => 143
-      else => 130
-    }
+    expect finish(program, ending) == (code, "") and saved_names() == ["Pay"]
   })
 }
 
@@ -104,9 +57,8 @@ test "the last change is saved, and the terminal put back, however the program e
 // time, so a kill stands in for that.
 test "an edit is saved before the next key's work, which may be too slow for a signal to wait for"
     with scenarios {
-  scenarios.run(main, autostart: false, () => {
-    write_file("kiosk.json", station_json)
-    program = start()
+  on_machine(() => {
+    program = start_example()
     kill_after(program, "xc", "Check")
     expect not saved_names().has("Petrol")
   })
@@ -126,17 +78,15 @@ test "whatever edits came before a key, they're in the file once it's been handl
     keys.add(steps[choice % steps.size].replace("#", "new{at}"))
   }
 
-  scenarios.run(main, autostart: false, () => {
-    write_file("kiosk.json", station_json)
-    kill_after(start(), "{keys}?", "Looking")
+  on_machine(() => {
+    kill_after(start_example(), "{keys}?", "Looking")
     expect Design.from_json(read_file("kiosk.json") else "") == station_after(keys)
   })
 }
 
 test "a repair is saved, and is there the next time" with scenarios {
-  scenarios.run(main, autostart: false, () => {
-    write_file("kiosk.json", station_json)
-    first = start()
+  on_machine(() => {
+    first = start_example()
     press(first, "F", "Diesel ↓ Receipt")
     press(first, "q", "All can be reached")
     expect finish(first, "uUq") == (0, "")
@@ -148,9 +98,8 @@ test "a repair is saved, and is there the next time" with scenarios {
 }
 
 test "F takes off the leftovers of an earlier run, as one edit" with scenarios {
-  scenarios.run(main, autostart: false, () => {
-    write_file("kiosk.json", station_json)
-    first = start()
+  on_machine(() => {
+    first = start_example()
     press(first, "F", "Diesel ↓ Receipt")
     press(first, "q/Receipt\rp{"\x1b[C".repeat(11)}\r", "9x3 at 24,10")
     expect finish(first, "q") == (0, "")
@@ -182,17 +131,16 @@ test "F takes off the leftovers of an earlier run, as one edit" with scenarios {
 }
 
 test "looking at a design doesn't rewrite its file" with scenarios {
-  scenarios.run(main, autostart: false, () => {
+  on_machine(() => {
     write_file("kiosk.json", `{ }`)
     program = start()
-    program.type_text("m]q")
-    expect program.wait_for_exit(5s) == 0 and read_file("kiosk.json") == `{ }`
+    expect finish(program, "m]q") == (0, "") and read_file("kiosk.json") == `{ }`
   })
 }
 
 test "of two runs on one file, the second doesn't overwrite the first until it's told to"
     with scenarios {
-  scenarios.run(main, autostart: false, () => {
+  on_machine(() => {
     (first, second) = (start(), start())
     press(first, "aOne\r\r", "7x3")
     expect becomes_true(1s, () => saved_names() == ["One"])
@@ -209,7 +157,7 @@ test "of two runs on one file, the second doesn't overwrite the first until it's
 
 test "an empty file that another program has made since a new design was opened is a change"
     with scenarios {
-  scenarios.run(main, autostart: false, () => {
+  on_machine(() => {
     program = start()
     write_file("kiosk.json", "")
     press(program, "aPay\r\r", changed)
@@ -219,9 +167,8 @@ test "an empty file that another program has made since a new design was opened 
 
 test "undoing an edit doesn't end a conflict, since the file still isn't the design"
     with scenarios {
-  scenarios.run(main, autostart: false, () => {
-    write_file("kiosk.json", station_json)
-    program = start()
+  on_machine(() => {
+    program = start_example()
     write_file("kiosk.json", `{ }`)
     press(program, "x", "another program has changed the file")
     press(program, "u", "10x3 at 1,0")
@@ -232,7 +179,7 @@ test "undoing an edit doesn't end a conflict, since the file still isn't the des
 }
 
 test "when two runs save at once, one wins and the other says so" with scenarios {
-  scenarios.run(main, autostart: false, () => {
+  on_machine(() => {
     (first, second) = (start(), start())
     first.type_text("aOne\r\rq")
     second.type_text("aTwo\r\rq")
@@ -243,9 +190,9 @@ test "when two runs save at once, one wins and the other says so" with scenarios
 }
 
 test "a full disk is reported, and the design is saved once there's room" with scenarios {
-  scenarios.run(main, autostart: false, () => {
+  on_machine(() => {
     program = start()
-    main_host().edit_disk(disk => disk.free_bytes = 0)
+    fill_disk()
     press(program, "aPay\r\r", "Not saved")
     main_host().edit_disk(disk => disk.free_bytes = 1_000_000)
     expect becomes_true(1s, () => saved_names() == ["Pay"])
@@ -254,12 +201,12 @@ test "a full disk is reported, and the design is saved once there's room" with s
 
 test "a design that can't be saved is printed at the end" with scenarios {
   (ending, code) = each(("q", 1), ("\x03", 1), ("signal", 143))
-  scenarios.run(main, autostart: false, () => {
+  on_machine(() => {
     program = start()
-    main_host().edit_disk(disk => disk.free_bytes = 0)
+    fill_disk()
     press(program, "aPay\r\r", "7x3")
-    if ending == "signal" { program.signal(:term) } else { program.type_text(ending) }
-    expect program.wait_for_exit(5s) == code and program.terminal_output().contains(`"name": "Pay"`)
+    (exit_code, printed) = finish(program, ending)
+    expect exit_code == code and printed.contains(`"name": "Pay"`)
   })
 }
 
@@ -271,9 +218,8 @@ fn save_override(program: HostProcess) {
 test "a saved design is printed at the end if another program has put the old file back"
     with scenarios {
   (ending, code) = each(("q", 1), ("\x03", 1), ("signal", 143))
-  scenarios.run(main, autostart: false, () => {
-    write_file("kiosk.json", station_json)
-    program = start()
+  on_machine(() => {
+    program = start_example()
     save_override(program)
     write_file("kiosk.json", station_json)
     expect finish(program, ending)
@@ -284,9 +230,8 @@ test "a saved design is printed at the end if another program has put the old fi
 
 test "a saved design is saved again at the end if its file has been removed" with scenarios {
   (ending, code) = each(("q", 0), ("\x03", 130), ("signal", 143))
-  scenarios.run(main, autostart: false, () => {
-    write_file("kiosk.json", station_json)
-    program = start()
+  on_machine(() => {
+    program = start_example()
     save_override(program)
     remove_file("kiosk.json")
     expect finish(program, ending) == (code, "")
@@ -295,9 +240,8 @@ test "a saved design is saved again at the end if its file has been removed" wit
 }
 
 test "a saved design is printed at the end if a second run has overwritten it" with scenarios {
-  scenarios.run(main, autostart: false, () => {
-    write_file("kiosk.json", station_json)
-    (first, second) = (start(), start())
+  on_machine(() => {
+    (first, second) = (start_example(), start())
     save_override(first)
     press(second, "/Help\rx", changed)
     expect finish(second, "Wq") == (0, "")
@@ -308,17 +252,13 @@ test "a saved design is printed at the end if a second run has overwritten it" w
 
 test "a run that only looks ends quietly, whatever became of the file" with scenarios {
   by_hand: Text? = each(some("half an edit"), none)
-  scenarios.run(main, autostart: false, () => {
-    write_file("kiosk.json", station_json)
-    program = start()
+  on_machine(() => {
+    program = start_example()
     press(program, "\x1b[Bm]", "Out of paper (right to left)")
     if by_hand is some(text) { write_file("kiosk.json", text) } else { remove_file("kiosk.json") }
     expect finish(program, "q") == (0, "") and read_file("kiosk.json") == by_hand
   })
 }
-
-// What the designer does, or another program does to her file.
-type Event = edit_design | undo | overwrite | export | replace_file | remove_file
 
 test "whatever happens to the file, an edited design ends in it or printed, and only W overwrites" (
   events: List<Event>,
@@ -326,9 +266,8 @@ test "whatever happens to the file, an edited design ends in it or printed, and 
 ) with scenarios {
   (ending, quiet_code, failing_code) =
     [("q", 0, 1), ("\x03", 130, 1), ("signal", 143, 143)][choice % 3]
-  scenarios.run(main, autostart: false, () => {
-    write_file("kiosk.json", station_json)
-    program = start()
+  on_machine(() => {
+    program = start_example()
 
     // `theirs` is another program's change, for as long as it has to stay in the file.
     var keys = "", theirs: Text? = none, has_work = false
@@ -378,20 +317,15 @@ test "whatever happens to the file, an edited design ends in it or printed, and 
 test "a saved design is printed at the end if its file can't be read, or can't be saved again"
     with scenarios {
   fault = each("unreadable", "pipe", "full")
-  scenarios.run(main, autostart: false, () => {
-    write_file("kiosk.json", station_json)
-    program = start()
+  on_machine(() => {
+    program = start_example()
     save_override(program)
     if fault != "unreadable" { remove_file("kiosk.json") }
-    main_host().edit_disk(disk => match fault {
-      "full" => disk.free_bytes = 0
-      "pipe" => with Fs, Disk, FileInfo, FileControl = edit disk {
-        file_details.make_pipe("kiosk.json", 0o600)
-      }
-      else => with Fs, Disk, FileInfo, FileControl = edit disk {
-        file_details.chmod("kiosk.json", 0o200)
-      }
-    })
+    match fault {
+      "full" => fill_disk()
+      "pipe" => make_pipe("kiosk.json")
+      else => make_unreadable("kiosk.json")
+    }
 
     reason = match fault {
       "full" => `"kiosk.json": the disk is full`
@@ -404,9 +338,8 @@ test "a saved design is printed at the end if its file can't be read, or can't b
 }
 
 test "a file that's as it was last saved isn't written again at the end" with scenarios {
-  scenarios.run(main, autostart: false, () => {
-    write_file("kiosk.json", station_json)
-    program = start()
+  on_machine(() => {
+    program = start_example()
     save_override(program)
     wait(1s)
     before = disk_changes()
@@ -415,7 +348,7 @@ test "a file that's as it was last saved isn't written again at the end" with sc
 }
 
 test "a file that isn't a design is refused, and left alone" with scenarios {
-  scenarios.run(main, autostart: false, () => {
+  on_machine(() => {
     write_file("kiosk.json", "shopping list")
     result = run_command("kiosk.json")
     expect result.exit_code == 1 and result.stderr.contains("can't open the design")
@@ -424,7 +357,7 @@ test "a file that isn't a design is refused, and left alone" with scenarios {
 }
 
 test "it says so if there's no terminal" with scenarios {
-  scenarios.run(main, autostart: false, () => {
+  on_machine(() => {
     result = run_command("kiosk.json")
     expect result.exit_code == 1 and result.stderr.contains("can't use the terminal")
   })
@@ -434,17 +367,15 @@ test "e exports the tables, to a file named after the design or to the one that 
     with scenarios {
   (arguments, output) =
     each(("kiosk.json", "kiosk.tables.json"), ("kiosk.json --tables out", "out"))
-  scenarios.run(main, autostart: false, () => {
-    write_file("kiosk.json", station_json)
-    press(start(arguments), "e", "Exported 4 situations")
+  on_machine(() => {
+    press(start_example(arguments), "e", "Exported 4 situations")
     expect read_file(output) == export.to_json(station())
   })
 }
 
 test "an export has the design that's on the screen, even if that isn't saved" with scenarios {
-  scenarios.run(main, autostart: false, () => {
-    write_file("kiosk.json", station_json)
-    program = start()
+  on_machine(() => {
+    program = start_example()
     write_file("kiosk.json", `{ }`)
     press(program, "xe", "Exported 4 situations")
     expect read_file("kiosk.tables.json") == export.to_json(station_after("x"))
@@ -453,7 +384,7 @@ test "an export has the design that's on the screen, even if that isn't saved" w
 }
 
 test "a design that has no file yet is saved by its export" with scenarios {
-  scenarios.run(main, autostart: false, () => {
+  on_machine(() => {
     press(start(), "e", "Exported 1 situation")
     expect read_file("kiosk.json") == Design {}.to_json()
     expect read_file("kiosk.tables.json") == export.to_json(Design {})
@@ -462,7 +393,7 @@ test "a design that has no file yet is saved by its export" with scenarios {
 
 test "an export that fails says so, and none overwrites the design" with scenarios {
   output = each("./kiosk.json", "missing/out.json")
-  scenarios.run(main, autostart: false, () => {
+  on_machine(() => {
     write_file("kiosk.json", `{ }`)
     press(start("kiosk.json --tables {output}"), "e", "Not exported")
     expect read_file("kiosk.json") == `{ }`
@@ -470,7 +401,7 @@ test "an export that fails says so, and none overwrites the design" with scenari
 }
 
 test "an export doesn't take the place of a design that has no file yet" with scenarios {
-  scenarios.run(main, autostart: false, () => {
+  on_machine(() => {
     press(start("kiosk.json --tables kiosk.json"), "e", "Not exported")
     expect saved_names() == []
   })
@@ -484,50 +415,42 @@ test "no export takes the design's place, however the two are named" with scenar
     ("link", "kiosk.json"),
   )
   file = each("new", "saved", "removed since")
-  scenarios.run(main, autostart: false, () => {
-    main_host().edit_disk(disk => {
-      disk.ignores_case = true
-      with Fs, Disk, FileInfo, FileControl = edit disk {
-        file_details.make_symlink("kiosk.json", "link")
-      }
-    })
-
+  on_machine(() => {
+    main_host().edit_disk(disk => disk.ignores_case = true)
+    make_link("link", target: "kiosk.json")
     if file != "new" { write_file("kiosk.json", station_json) }
     names = saved_names()
     program = start("{design} --tables {tables}")
     if file == "removed since" { remove_file("kiosk.json") }
     press(program, "e", "that would overwrite the design")
-    program.type_text("q")
-    expect program.wait_for_exit(5s) == 0 and saved_names() == names
+    expect finish(program, "q") == (0, "") and saved_names() == names
   })
 }
 
 test "an export doesn't replace another design" with scenarios {
-  scenarios.run(main, autostart: false, () => {
+  on_machine(() => {
     write_file("station.json", station_json)
     write_file("carwash.json", station_json)
     program = start("station.json --tables carwash.json")
     press(program, "e", "Not exported: carwash.json isn't an earlier export.")
-    program.type_text("q")
-    expect program.wait_for_exit(5s) == 0
+    expect finish(program, "q") == (0, "")
     expect holds("station.json", station_json) and holds("carwash.json", station_json)
   })
 }
 
 test "with the two names swapped, an export is refused and writes nothing" with scenarios {
-  scenarios.run(main, autostart: false, () => {
+  on_machine(() => {
     write_file("station.json", station_json)
     program = start("tables.json --tables station.json")
     press(program, "e", "Not exported: station.json isn't an earlier export.")
-    program.type_text("q")
-    expect program.wait_for_exit(5s) == 0
+    expect finish(program, "q") == (0, "")
     expect holds("station.json", station_json) and read_file("tables.json") is none
   })
 }
 
 test "an export replaces an empty file and an earlier export, but not one with another field"
     with scenarios {
-  scenarios.run(main, autostart: false, () => {
+  on_machine(() => {
     write_file("station.json", station_json)
     write_file("out.json", "")
     program = start("station.json --tables out.json")
@@ -548,7 +471,7 @@ test "an export replaces an empty file and an earlier export, but not one with a
 
 test "without --tables, an export is refused until the file that's in its way is removed"
     with scenarios {
-  scenarios.run(main, autostart: false, () => {
+  on_machine(() => {
     write_file("station.json", station_json)
     write_file("station.tables.json", "my notes")
     program = start("station.json")
@@ -623,7 +546,7 @@ test "each e writes exactly where there's no file, an empty one or an export, or
   }
 
   design = if is_new { Design {} } else { station() }
-  scenarios.run(main, autostart: false, () => {
+  on_machine(() => {
     if not is_new { write_file("kiosk.json", design.to_json()) }
     program = start(arguments)
     var has_file = not is_new
@@ -648,12 +571,9 @@ test "each e writes exactly where there's no file, an empty one or an export, or
 
 test "a file that can't be read isn't replaced by an export, and the screen says why"
     with scenarios {
-  scenarios.run(main, autostart: false, () => {
+  on_machine(() => {
     write_file("out", `{"tables": []}`)
-    main_host().edit_disk(disk => with Fs, Disk, FileInfo, FileControl = edit disk {
-      file_details.chmod("out", 0o200)
-    })
-
+    make_unreadable("out")
     press(start("kiosk.json --tables out"), "e", `Not exported: "out": access is denied`)
     expect read_file("out") == `{"tables": []}` and read_file("kiosk.json") is none
   })
@@ -663,7 +583,7 @@ test "a file that can't be read isn't replaced by an export, and the screen says
 test "notes that arrive during an export, before its tables are written, are kept" with scenarios {
   operation = each(1..=30)
   tables = export.to_json(Design {}).into_bytes()
-  scenarios.run(main, autostart: false, () => {
+  on_machine(() => {
     write_file("kiosk.json", `{ }`)
     write_file("out", "")
     program = start("kiosk.json --tables out")
@@ -687,9 +607,8 @@ test "notes that arrive during an export, before its tables are written, are kep
 }
 
 test "two runs that export at once both succeed" with scenarios {
-  scenarios.run(main, autostart: false, () => {
-    write_file("kiosk.json", station_json)
-    (first, second) = (start("kiosk.json --tables out"), start("new.json --tables out"))
+  on_machine(() => {
+    (first, second) = (start_example("kiosk.json --tables out"), start("new.json --tables out"))
     first.type_text("e")
     press(second, "e", "Exported 1 situation")
     press(first, "", "Exported 4 situations")
@@ -699,9 +618,8 @@ test "two runs that export at once both succeed" with scenarios {
 
 test "an edit that's undone after its save failed isn't left in the file" with scenarios {
   failing_change = each(0..10)
-  scenarios.run(main, autostart: false, () => {
-    write_file("kiosk.json", station_json)
-    program = start()
+  on_machine(() => {
+    program = start_example()
     main_host().edit_disk(disk => disk.failing_changes = [failing_change])
     press(program, "x", "Removed Petrol")
     expect becomes_true(
@@ -709,17 +627,15 @@ test "an edit that's undone after its save failed isn't left in the file" with s
       () => screen(program).contains("Not saved") or not saved_names().has("Petrol"),
     )
     main_host().edit_disk(disk => disk.failing_changes = [])  // in case the save made fewer
-    program.type_text("uq")
-    expect program.wait_for_exit(5s) == 0 and saved_names().has("Petrol")
+    expect finish(program, "uq") == (0, "") and saved_names().has("Petrol")
   })
 }
 
 test "whatever fails during a save, the file is whole, and the design is saved or printed"
     with scenarios {
-  scenarios.run(main, autostart: false, () => {
-    write_file("kiosk.json", station_json)
+  on_machine(() => {
+    program = start_example()
     before = saved_names()
-    program = start()
     var code: Int? = none
     simulate(() => {
       program.type_text("xq")
@@ -734,18 +650,10 @@ test "whatever fails during a save, the file is whole, and the design is saved o
   })
 }
 
-// Types the keys, and returns the screen once a lone Esc among them would have been handled.
-fn screen_after(program: HostProcess, keys: Str) -> ignorable Text {
-  program.type_text(keys)
-  wait(100ms)
-  screen(program)
-}
-
 test "Alt doesn't close a dialog or a menu, or run a command, and Esc alone still closes them"
     with scenarios {
-  scenarios.run(main, autostart: false, () => {
-    write_file("kiosk.json", station_json)
-    program = start()
+  on_machine(() => {
+    program = start_example()
     for keys in ["r", "\x1b\x7f", "\x15", "Express\r", "\x1bx"] { screen_after(program, keys) }
     expect screen_after(program, "/").contains("Find a control")
     expect screen_after(program, "\x1bf").contains("Find a control")
@@ -769,9 +677,8 @@ fn alt_keys() -> List<Text> {
 test "no key that's pressed with Alt closes what's open, or runs a command" with scenarios {
   set_time_limit(120s)
   opening = each("", "a", "n", "/", "g", "o", "O", "o\x1b[B", "p\x1b[C", "Z", "c", "?")
-  scenarios.run(main, autostart: false, () => {
-    write_file("kiosk.json", station_json)
-    program = start()
+  on_machine(() => {
+    program = start_example()
     (walking, opened) = (screen(program), screen_after(program, opening))
     for key in alt_keys() { expect (key, screen_after(program, key)) == (key, opened) }
     expect screen_after(program, "\x1b") == walking and finish(program, "q") == (0, "")
@@ -796,9 +703,8 @@ fn export_warnings(program: HostProcess) -> List<Text> {
 test "e warns that the design's file has changed, and that changes nothing else" with scenarios {
   goes_on = each(false, true)
   with_gas = station().to_json().replace("Petrol", "Gas")
-  scenarios.run(main, autostart: false, () => {
-    write_file("kiosk.json", station_json)
-    program = start()
+  on_machine(() => {
+    program = start_example()
     expect export_warnings(program) == []
     write_file("kiosk.json", with_gas)
     expect export_warnings(program) == [file_changed]
@@ -819,7 +725,7 @@ test "whatever happens to the file, e warns exactly when it isn't as this run la
   events: List<Event>,
   is_new: Bool,
 ) with scenarios {
-  scenarios.run(main, autostart: false, () => {
+  on_machine(() => {
     if not is_new { write_file("kiosk.json", station_json) }
     program = start()
     var left = read_file("kiosk.json")
@@ -855,7 +761,7 @@ test "e's warning says what became of the file, however long the export's path i
     ("same size", file_changed),
     ("removed", file_removed),
   )
-  scenarios.run(main, autostart: false, () => {
+  on_machine(() => {
     write_file("kiosk.json", station().to_json())
     write_file("{folder}out", "")
     program = start("kiosk.json --tables {folder}out")
@@ -863,10 +769,9 @@ test "e's warning says what became of the file, however long the export's path i
     match fault {
       "folder" => write_file("kiosk.json/notes", "")
       "same size" => write_file("kiosk.json", station().to_json().replace("Petrol", "Benzin"))
-      else => main_host().edit_disk(disk => with Fs, Disk, FileInfo, FileControl = edit disk {
-        if fault == "unreadable" { file_details.chmod("kiosk.json", 0o200) }
-        if fault == "pipe" { file_details.make_pipe("kiosk.json", 0o600) }
-      })
+      "unreadable" => make_unreadable("kiosk.json")
+      "pipe" => make_pipe("kiosk.json")
+      else => {}
     }
 
     expect export_warnings(program) == [warning]
@@ -876,14 +781,10 @@ test "e's warning says what became of the file, however long the export's path i
 
 test "if the design's name can't even be looked up, e warns, and can't rule out overwriting it"
     with scenarios {
-  scenarios.run(main, autostart: false, () => {
-    write_file("kiosk.json", station_json)
-    program = start()
+  on_machine(() => {
+    program = start_example()
     remove_file("kiosk.json")
-    main_host().edit_disk(disk => with Fs, Disk, FileInfo, FileControl = edit disk {
-      file_details.make_symlink("kiosk.json", "kiosk.json")
-    })
-
+    make_link("kiosk.json", target: "kiosk.json")
     shown = screen_after(program, "e")
     expect shown.contains(file_unreadable) and shown.contains("Not exported")
     expect finish(program, "q") == (0, "") and read_file("kiosk.tables.json") is none
@@ -891,9 +792,8 @@ test "if the design's name can't even be looked up, e warns, and can't rule out 
 }
 
 test "a key that saves the edit before it also clears that edit's notice" with scenarios {
-  scenarios.run(main, autostart: false, () => {
-    write_file("kiosk.json", station_json)
-    shown = screen_after(start(), "xe")
+  on_machine(() => {
+    shown = screen_after(start_example(), "xe")
     expect shown.contains("Exported") and not shown.contains("Removed Petrol")
   })
 }
@@ -902,8 +802,5 @@ test "saving doesn't change what the screen shows after any edit and one more ke
   keys = "{steps[each(0..steps.size)].replace("#", "new")}{each("l", "O", "u", "W")}"
   var desk = Desk(station())
   alone = desk.press(keys)
-  scenarios.run(main, autostart: false, () => {
-    write_file("kiosk.json", station_json)
-    expect screen_after(start(), keys) == alone
-  })
+  on_machine(() => { expect screen_after(start_example(), keys) == alone })
 }
