@@ -1,9 +1,12 @@
 // Works the interface with no terminal and no files, for the tests of several modules.
+import json
 import extra/term_ui as ui
 import extra/tui
 import ./app { App }
 import ./design { Design }
+import ./export
 import ./geometry { Arrow }
+import ./model
 import ./samples { station }
 import ./view
 
@@ -19,6 +22,9 @@ pub const tab = "\t"
 pub const back_tab = "\x1b[Z"
 
 pub fn key_for(arrow: Arrow) -> Str { [up, down, left, right][Int(arrow)] }
+
+// The title of the table that the example opens in.
+pub const normal = "Normal, left to right"
 
 pub data Desk { app: App, session: ui.Session }
 
@@ -83,4 +89,37 @@ pub fn station_after(keys: Str) -> Design {
   var desk = Desk(station())
   desk.press(keys)
   desk.app.design()
+}
+
+// Returns all that the model knows of the moves in each table but the one that's shown.
+pub fn other_tables(app: App) -> List<(Text?, Bool, Bool)> {
+  model.kiosks(app.design())
+    .filter(
+      kiosk => (kiosk.situation_index, kiosk.layout)
+        != (app.preview.situation_index, app.preview.layout)
+    )
+    .flat_map(
+      kiosk => kiosk.names().flat_map(
+        name => Arrow.all.map(
+          arrow => (
+            kiosk.target(name, arrow),
+            kiosk.is_overridden(name, arrow),
+            kiosk.own_override(name, arrow) is none,
+          )
+        )
+      )
+    )
+}
+
+// Returns one value from each exported table, as JSON.
+pub fn Desk.exported(self, read_value: fn(json.Node) -> json.Node) -> List<Text> {
+  document = json.parse(export.to_json(@app.design()))
+  List.filled_by(
+    2 * @app.design().situations.size,
+    at => read_value(document.at("tables").item(at)).json(),
+  )
+}
+
+pub fn Desk.diesel_down(self) -> List<Text> {
+  @exported(table => table.at("moves").item(1).at("down"))
 }

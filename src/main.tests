@@ -2,7 +2,7 @@ import json
 import sim
 import server/scenarios {
   HostProcess, becomes_true, main_host, power_loss, read_file, read_file_bytes, remove_file,
-  run_command, start_command, wait, write_file,
+  run_command, wait, write_file,
 }
 import ./desk { Desk, station_after }
 import ./export
@@ -81,52 +81,6 @@ test "whatever edits came before a key, they're in the file once it's been handl
   on_machine(() => {
     kill_after(start_example(), "{keys}?", "Looking")
     expect Design.from_json(read_file("kiosk.json") else "") == station_after(keys)
-  })
-}
-
-test "a repair is saved, and is there the next time" with scenarios {
-  on_machine(() => {
-    first = start_example()
-    press(first, "F", "Diesel ↓ Receipt")
-    press(first, "q", "All can be reached")
-    expect finish(first, "uUq") == (0, "")
-
-    second = start()
-    press(second, "c", "Check")
-    expect screen(second).count("✓") == 8
-  })
-}
-
-test "F takes off the leftovers of an earlier run, as one edit" with scenarios {
-  on_machine(() => {
-    first = start_example()
-    press(first, "F", "Diesel ↓ Receipt")
-    press(first, "q/Receipt\rp{"\x1b[C".repeat(11)}\r", "9x3 at 24,10")
-    expect finish(first, "q") == (0, "")
-    before = read_file("kiosk.json") else panic("it wasn't saved")
-
-    second = start()
-    press(second, "F", "Taken off")
-    page = screen(second)
-    for title in ["Normal", "Night"] {
-      expect page.contains("{title}, left to right") and page.contains("{title}, right to left")
-    }
-
-    expect page.count(" to ") == 4 and page.count("Taken off") == 4
-    expect page.count("Diesel ↓ Receipt") == 4 and not page.contains("Added")
-    press(second, "qc", "Check")
-    expect screen(second).count("✓") == 8
-    press(second, "qe", "Exported")
-    tables = json.parse(read_file("kiosk.tables.json") else panic("there's no export"))
-    for at in 0..8 {
-      expect tables.at("tables").item(at).at("moves").item(1).at("down").json() == `"Help"`
-    }
-
-    after = read_file("kiosk.json") else panic("it wasn't saved")
-    expect before.count("by_repair") == 4 and after.count("by_repair") == 0
-    press(second, "u", "Only in this table")
-    expect becomes_true(1s, () => holds("kiosk.json", before))
-    expect finish(second, "Uq") == (0, "") and holds("kiosk.json", after)
   })
 }
 

@@ -1,9 +1,8 @@
-import json
 import ./design { Control, Design, Name, Override, Selection, Situation }
 import ./desk {
-  Desk, back_tab, down, escape, history, home, key_for, left, page_down, right, shift_down, tab, up,
+  Desk, back_tab, down, escape, history, home, key_for, left, normal, other_tables, page_down,
+  right, shift_down, tab, up,
 }
-import ./export
 import ./geometry { Arrow, Rect, Screen }
 import ./help
 import ./model { Kiosk }
@@ -307,260 +306,11 @@ test "a table's own override is replaced, undone and taken off, and making it ag
   expect desk.app.design() == station()
 }
 
-// Returns all that the model knows of the moves in each table but the one that's shown.
-fn other_tables(app: App) -> List<(Text?, Bool, Bool)> {
-  model.kiosks(app.design())
-    .filter(
-      kiosk => (kiosk.situation_index, kiosk.layout)
-        != (app.preview.situation_index, app.preview.layout)
-    )
-    .flat_map(
-      kiosk => kiosk.names().flat_map(
-        name => Arrow.all.map(
-          arrow => (
-            kiosk.target(name, arrow),
-            kiosk.is_overridden(name, arrow),
-            kiosk.own_override(name, arrow) is none,
-          )
-        )
-      )
-    )
-}
-
 test "O changes no table but the one that's shown" (visit: Visit, arrow: Arrow, row: u8) {
   var desk = Desk.of(visit.open().1)
   before = other_tables(desk.app)
   desk.press("O{key_for(arrow)}{down.repeat(row % 6)}\r")
   expect desk.app.mode is :walking and other_tables(desk.app) == before
-}
-
-// Returns one value from each exported table, as JSON.
-fn Desk.exported(self, read_value: fn(json.Node) -> json.Node) -> List<Text> {
-  document = json.parse(export.to_json(@app.design()))
-  List.filled_by(
-    2 * @app.design().situations.size,
-    at => read_value(document.at("tables").item(at)).json(),
-  )
-}
-
-fn Desk.dead_ends(self) -> List<Text> { @exported(table => table.at("dead_ends")) }
-
-fn Desk.diesel_down(self) -> List<Text> { @exported(table => table.at("moves").item(1).at("down")) }
-
-const normal = "Normal, left to right"
-
-test "f repairs the table that's shown, and no other" {
-  var desk = Desk(station())
-  expect desk.page("f") == [normal, "Added:", "Diesel ↓ Receipt"]
-  expect desk.panel("").has("All can be reached") and desk.panel("").has("One-way moves: 5")
-  expect desk.diesel_down() == [`"Receipt"`] + List<Text>.filled(7, `"Help"`)
-  expect desk.exported(table => table.at("unreachable"))[0] == "[]" and desk.dead_ends()[0] == "[]"
-  expect desk.press("f").contains("Nothing to repair.") and desk.app.mode is :walking
-}
-
-test "F repairs every table, as one edit" {
-  var desk = Desk(station())
-  expect desk.page("F").join("|")
-    == [normal, "Normal, right to left", "Night, left to right", "Night, right to left"]
-      .map(title => "{title}|Added:|Diesel ↓ Receipt")
-      .join("||")
-  expect desk.app.design().situations.map(situation => situation.own_overrides.size) == [2, 0, 2, 0]
-  expect desk.page("c").count(row => row.starts_with("✓")) == 8
-  expect desk.page("uc").count(row => row.starts_with("✗")) == 4 and desk.app.design() == station()
-  expect desk.page("Uc").count(row => row.starts_with("✓")) == 8
-}
-
-test "a repair leaves a move that was overridden" {
-  var desk = Desk(station())
-  expect desk.page("/Diesel\ro{down}Help\rf") == [normal, "Added:", "Help ↑ Receipt"]
-  expect desk.panel("").has("↓ Help * one-way")
-}
-
-test "a dead end that can't be repaired is listed, and the repair is no edit" {
-  var desk = Desk(station())
-  expect desk.press("]/Cancel\rO{up}stay\rO{left}stay\r").contains("═#")
-  expect desk.page("c")[2..4] == [
-    "✗ Out of paper, left to right: 1 dead end",
-    "✓ Out of paper, right to left: all can be reached",
-  ]
-  expect desk.dead_ends()[2] == `["Cancel"]`
-  expect desk.page("f") == ["Out of paper, left to right", "Not repaired:", "Cancel"]
-  expect desk.panel("u").join("|").contains("Only in this table: 1|Cancel ↑ (stays)")
-}
-
-test "a repair that adds nothing keeps what can be redone" {
-  var desk = Desk(station())
-  desk.press(each("]", "]/Cancel\rO{up}stay\rO{left}stay\r"))
-  desk.press("xu")
-  before = history(desk.app)
-  desk.press("f")
-  expect history(desk.app) == before
-}
-
-test "a table with both kinds of fault is repaired in two steps" {
-  var desk = Desk(station())
-  desk.press("/Cancel\rO{left}stay\r/Cash\rO{up}stay\rO{left}stay\r")
-  expect desk.page("c")[0] == "✗ {normal}: 1 can't be reached, 2 dead ends"
-  expect desk.dead_ends()[0] == `["Cash","Cancel"]`
-  expect desk.page("f") == [normal, "Added:", "Diesel ↓ Receipt", "Cash ↓ Start pump"]
-  expect desk.page("c")[0] == "✓ {normal}: all can be reached"
-}
-
-test "a repair follows a rename, is copied by n, and goes with its target" {
-  var desk = Desk(station())
-  desk.page("f")
-  desk.press("/Receipt\rr{"\x7f".repeat(7)}Ticket\rnBusy\r")
-  expect desk.diesel_down()[..4] == [`"Ticket"`, `"Help"`, `"Ticket"`, `"Help"`]
-  desk.press("/Diesel\rO{down}\r")
-  expect desk.diesel_down()[..4] == [`"Ticket"`, `"Help"`, `"Help"`, `"Help"`]
-  expect not desk.page("/Ticket\rxc").has("Only in this table:")
-  expect Design.from_json(desk.app.design().to_json()) == desk.app.design()
-}
-
-test "O makes a repair's override the designer's, as an edit, even with the same target" {
-  var desk = Desk(station())
-  desk.page("f")
-  desk.press("/Diesel\rO{down}Receipt\r")
-  expect desk.app.preview.situation().own_overrides.map(own => own.by_repair) == [false]
-  desk.press("u")
-  expect desk.app.preview.situation().own_overrides.map(own => own.by_repair) == [true]
-}
-
-test "a start that nothing leads back to makes every other control a dead end" {
-  var desk = Desk(station())
-  panel = desk.panel("/Receipt\rs")
-  expect panel.has("Dead ends: 10") and not panel.has("All can be reached")
-  expect desk.page("c")[0] == "✗ {normal}: 10 dead ends"
-  expect desk.page("f") == [normal, "Added:", "Diesel ↓ Receipt"]
-  expect desk.dead_ends()[0] == "[]"
-}
-
-// Moves Receipt under Card, where ↓ reaches it anyway.
-const move_receipt = "/Receipt\rp{right.repeat(11)}\r"
-
-const receipt_taken_off: List<Text> = [normal, "Taken off:", "Diesel ↓ Receipt"]
-
-test "f takes off a leftover that the shown table no longer needs" {
-  var desk = Desk(station())
-  desk.page("F")
-  expect desk.panel(move_receipt).has("One-way moves: 5") and desk.panel("").has("9x3 at 24,10")
-  expect desk.page("f") == receipt_taken_off
-  expect desk.panel("").has("All can be reached") and desk.panel("").has("One-way moves: 3")
-  expect desk.diesel_down().map(to => to.trim_chars(`"`)).join(" ")
-    == "Help Receipt Help Help Receipt Receipt Help Help"
-  expect desk.press("f").contains("Nothing to repair.")
-}
-
-test "a leftover that's still needed stays, and the repair is no edit" {
-  var desk = Desk(station())
-  desk.page("f")
-  expect desk.press("/Cancel\rhf").contains("Nothing to repair.")
-  expect desk.diesel_down()[0] == `"Receipt"`
-  desk.press("u")
-  expect desk.app.preview.situation().hidden.controls == []
-}
-
-test "a leftover that's still needed stays, even if its target is no longer that way" {
-  var desk = Desk(station())
-  desk.page("f")
-  desk.press("/Receipt\rp{up.repeat(5)}{left.repeat(12)}\r")  // to where Diesel is
-  expect desk.press("f").contains("Nothing to repair.") and desk.diesel_down()[0] == `"Receipt"`
-}
-
-test "a leftover whose target is hidden stays until a repair takes it off" {
-  var desk = Desk(station())
-  desk.page("f")
-  panel = desk.panel("/Receipt\rh")
-  expect panel.join("|")
-    .contains("set aside: 1|Diesel ↓ Help|Only in this table: 1|Diesel ↓ Receipt")
-  expect desk.page("f") == receipt_taken_off
-  expect not desk.press("").contains("set aside")
-}
-
-test "what's taken off is listed before what's added, and they're one edit" {
-  var desk = Desk(station())
-  desk.page("f")
-  expect desk.panel("/Diesel\rh/Card\rh").join("|").contains("Can't be reached: 1|Receipt")
-  before = copy desk.app.design()
-  expect desk.page("f") == receipt_taken_off + ["Added:", "Help ↑ Receipt"]
-  expect desk.panel("").has("All can be reached")
-  desk.press("u")
-  expect desk.app.design() == before
-}
-
-test "a leftover is still one after a rename, and in a situation that n copied" {
-  var desk = Desk(station())
-  desk.page("f")
-  desk.press("/Receipt\rr{"\x7f".repeat(7)}Ticket\rnBusy\r/Help\rh")
-  expect desk.page("f") == ["Busy, left to right", "Taken off:", "Diesel ↓ Ticket"]
-  expect desk.panel("").has("All can be reached")
-  expect desk.app.design().situations[..2].map(situation => situation.own_overrides.size) == [1, 0]
-}
-
-test "an override that one repair adds and then takes off is in neither list" {
-  controls = [("A", 0, 10), ("B", 10, 10), ("C", 0, 15), ("D", 40, 15)].map(
-    ((name, column, row)) => Control {
-      name,
-      rect: Rect { column, row, width: 5, height: 3 },
-      group: if name is "A" | "D" { "Pair" } else { none },
-    }
-  )
-
-  var desk = Desk(Design { controls })
-  expect desk.panel("s").join("|").contains("Can't be reached: 2|B|C")
-  expect desk.page("f") == [normal, "Added:", "A → B"]
-  expect desk.panel("").join("|").contains("Only in this table: 1|A → B")
-  expect desk.panel("").has("All can be reached")
-  desk.press(down)
-  expect desk.highlighted() == "D"
-}
-
-test "an override that O made is never taken off, even where a repair had made it first" {
-  var desk = Desk(station())
-  if each(false, true) { desk.page("f") }
-  desk.press("/Diesel\rO{down}Receipt\r{each(move_receipt, "/Receipt\rh", "/Diesel\rh")}")
-  before = copy desk.app.preview.situation().own_overrides
-  desk.press("f")
-  expect desk.app.preview.situation().own_overrides.starts_with(before) and before.size == 1
-}
-
-test "a leftover gives way to the shared override behind it, once the table does as well by that" {
-  var desk = Desk(station())
-  desk.page("f")
-  expect desk.press("/Diesel\ro{down}Cancel\rf").contains("Nothing to repair.")
-  expect desk.page("{move_receipt}f") == receipt_taken_off
-  expect desk.diesel_down()[0] == `"Cancel"`
-}
-
-test "the page says why a large table is left alone" {
-  var controls = List.filled_by(101, at => Control {
-    name: "k{at}",
-    rect: Rect { column: at * 4, row: 0, width: 3, height: 3 },
-  })
-
-  controls[100].overrides = [Override { arrow: :left }]
-  var desk = Desk(Design { screen: Screen { width: 500, height: 3 }, controls })
-  expect desk.page("f")
-    == [normal, "Left alone, because it has over 100 usable controls.", "Not repaired:", "k100"]
-}
-
-test "there's nothing to repair where no control is usable" {
-  var desk = Desk(Design {})
-  expect desk.press(each("f", "F")).contains("Nothing to repair.")
-}
-
-test "a repair's page opens at its top, wherever the last one was scrolled to" {
-  var desk = Desk(station(), (80, 10))
-  expect not desk.press("F{page_down}").contains(normal)
-  desk.press(escape)
-  expect desk.press("uF").contains(normal)
-}
-
-test "f changes no table but the one that's shown" (visit: Visit) {
-  var desk = Desk.of(visit.open().1)
-  before = other_tables(desk.app)
-  desk.press("f")
-  expect other_tables(desk.app) == before
 }
 
 test "? lists the keys, and each line fits in 80 columns" {
