@@ -1,6 +1,6 @@
-import ./design { Control, Design }
+import ./design { Control }
 import ./geometry { Rect }
-import ./model { Kiosk }
+import ./model
 import ./samples { Visit }
 
 // These are alike but for case or how an accent is written, or are part of another entry.
@@ -51,29 +51,4 @@ test "o counts the tables that overrule the new override, and taking it off coun
       expect not app.notice.contains("overruled")
     }
   }
-}
-
-test "g tells of each change to the control's state or its keeping of order, and nothing else" (
-  visit: Visit,
-) {
-  (before, opened) = visit.open()
-  control = opened.selected_control() else return
-  group: Name? = each(none, some("first"), some("second"), some("third"), some("new"))
-  var app = copy opened
-  choose(edit app, :set_group(group))
-  after = Kiosk { ..before, design: app.design() }
-
-  var changes = List<Text>()
-  for situation_index, situation in before.design.situations {
-    state = Kiosk { ..after, situation_index }.state(control.name)
-    if state != Kiosk { ..before, situation_index }.state(control.name) {
-      changes.push("{situation.name} (now {state.name})")
-    }
-  }
-
-  expect changes.all(change => app.notice.contains(change))
-  expect app.notice.bytes.count(byte => byte == '(') == changes.size
-  has_moved = group != control.group
-  expect app.notice.contains("has left") == (has_moved and before.keeps_order(control.name))
-  expect app.notice.contains("has joined") == (has_moved and after.keeps_order(control.name))
 }

@@ -1,6 +1,48 @@
-import ./desk { Desk }
+import ./design { Control, Design }
+import ./desk { Desk, back_tab, right }
+import ./geometry { Rect, Screen }
 import ./model { Kiosk }
-import ./samples { Visit }
+import ./samples { Visit, station }
+
+test "the panel has the selected control's moves, and what can't be reached" {
+  var desk = Desk(station())
+  expect desk.panel("{right}{right}")[1..11] == [
+    "20",
+    "6x3 at 34,0",
+    "↑ (stays)",
+    "↓ Cash * one-way",
+    "← 10",
+    "→ 50",
+    "from the start: →→",
+    "",
+    "Can't be reached: 1",
+    "Receipt",
+  ]
+  expect desk.panel("]]").has("↓ Card (*) one-way")
+  expect desk.panel("]").has("is hidden here") and desk.panel("").has("All can be reached")
+}
+
+test "the panel has all the keys from the start to the far end of a keyboard" {
+  controls = List.filled_by(52, at => Control {
+    name: "k{at}",
+    rect: Rect { column: at % 13 * 4, row: at / 13 * 4, width: 3, height: 3 },
+  })
+
+  var desk = Desk(Design { controls })
+  keys = desk.panel(back_tab)[7..10].join("")
+  expect keys.count("↓") == 3 and keys.count("→") == 12
+}
+
+test "a path that's too long for the panel says so, and leaves room for the findings" {
+  controls = List.filled_by(160, at => Control {
+    name: "k{at}",
+    rect: Rect { column: at * 3, row: 0, width: 3, height: 3 },
+  })
+
+  var desk = Desk(Design { screen: Screen { width: 500, height: 3 }, controls })
+  panel = desk.panel(back_tab)
+  expect panel[9].ends_with("…") and panel[11] == "All can be reached"
+}
 
 // Returns the rows below the title, on a terminal that gives the panel room for everything.
 fn rows(app: App) -> List<Text> {

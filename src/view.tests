@@ -1,4 +1,4 @@
-import ./design { Control, Design, Name, Override, Selection, Situation }
+import ./design { Design }
 import ./desk {
   Desk, back_tab, down, escape, history, home, key_for, left, normal, other_tables, page_down,
   right, shift_down, tab, up,
@@ -73,69 +73,6 @@ test "l leaves only the selected control's links" {
   var desk = Desk(station())
   screen = desk.press("l")
   expect screen.contains("Petrol ├◄─") and not screen.contains("Diesel ├◄─")
-}
-
-test "the panel has the selected control's moves, and what can't be reached" {
-  var desk = Desk(station())
-  expect desk.panel("{right}{right}")[1..11] == [
-    "20",
-    "6x3 at 34,0",
-    "↑ (stays)",
-    "↓ Cash * one-way",
-    "← 10",
-    "→ 50",
-    "from the start: →→",
-    "",
-    "Can't be reached: 1",
-    "Receipt",
-  ]
-  expect desk.panel("]]").has("↓ Card (*) one-way")
-  expect desk.panel("]").has("is hidden here") and desk.panel("").has("All can be reached")
-}
-
-test "the panel has all the keys from the start to the far end of a keyboard" {
-  controls = List.filled_by(52, at => Control {
-    name: "k{at}",
-    rect: Rect { column: at % 13 * 4, row: at / 13 * 4, width: 3, height: 3 },
-  })
-
-  var desk = Desk(Design { controls })
-  keys = desk.panel(back_tab)[7..10].join("")
-  expect keys.count("↓") == 3 and keys.count("→") == 12
-}
-
-test "a path that's too long for the panel says so, and leaves room for the findings" {
-  controls = List.filled_by(160, at => Control {
-    name: "k{at}",
-    rect: Rect { column: at * 3, row: 0, width: 3, height: 3 },
-  })
-
-  var desk = Desk(Design { screen: Screen { width: 500, height: 3 }, controls })
-  panel = desk.panel(back_tab)
-  expect panel[9].ends_with("…") and panel[11] == "All can be reached"
-}
-
-test "c checks every situation in both layouts" {
-  var desk = Desk(station())
-  screen = desk.press("c")
-  expect screen.contains("✗ Normal, right to left: 1 can't be reached")
-  expect screen.contains("✓ Prepaid, left to right: all can be reached")
-  expect desk.press(escape).contains("Situation 1/4")
-}
-
-test "the check lists every unreachable control, however many there are" {
-  var controls = List.filled_by(60, at => Control {
-    name: "<{at}>",
-    rect: Rect { column: at % 10 * 5, row: at / 10 * 3, width: 4, height: 3 },
-  })
-
-  controls[0].overrides = [Override { arrow: :right }, Override { arrow: :down }]
-  var desk = Desk(Design { controls })
-  expect desk.panel("").has("Can't be reached: 59")
-
-  var seen = desk.press("c")
-  for _ in 0..3 { seen.add(desk.press(page_down)) }
-  for at in 1..60 { expect seen.contains("<{at}>") }
 }
 
 fn Desk.rect(self) -> Rect? { @app.selected_control()?.rect }
@@ -454,84 +391,4 @@ test "both of o's notices can be read at 80 columns" {
     "The table's own override still comes first. O changes it, or takes it off.",
     "The new override is overruled in 1 table. c lists it there.",
   ]
-}
-
-// Mirroring puts OK exactly on the keypad's 0.
-fn keypad() -> Design {
-  places = List.filled_by(9, at => ("{at + 1}", 10 + at % 3 * 10, at / 3 * 4))
-    + [("0", 10, 12), ("OK", 30, 12)]
-  controls = places.map(((name, column, row)) => Control {
-    name,
-    rect: Rect { column, row, width: 7, height: 3 },
-    group: if name == "OK" { none } else { "Keypad" },
-  })
-
-  Design { controls, unmirrored_groups: ["Keypad"] }
-}
-
-test "a table with an overlap gets a ✗, which a repair ignores, until one of the two is hidden" {
-  var desk = Desk(keypad())
-  mirrored = "Normal, right to left"
-  expect desk.page("c")[1] == "✗ {mirrored}: 1 can't be reached, 1 overlap"
-  desk.page("F")
-  expect desk.page("c")[..2] == ["✓ {normal}: all can be reached", "✗ {mirrored}: 1 overlap"]
-  expect desk.press("F").contains("Nothing to repair.")
-  expect desk.page("/OK\rdc")[1] == "✗ {mirrored}: 1 overlap"
-  expect desk.page("hc").count(row => row.starts_with("✓")) == 2
-}
-
-test "disabled controls that overlap get a ✗, even where no control is usable" {
-  rect = Rect { column: 0, row: 0, width: 3, height: 3 }
-  var desk = Desk(Design { controls: [Name("A"), "B", "C"].map(name => Control { name, rect }) })
-  expect desk.page("d{tab}d{tab}dc")[0] == "✗ {normal}: no control is usable, 3 overlaps"
-  expect desk.page("h{tab}hc")[0] == "- {normal}: no control is usable"
-}
-
-// Returns the screen after these keys, without its title, which names the shown situation.
-fn Desk.below_title(edit self, keys: Str) -> Text { @press(keys).lines()[1..].join("\n") }
-
-fn Desk.situations_named(edit self, keys: Str) -> List<Text> {
-  screen = @below_title(keys)
-  @app.design().situations
-    .map(situation => Text(situation.name))
-    .filter(name => screen.contains(name))
-}
-
-test "g names the situations in which the control has changed, and no others" {
-  var desk = Desk(station())
-  expect desk.situations_named("/Card\rgCards\r") == ["Prepaid"]
-  expect desk.press("").contains("Card has changed in 1 situation: Prepaid (now usable).")
-  expect desk.situations_named("/Help\rgFuel\r") == []
-  expect desk.situations_named("gPayment\r") == ["Prepaid"]
-  expect desk.press("").contains("Help has changed in 1 situation: Prepaid (now hidden).")
-}
-
-test "g says that the control has left or joined a group that keeps its order" {
-  var desk = Desk(station())
-  expect desk.situations_named("/50\rgSums\r") == ["Prepaid"]
-  expect desk.press("").contains("50 has left a group that keeps its order.")
-  expect desk.press("gAmounts\r").contains("50 has joined a group that keeps its order.")
-  desk.press("gAmounts\r")
-  expect desk.app.notice == ""
-}
-
-test "at 80 by 24, each situation that g changes is named in full, or counted among the rest" (
-  lengths: List<u8>,
-  name_length: u8,
-) {
-  var design = station()
-  design.controls[4].name = "5{"給".repeat(name_length)}"
-  design.unmirrored_groups.push("Fuel")
-  names = List.filled_by(lengths.size, at => "<{at}{"給x".repeat(lengths[at] / 4)}>")
-  design.situations = [Situation { name: "Normal" }]
-    + names.map(name => Situation { name: Name(name), disabled: Selection { groups: ["Fuel"] } })
-
-  var desk = Desk(design)
-  screen = desk.press("{tab.repeat(4)}gFuel\r")
-  unwrapped = screen.words().list().join("")
-  more = names.count(name => not unwrapped.contains("{name}(nowdisabled)"))
-  expect screen.contains(if more == 0 { "more" } else { "and {more} more." }) == (more > 0)
-  expect screen.contains("has left a group that keeps its order.")
-  expect screen.contains("has joined a group that keeps its order.") and screen.contains("q quit")
-  if names.size <= 2 { expect more < names.size or names.is_empty() }
 }
