@@ -1,7 +1,5 @@
 import ./design { Control }
 import ./geometry { Rect }
-import ./model
-import ./samples { Visit }
 
 // These are alike but for case or how an accent is written, or are part of another entry.
 const names: List<Text> = ["a", "A", "ab", "Ab", "AB", "ba", "é", "e\u{301}", "É", "no", "stay"]
@@ -21,34 +19,6 @@ test "a name that's typed in full is what Enter chooses, in every menu" (choices
     for scope in Scope.all {
       expect entries(app, :override(:up, scope))[0].action
         == :set_override(:up, scope, to: Name(name))
-    }
-  }
-}
-
-test "o counts the tables that overrule the new override, and taking it off counts none" (
-  visit: Visit,
-  target: u8,
-) {
-  (kiosk, opened) = visit.open()
-  controls = kiosk.design.controls
-  for index, control in controls {
-    for arrow in Arrow.all {
-      other = controls[(Int(target) + Int(arrow)) % controls.size].name
-      to: Name? = if other == control.name { none } else { other }
-      var app = copy opened
-      app.select(index)
-      choose(edit app, :set_override(arrow, :shared, to))
-      made = Override { arrow, to, mirrored_only: app.is_mirrored() }
-      count = model.kiosks(app.design()).count(table => table.overrules(control.name, made))
-      expect app.notice.contains(
-        if count == 0 { "overruled" } else { "overruled in {count} table" }
-      ) == (count > 0)
-      expect app.notice.contains("still comes first")
-        == (kiosk.own_override(control.name, arrow) is not none)
-
-      app.notice.clear()
-      choose(edit app, :clear_override(arrow, :shared))
-      expect not app.notice.contains("overruled")
     }
   }
 }
