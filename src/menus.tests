@@ -1,5 +1,7 @@
 import ./design { Control }
+import ./desk { Desk, down, home, up }
 import ./geometry { Rect }
+import ./samples { station }
 
 // These are alike but for case or how an accent is written, or are part of another entry.
 const names: List<Text> = ["a", "A", "ab", "Ab", "AB", "ba", "é", "e\u{301}", "É", "no", "stay"]
@@ -21,4 +23,19 @@ test "a name that's typed in full is what Enter chooses, in every menu" (choices
         == :set_override(:up, scope, to: Name(name))
     }
   }
+}
+
+test "/ finds a control by part of its name" {
+  var desk = Desk(station())
+  desk.press("/ca{down}\r")
+  expect desk.highlighted() == "Cash"
+  desk.press("/{down}{down}ca\r")
+  expect desk.highlighted() == "Card"
+  expect desk.press("/nothing\r").contains("Find a control")
+}
+
+test "of two names that differ only in case, an override goes to the one that was typed" {
+  var desk = Desk(station())
+  desk.press("aa\r\raA\r\r{home}o{up}A\r{up}")
+  expect desk.highlighted() == "A"
 }
