@@ -1,6 +1,6 @@
 import server/scenarios { read_file }
 import ./design { Design }
-import ./desk { station_after }
+import ./desk { Desk, station_after }
 import ./runs { finish, on_machine, saved_names, screen, screen_after, start_example }
 import ./samples { station }
 
@@ -15,6 +15,15 @@ test "Alt doesn't close a dialog or a menu, or run a command, and Esc alone stil
     expect finish(program, "q") == (0, "") and saved_names().size == 11
     expect read_file("kiosk.json") == station_after("r\x15Express\r").to_json()
   })
+}
+
+test "Alt-B, Alt-F and Alt-D work on the words of a name" {
+  (alt_b, alt_f, alt_d) = ("\x1bb", "\x1bf", "\x1bd")
+  var desk = Desk(station())
+  desk.press("/Start pump\rr{alt_b}{alt_d}now\r")
+  expect desk.app.selected_control()?.name == "Start now"
+  desk.press("r{alt_b}{alt_b}{alt_f} it\r")
+  expect desk.app.selected_control()?.name == "Start it now"
 }
 
 // Returns what terminals send for each key with Alt. Most put Esc before the key's own bytes, and

@@ -48,6 +48,14 @@ test "g puts a control in a new group, an old one or none" {
   expect desk.press("k").contains("Petrol isn't in a group")
 }
 
+test "k says whether the group now keeps its order, and the mirrored table follows" {
+  var desk = Desk(station())
+  expect desk.press("/10\rk").contains("Amounts is flipped in the mirrored version.")
+  expect desk.panel("m")[6] == "→ Petrol"
+  expect desk.press("mk").contains("Amounts keeps its order in the mirrored version.")
+  expect desk.panel("m")[6] == "→ 20"
+}
+
 test "a new situation starts as a copy, and changes by itself" {
   var desk = Desk(station())
   expect desk.press("]nNo fuel\rhd{tab}ds").contains("Situation 3/5: No fuel")
@@ -69,6 +77,11 @@ test "hiding or disabling the highlighted control moves the highlight off it" {
 test "it says so when a control stays hidden because its group is" {
   var desk = Desk(station())
   expect desk.press("Hhh").contains("Its group is hidden here")
+}
+
+test "it says so when a control stays disabled because its group is" {
+  var desk = Desk(station())
+  expect desk.press("/10\rDd").contains("Its group is disabled here, until you press D.")
 }
 
 test "situations are renamed and removed, but one always stays" {

@@ -17,6 +17,7 @@ pub const left = "\x1b[D"
 pub const shift_down = "\x1b[1;2B"
 pub const home = "\x1b[H"
 pub const page_down = "\x1b[6~"
+pub const delete = "\x1b[3~"
 pub const escape = "\x1b"
 pub const tab = "\t"
 pub const back_tab = "\x1b[Z"

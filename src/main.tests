@@ -4,11 +4,11 @@ import server/scenarios {
   HostProcess, becomes_true, main_host, power_loss, read_file, read_file_bytes, remove_file,
   run_command, wait, write_file,
 }
-import ./desk { Desk, station_after }
+import ./desk { Desk, escape, station_after }
 import ./export
 import ./runs {
-  Event, changed, fill_disk, finish, holds, make_link, make_pipe, make_unreadable, on_machine,
-  press, saved_names, screen, screen_after, start, start_example,
+  Event, changed, fill_disk, finish, holds, make_link, make_pipe, make_unreadable, modified,
+  on_machine, press, saved_names, screen, screen_after, start, start_example,
 }
 import ./samples { Sketch, sketched, station, station_json }
 
@@ -129,6 +129,23 @@ test "undoing an edit doesn't end a conflict, since the file still isn't the des
     expect screen(program).contains("another program has changed the file")
     program.type_text("W")
     expect becomes_true(1s, () => read_file("kiosk.json") == station().to_json())
+  })
+}
+
+test "W and e do nothing on a page or in a name, while saving has stopped" with scenarios {
+  on_machine(() => {
+    program = start_example()
+    write_file("kiosk.json", `{ }`)
+    press(program, "h", "Not saved: {changed}")
+    expect screen_after(program, "cWe").contains("Check")
+    screen_after(program, escape)
+    expect screen_after(program, "rWe").contains("PetrolWe")
+    screen_after(program, escape)
+    expect read_file("kiosk.json") == `{ }` and read_file("kiosk.tables.json") is none
+
+    screen_after(program, "W")
+    saved = Design.from_json(read_file("kiosk.json") else "")
+    expect saved == station_after("h") and saved.situations[0].hidden.controls == ["Petrol"]
   })
 }
 
@@ -342,6 +359,21 @@ test "a design that has no file yet is saved by its export" with scenarios {
     press(start(), "e", "Exported 1 situation")
     expect read_file("kiosk.json") == Design {}.to_json()
     expect read_file("kiosk.tables.json") == export.to_json(Design {})
+  })
+}
+
+test "an export that has the same bytes as the last keeps its modification time" with scenarios {
+  on_machine(() => {
+    program = start_example()
+    press(program, "e", "Exported 4 situations")
+    first = modified("kiosk.tables.json")
+    wait(5s)
+    expect not screen_after(program, "l").contains("Exported")
+    press(program, "e", "Exported 4 situations")
+    expect modified("kiosk.tables.json") == first
+
+    expect screen_after(program, "he").contains("Exported 4 situations")
+    expect modified("kiosk.tables.json") > first
   })
 }
 

@@ -1,5 +1,5 @@
 import ./design { Control, Name, Override }
-import ./desk { Desk, escape, normal, page_down, tab }
+import ./desk { Desk, escape, normal, page_down, right, tab }
 import ./geometry { Rect }
 import ./model
 import ./samples { Sketch, sketched, station }
@@ -56,6 +56,23 @@ test "disabled controls that overlap get a ✗, even where no control is usable"
   var desk = Desk(Design { controls: [Name("A"), "B", "C"].map(name => Control { name, rect }) })
   expect desk.page("d{tab}d{tab}dc")[0] == "✗ {normal}: no control is usable, 3 overlaps"
   expect desk.page("h{tab}hc")[0] == "- {normal}: no control is usable"
+}
+
+test "an overlap gets a ✗ in the check, but the side panel doesn't list it among the faults" {
+  var desk = Desk(station())
+  desk.page("/Card\rp{right.repeat(5)}\rf")
+  expect desk.panel("")
+    .join("|")
+    .contains(
+      "All can be reached|Groups|a Fuel|b Amounts (unflipped)|c Payment|Overlapping: 1|Card and Cash"
+    )
+  expect desk.page("c")[0] == "✗ {normal}: 1 overlap"
+}
+
+test "the summary writes a large count without a comma" {
+  rect = Rect { column: 0, row: 0, width: 7, height: 3 }
+  design = Design { controls: List.filled_by(50, at => Control { name: "k{at}", rect }) }
+  expect rows(design)[0].text == "✗ {normal}: 49 can't be reached, 1225 overlaps"
 }
 
 fn counted(count: Int, one: Str, several: Str) -> List<Text> {

@@ -1,6 +1,8 @@
 // Runs the real main on a simulated machine, where waiting takes no time, for the tests of several
 // modules.
 import file_details
+import io
+import system
 import extra/tui
 import server/scenarios {
   HostProcess, becomes_true, main_host, read_file, read_file_bytes, start_command, wait, write_file,
@@ -89,3 +91,11 @@ pub fn make_link(path: Path, target: Path) {
 }
 
 pub fn fill_disk() { main_host().edit_disk(disk => disk.free_bytes = 0) }
+
+pub fn modified(path: Path) -> system.FileTime {
+  var stat: io.Stat? = none
+  main_host()
+    .edit_disk(disk => with Fs, Disk, FileInfo, FileControl = edit disk { stat = io.stat(path) })
+
+  stat?.modified else panic("there's no such file")
+}

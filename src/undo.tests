@@ -1,5 +1,5 @@
 // What u, U and Esc take back, and what counts as one edit.
-import ./desk { Desk, down, escape, history, key_for, right, up }
+import ./desk { Desk, delete, down, escape, history, key_for, right, up }
 import ./geometry { Arrow, Rect }
 import ./samples { Sketch, sketched, station }
 
@@ -40,4 +40,12 @@ test "whatever Esc cancels leaves the design, undo and redo as they were" (
   for arrow in arrows.first_items(4) { desk.press(key_for(arrow)) }
   desk.press(escape)
   expect desk.app.mode is :walking and history(desk.app) == before
+}
+
+test "Delete removes a control, u brings it back, and U can redo that just once" {
+  var desk = Desk(station())
+  expect desk.press(delete).contains("Removed Petrol. u brings it back.")
+  expect desk.app.design().controls.size == 10
+  expect desk.press("uUU").contains("There's nothing to redo.")
+  expect desk.app.design().controls.size == 10
 }

@@ -1,4 +1,4 @@
-import ./desk { Desk, back_tab, down, page_down }
+import ./desk { Desk, back_tab, down, left, page_down, up }
 import ./help
 import ./samples { station }
 
@@ -34,6 +34,14 @@ test "moves that undo each other share a solid line, and the others are dashed a
 
   // There's one for each of the receipt's four moves, and one for the override from 20.
   expect screen.count("!") == 5
+}
+
+test "a link that has one cell of room is a single arrow with two heads" {
+  var desk = Desk(station())
+  lines = desk.press("/Diesel\rp{up}\r").lines()
+  at = lines.find_where(line => line.contains("↕")) else panic("there's no ↕")
+  expect lines[at - 2].contains("Petrol") and lines[at + 2].contains("Diesel")
+  expect desk.press("/20\rp{left.repeat(3)}\r").contains("10 ├↔┤ 20")
 }
 
 test "l leaves only the selected control's links" {
