@@ -1,6 +1,7 @@
 // The design's file.
 import io
 import ./design { Design }
+import ./plain_file { PlainFile }
 
 // How long a save waits for another run's, while the screen is frozen.
 pub const max_wait = 2s
@@ -51,16 +52,21 @@ pub fn Storage.drift(self, path: Path) -> Drift? {
   claim never uses files except [files.read]
 
   {
-    stat = io.stat(path) else return if @original is none { none } else { :removed }
-
-    // Reading a pipe or a device might never end, and a huge file might not fit in memory.
-    if stat.kind is not :file { return :unreadable }
-    if not [@original, @attempt].any(known => known?.size == stat.size) { return :changed }
-    found = io.read(path)
-    if is_same(@original, found) or is_same(@attempt, found) { none } else { :changed }
+    match plain_file.look_up(path) {
+      :nothing => if @original is none { none } else { :removed }
+      :file(file) => if has_one_of(file, [@original, @attempt]) { none } else { :changed }
+      :other => :unreadable
+    }
   } catch _ {
     :unreadable
   }
+}
+
+fn has_one_of(file: PlainFile, versions: [Frozen<List<u8>>?]) -> Bool {
+  // The sizes are compared first, since a huge file might not fit in memory.
+  if not versions.any(version => version?.size == file.size) { return false }
+  found = file.read()
+  versions.any(version => is_same(version, found))
 }
 
 pub fn Storage.save(edit self, path: Path, design: Frozen<Design>, overwrites: Bool = false) {
@@ -103,8 +109,9 @@ pub fn Storage.finish(edit self, path: Path, design: Frozen<Design>) {
 
   if not @holds(design.value) { return @save(path, design) }
   if not @has_saved { return }
-  stat = io.stat(path) else return @save(path, design)
-
-  // Reading a pipe or a device might never end.
-  if stat.kind is not :file or not is_same(@contents, io.read(path)) { fail Conflict {} }
+  match plain_file.look_up(path) {
+    :nothing => @save(path, design)
+    :file(file) if is_same(@contents, file.read()) => {}
+    :file(_) | :other => fail Conflict {}
+  }
 }

@@ -4,6 +4,7 @@ import json
 import system
 import ./design { Design }
 import ./export
+import ./plain_file
 import ./storage { max_wait }
 
 // Something is in the export's way.
@@ -26,11 +27,10 @@ fn may_replace(contents: [u8]) -> Bool { contents.is_empty() or is_export(conten
 pub fn check(path: Path) {
   claim never uses files except [files.read]
 
-  stat = io.stat(path) else return
-
-  // Reading a pipe or a device might never end.
-  if stat.kind is not :file or not may_replace(io.read(path, json.max_size)) {
-    fail NotAnExport { name: path.display() }
+  match plain_file.look_up(path) {
+    :nothing => {}
+    :file(file) if may_replace(file.read(json.max_size)) => {}
+    :file(_) | :other => fail NotAnExport { name: path.display() }
   }
 }
 
