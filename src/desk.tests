@@ -27,6 +27,9 @@ pub fn key_for(arrow: Arrow) -> Str { [up, down, left, right][Int(arrow)] }
 // The title of the table that the example opens in.
 pub const normal = "Normal, left to right"
 
+// An override of ← on Start pump, which makes Receipt reachable.
+pub const override_keys = "/pump\ro\x1b[Drec\r"
+
 pub data Desk { app: App, session: ui.Session }
 
 pub fn Desk.new(design: Design, size: (Int, Int) = (80, 24)) -> Desk { Desk.of(App(design), size) }

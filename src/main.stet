@@ -10,7 +10,8 @@ import ./alt_escape { WithoutAltEscape }
 import ./app { App }
 import ./autosave
 import ./editor { Editor }
-import ./storage { Drift, Storage }
+import ./exporting
+import ./storage { Storage }
 import ./tables_file
 import ./view
 
@@ -25,56 +26,10 @@ Options is cli.Cli { design as "DESIGN", tables as "--tables FILE" }
 
 // Nothing else writes a file.
 claim never uses files except [files.read, Storage.save, tables_file.save]
-claim never uses tables_file.save except [export_tables]
+claim never uses tables_file.save except [exporting.export_tables]
 
 // How long the program has to finish after a signal such as SIGTERM.
 const time_to_stop = 5s
-
-fn export_tables(design_path: Path, tables_path: Path, edit editor: Editor) -> Text {
-  claim before tables_file.save(saved, _) {
-    last io.is_same_file(design_path, saved) returned false
-  }
-
-  // An export that's refused for what's in its way doesn't save a new design either.
-  claim before Storage.save(_, _, _, _) { tables_file.check(tables_path) returned _ }
-
-  // Two names can only be compared once the design's file is there.
-  claim before io.is_same_file(_, _) {
-    last io.stat(design_path) returned some(_) or Storage.save(path: design_path) returned _
-  }
-
-  design = editor.app.preview.design
-  if io.stat(design_path) is none {
-    tables_file.check(tables_path)
-    editor.storage.save(design_path, design)
-  }
-
-  if io.is_same_file(design_path, tables_path) {
-    return "Not exported: that would overwrite the design."
-  }
-
-  tables_file.save(tables_path, design.value)
-  "Exported {design.situations.size.with_noun("situation", "situations")} to {tables_path.display()}"
-}
-
-table warning_for(drift: Drift) -> Str {
-  :changed    => "has changed since this run opened or last saved it."
-  :removed    => "had been removed. An export saves it again."
-  :unreadable => "can no longer be read."
-}
-
-fn export_on_request(edit editor: Editor) {
-  (design_path, tables_path) = (editor.design_path, editor.tables_path)
-  if editor.app.mode is :walking and ui.is_pressed(:char('e')) {
-    // The warning comes first, so that a long path can't push it off the screen.
-    if editor.storage.drift(design_path) is some(drift) {
-      editor.app.add_notice("Warning: the design's file {warning_for(drift)}")
-    }
-
-    outcome = export_tables(design_path, tables_path, edit editor) catch e { "Not exported: {e}" }
-    editor.app.add_notice(outcome)
-  }
-}
 
 fn tables_path_for(options: Options) -> Path {
   if options.tables is some(file) { return file.path() }
@@ -90,7 +45,7 @@ fn run_on_screen(edit editor: Editor) -> ui.Ending {
       ui.run(edit editor, options, (edit draft, edit provider) => with ui.View = edit provider {
         autosave.keep_saved(edit draft)  // This comes first, so that the view shows how it went.
         view.show(edit draft.app)
-        export_on_request(edit draft)
+        exporting.export_on_request(edit draft)
       })
     }
   })
