@@ -18,9 +18,12 @@ pub fn keep_saved(edit editor: Editor) {
   })
 
   if editor.is_saved() { return editor.app.save_problem.clear() }
+  if ui.every("save", save_interval) { save_or_warn(edit editor) }
+}
 
-  overwrites = editor.app.mode is :walking and ui.is_pressed(:char('W'))
-  if ui.every("save", save_interval) or overwrites { save_or_warn(edit editor, overwrites) }
+// Saves a design that isn't saved yet, even over another program's change.
+pub fn overwrite(edit editor: Editor) {
+  if not editor.is_saved() { save_or_warn(edit editor, overwrites: true) }
 }
 
 fn save_or_warn(edit editor: Editor, overwrites: Bool = false) {

@@ -1,22 +1,20 @@
 // Exports the design that's on the screen, and says how that went. export.stet makes the tables,
 // and tables_file.stet writes them.
 import io
-import extra/term_ui as ui
 import ./editor { Editor }
 import ./storage { Drift, Storage }
 import ./tables_file
 
-pub fn export_on_request(edit editor: Editor) {
+pub fn export_and_report(edit editor: Editor) {
   (design_path, tables_path) = (editor.design_path, editor.tables_path)
-  if editor.app.mode is :walking and ui.is_pressed(:char('e')) {
-    // The warning comes first, so that a long path can't push it off the screen.
-    if editor.storage.drift(design_path) is some(drift) {
-      editor.app.add_notice("Warning: the design's file {warning_for(drift)}")
-    }
 
-    outcome = export_tables(design_path, tables_path, edit editor) catch e { "Not exported: {e}" }
-    editor.app.add_notice(outcome)
+  // The warning comes first, so that a long path can't push it off the screen.
+  if editor.storage.drift(design_path) is some(drift) {
+    editor.app.add_notice("Warning: the design's file {warning_for(drift)}")
   }
+
+  outcome = export_tables(design_path, tables_path, edit editor) catch e { "Not exported: {e}" }
+  editor.app.add_notice(outcome)
 }
 
 table warning_for(drift: Drift) -> Str {

@@ -2,7 +2,10 @@
 import extra/term_ui as ui
 import extra/tui
 import ./app { App }
+import ./autosave
 import ./commands
+import ./editor { Editor }
+import ./exporting
 import ./geometry { Arrow }
 import ./help
 import ./menus { Scope }
@@ -86,6 +89,13 @@ fn control_keys(edit app: App) {
   if is_typed('d') { commands.toggle_control(edit app, :disabled) }
   if is_typed('H') { commands.toggle_group(edit app, :hidden) }
   if is_typed('D') { commands.toggle_group(edit app, :disabled) }
+}
+
+// These work while walking too. They're apart from the rest so that the view needs no files.
+pub fn file_keys(edit editor: Editor) {
+  if editor.app.mode is not :walking { return }
+  if is_typed('e') { exporting.export_and_report(edit editor) }
+  if is_typed('W') { autosave.overwrite(edit editor) }
 }
 
 pub fn placing(edit app: App) {

@@ -11,6 +11,7 @@ import ./app { App }
 import ./autosave
 import ./editor { Editor }
 import ./exporting
+import ./keys
 import ./storage { Storage }
 import ./tables_file
 import ./view
@@ -45,7 +46,7 @@ fn run_on_screen(edit editor: Editor) -> ui.Ending {
       ui.run(edit editor, options, (edit draft, edit provider) => with ui.View = edit provider {
         autosave.keep_saved(edit draft)  // This comes first, so that the view shows how it went.
         view.show(edit draft.app)
-        exporting.export_on_request(edit draft)
+        keys.file_keys(edit draft)
       })
     }
   })
