@@ -5,7 +5,8 @@ import ./edits { Handle }
 import ./findings { Finding }
 import ./geometry { Arrow }
 import ./links { Line }
-import ./menus { Menu, Scope }
+import ./menus { Menu }
+import ./overrides { Scope }
 import ./preview { Preview }
 import ./questions { Question }
 import ./report { Row }

@@ -1,9 +1,8 @@
 // The edits that take one key or one choice. Most act on the selected control, in the situation
-// that's shown.
+// that's shown. Those for overrides are in overrides.stet.
 import ./app { App }
-import ./design { Control, Name, OwnOverride, Selection, Situation }
+import ./design { Control, Name, Selection, Situation }
 import ./edits
-import ./geometry { Arrow }
 import ./preview { Preview }
 import ./regrouping
 import ./repair { Outcome, TableId }
@@ -20,7 +19,7 @@ fn selection(situation: Situation, withdrawal: Withdrawal) -> edit Selection {
   if withdrawal is :hidden { situation.hidden } else { situation.disabled }
 }
 
-fn selected_control(app: App) -> Control { app.design().controls[app.selected_index()] }
+pub fn selected_control(app: App) -> Control { app.design().controls[app.selected_index()] }
 
 // If the selected control has no group, this tells the designer.
 fn selected_group(edit app: App) -> Name? {
@@ -32,7 +31,7 @@ fn selected_group(edit app: App) -> Name? {
   control.group
 }
 
-fn change_situation(edit app: App, apply: fn(edit Situation)) {
+pub fn change_situation(edit app: App, apply: fn(edit Situation)) {
   index = app.preview.situation_index
   app.change((edit design) => apply(edit design.situations[index]))
 }
@@ -63,23 +62,6 @@ pub fn start_here(edit app: App) {
 pub spec fn changes_only_shown(before: Preview, after: Preview) -> Bool {
   staging.changes_only(
     before.design.value, after.design.value, before.situation_index, before.layout,
-  )
-}
-
-pub fn set_own_override(edit app: App, arrow: Arrow, to: Name?) {
-  claim changes_only_shown(old app.preview, app.preview)
-
-  own = OwnOverride { layout: app.preview.layout, control: selected_control(app).name, arrow, to }
-  change_situation(edit app, (edit situation) => edits.set_own_override(edit situation, own))
-}
-
-pub fn clear_own_override(edit app: App, arrow: Arrow) {
-  claim changes_only_shown(old app.preview, app.preview)
-
-  (layout, name) = (app.preview.layout, selected_control(app).name)
-  change_situation(
-    edit app,
-    (edit situation) => edits.clear_own_override(edit situation, layout, name, arrow),
   )
 }
 

@@ -8,7 +8,8 @@ import ./editor { Editor }
 import ./exporting
 import ./geometry { Arrow }
 import ./help
-import ./menus { Scope }
+import ./menus
+import ./overrides { Scope }
 import ./questions
 import ./report
 

@@ -2,13 +2,9 @@
 import unicode
 import ./app { App }
 import ./commands
-import ./design { Design, Name, Override }
-import ./edits
+import ./design { Name }
 import ./geometry { Arrow }
-import ./staging
-
-// Whether an override is shared by all situations, or is the shown table's own.
-pub type Scope = shared | own
+import ./overrides { Scope }
 
 pub type Menu = find | group | override(Arrow, Scope)
 
@@ -97,39 +93,10 @@ fn override_entries(app: App, arrow: Arrow, scope: Scope) -> List<Entry> {
 
 pub fn choose(edit app: App, action: Action) {
   app.mode = :walking
-  (selected, mirrored_only) = (app.selected_index(), app.is_mirrored())
   match action {
     :select(index) => app.select(index)
     :set_group(group) => commands.set_group(edit app, group)
-    :set_override(arrow, :own, to) => commands.set_own_override(edit app, arrow, to)
-    :clear_override(arrow, :own) => commands.clear_own_override(edit app, arrow)
-    :set_override(arrow, :shared, to) => set_shared(edit app, Override { arrow, to, mirrored_only })
-    :clear_override(arrow, :shared) => change_shared(edit app, arrow, (edit design) => {
-      edits.clear_override(edit design, selected, arrow, mirrored_only)
-    })
+    :set_override(arrow, scope, to) => overrides.set(edit app, arrow, scope, to)
+    :clear_override(arrow, scope) => overrides.clear(edit app, arrow, scope)
   }
-}
-
-fn set_shared(edit app: App, override: Override) {
-  selected = app.selected_index()
-  change_shared(
-    edit app,
-    override.arrow,
-    (edit design) => edits.set_override(edit design, selected, override),
-  )
-
-  count = staging.count_overruling(app.design(), selected, override)
-  if count > 0 {
-    tables = count.with_noun("table", "tables")
-    app.add_notice("The new override is overruled in {tables}. c lists it there.")
-  }
-}
-
-// The change may have no effect on what's shown, so the designer is told why.
-fn change_shared(edit app: App, arrow: Arrow, apply: fn(edit Design)) {
-  if app.preview.navigation.scene.items[app.selected_index()].has_own_jump(arrow) {
-    app.notice = "The table's own override still comes first. O changes it, or takes it off."
-  }
-
-  app.change(apply)
 }

@@ -1,4 +1,4 @@
-import ./design { Control }
+import ./design { Control, Design }
 import ./desk { Desk, down, home, up }
 import ./geometry { Rect }
 import ./samples { station }

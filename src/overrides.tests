@@ -1,6 +1,4 @@
-import ./design { Name, Override }
 import ./desk { Desk, down, escape, history, key_for, left, normal, other_tables, right, up }
-import ./geometry { Arrow }
 import ./menus
 import ./model
 import ./samples { Visit, station }
