@@ -39,7 +39,7 @@ pub type App {
   pub mode: Mode = :walking,
   pub typed: Text = "",              // the answer to a question, so far
   pub choice: Size = 0,              // the row of a menu that Enter would choose
-  pub notice: Text = "",             // This is shown until the next key.
+  pub readonly notice: Text = "",    // This is shown until the next key.
   pub save_problem: Text = "",       // This is shown until a save succeeds.
   pub shows_all_links: Bool = true,  // Otherwise only the selected control's are drawn.
 }
@@ -76,11 +76,14 @@ pub fn App.selected_control(self) -> read Control? { @design().controls[try @sel
 // For the commands that are only offered while there's a selection.
 pub fn App.selected_index(self) -> Size { @selected else panic("a control is selected") }
 
-// Puts the text on a row of its own, below what the notice says already.
+// Each key begins with no notice, and nothing replaces one: this adds a row below what's there. So
+// a command makes its change first, and then says what came of it, in the order to be read.
 pub fn App.add_notice(edit self, text: Str) {
   if not @notice.is_empty() { @notice.push('\n') }
   @notice.add(text)
 }
+
+pub fn App.clear_notice(edit self) { @notice.clear() }
 
 pub fn App.select(edit self, index: Size) {
   require index < @design().controls.size
@@ -141,7 +144,7 @@ pub fn App.change(edit self, apply: fn(edit Design)) -> ignorable Bool {
   var design = copy @design()
   apply(edit design)
   design.check() catch e {
-    @notice = "Not done: {e.message}."
+    @add_notice("Not done: {e.message}.")
     return false
   }
 
@@ -157,7 +160,7 @@ pub fn App.change(edit self, apply: fn(edit Design)) -> ignorable Bool {
 
 pub fn App.undo(edit self) {
   version = @past.pop() else {
-    @notice = "There's nothing to undo."
+    @add_notice("There's nothing to undo.")
     return
   }
 
@@ -167,7 +170,7 @@ pub fn App.undo(edit self) {
 
 pub fn App.redo(edit self) {
   version = @future.pop() else {
-    @notice = "There's nothing to redo."
+    @add_notice("There's nothing to redo.")
     return
   }
 

@@ -1,7 +1,7 @@
 // The edits that take one key or one choice. Most act on the selected control, in the situation
 // that's shown. Those for overrides are in overrides.stet.
 import ./app { App }
-import ./design { Control, Name, Selection, Situation }
+import ./design { Control, Design, Name, Selection, Situation }
 import ./edits
 import ./preview { Preview }
 import ./regrouping
@@ -25,7 +25,7 @@ pub fn selected_control(app: App) -> Control { app.design().controls[app.selecte
 fn selected_group(edit app: App) -> Name? {
   control = selected_control(app)
   if control.group is none {
-    app.notice = "{control.name} isn't in a group. g puts it in one."
+    app.add_notice("{control.name} isn't in a group. g puts it in one.")
   }
 
   control.group
@@ -37,20 +37,22 @@ pub fn change_situation(edit app: App, apply: fn(edit Situation)) {
 }
 
 pub fn remove_control(edit app: App) {
-  index = app.selected_index()
-  app.notice = "Removed {selected_control(app).name}. u brings it back."
-  app.change((edit design) => edits.remove_control(edit design, index))
+  (index, name) = (app.selected_index(), selected_control(app).name)
+  remove(edit app, name, (edit design) => edits.remove_control(edit design, index))
 }
 
 pub fn remove_situation(edit app: App) {
   if app.design().situations.size == 1 {
-    app.notice = "A design needs at least one situation."
+    app.add_notice("A design needs at least one situation.")
     return
   }
 
-  index = app.preview.situation_index
-  app.notice = "Removed {app.preview.situation().name}. u brings it back."
-  app.change((edit design) => _ = design.situations.remove(index))
+  (index, name) = (app.preview.situation_index, app.preview.situation().name)
+  remove(edit app, name, (edit design) => _ = design.situations.remove(index))
+}
+
+fn remove(edit app: App, name: Str, apply: fn(edit Design)) {
+  if app.change(apply) { app.add_notice("Removed {name}. u brings it back.") }
 }
 
 pub fn start_here(edit app: App) {
@@ -76,7 +78,7 @@ pub fn toggle_control(edit app: App, withdrawal: Withdrawal) {
   )
   if control.group is some(group)
       and selection(app.preview.situation(), withdrawal).groups.has(group) {
-    app.notice = "Its group is {withdrawal.name} here, until you press {withdrawal.group_key}."
+    app.add_notice("Its group is {withdrawal.name} here, until you press {withdrawal.group_key}.")
   }
 }
 
@@ -98,7 +100,7 @@ pub fn toggle_group_order(edit app: App) {
   group = selected_group(edit app) else return
   app.change((edit design) => edits.toggle(edit design.unmirrored_groups, group))
   outcome = if app.design().unmirrored_groups.has(group) { "keeps its order" } else { "is flipped" }
-  app.notice = "{group} {outcome} in the mirrored version."
+  app.add_notice("{group} {outcome} in the mirrored version.")
 }
 
 pub fn repair_shown(edit app: App) {
@@ -115,7 +117,7 @@ fn repair_tables(edit app: App, tables: [TableId]) {
   var outcomes = List<Outcome>()
   if not app.change((edit design) => outcomes = repair.repair(edit design, tables)) { return }
   if outcomes.is_empty() {
-    app.notice = "Nothing to repair."
+    app.add_notice("Nothing to repair.")
   } else {
     app.mode = :reading("Repair", Frozen.of(report.repair_rows(outcomes)))
   }

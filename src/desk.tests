@@ -72,14 +72,14 @@ pub fn Desk.page(edit self, keys: Str) -> ignorable List<Text> {
 // Returns every design that undo and redo lead to, from the oldest, and where this one is in that.
 pub fn history(take app: App) -> (List<Design>, Int) {
   var undone = -1
-  app.notice.clear()
+  app.clear_notice()
   while app.notice.is_empty() {
     app.undo()
     undone += 1
   }
 
   var designs = List<Design>()
-  app.notice.clear()
+  app.clear_notice()
   while app.notice.is_empty() {
     designs.push(app.design())
     app.redo()

@@ -155,7 +155,7 @@ test "o counts the tables that overrule the new override, and taking it off coun
       expect app.notice.contains("still comes first")
         == (kiosk.own_override(control.name, arrow) is not none)
 
-      app.notice.clear()
+      app.clear_notice()
       menus.choose(edit app, :clear_override(arrow, :shared))
       expect not app.notice.contains("overruled")
     }

@@ -19,7 +19,7 @@ pub fn ask(edit app: App, question: Question, suggestion: Str = "") {
 // If the answer is refused, the question stays open.
 pub fn answer(edit app: App, question: Question) {
   name = Name.of(unicode.trim(app.typed)) else {
-    app.notice = "A name can't be blank."
+    app.add_notice("A name can't be blank.")
     return
   }
 

@@ -13,7 +13,7 @@ const max_panel_width = 44
 // This runs again after every key, so the state may only change inside a handler.
 pub fn show(edit app: App) {
   ui.intercept_keys(event => {
-    if event is not :key(:char('l'), :ctrl) { app.notice.clear() }  // Ctrl-L only redraws.
+    if event is not :key(:char('l'), :ctrl) { app.clear_notice() }  // Ctrl-L only redraws.
     false
   })
 
