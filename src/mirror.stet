@@ -1,6 +1,6 @@
 // Turns a control of a checked design into its right-to-left version.
 import ./design { Control, Design, Override }
-import ./geometry { Rect }
+import ./geometry { Arrow, Rect }
 
 // Whether the two controls change sides together.
 pub spec fn is_in_block(design: Design, control: Control, other: Control) -> Bool {
@@ -68,12 +68,16 @@ pub proof fn block_keeps_order(design: Design, first: Control, second: Control) 
   }
 }
 
+// Returns the arrow that one of the control's overrides is for in the mirrored version.
+pub fn arrow(design: Design, control: Control, override: Override) -> Arrow {
+  is_swapped = not override.mirrored_only and not design.keeps_order(control)
+  if is_swapped { override.arrow.mirrored() } else { override.arrow }
+}
+
 // Those that were made for the mirrored version come first, so they win.
 pub fn overrides(design: Design, control: Control) -> List<Override> {
-  var inherited = control.overrides.filter(override => not override.mirrored_only)
-  if not design.keeps_order(control) {
-    for edit override in inherited { override.arrow = override.arrow.mirrored() }
-  }
-
+  inherited = control.overrides
+    .filter(override => not override.mirrored_only)
+    .map(override => Override { ..override, arrow: arrow(design, control, override) })
   control.overrides.filter(override => override.mirrored_only) + inherited
 }

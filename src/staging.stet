@@ -186,19 +186,49 @@ pub fn navigate(
 
 // Returns how many tables overrule this one of a control's shared overrides.
 pub fn count_overruling(design: Design, from: Size, override: Override) -> Int {
-  control = design.controls[from]
-  alone = Control { ..control, overrides: [override] }
   var count = 0
   for layout in Layout.all {
-    [wanted] = overrides_in(design, layout, alone) else continue  // Its arrow may be swapped.
-    shared = overrides_in(design, layout, control)
-    for situation in design.situations {
-      // This only saves making a scene for every table.
-      if own_overrides_in(situation, layout, control).is_empty() { continue }
-      at = moves.find_overruled(scene_for(design, situation, layout), from, wanted.arrow)
-      if at is some(found) and shared[found] == wanted { count += 1 }
-    }
+    arrow = arrow_in(design, layout, design.controls[from], override) else continue
+    count += design.situations.count(
+      situation => overruled(design, situation, layout, from, arrow)
+        == Override { ..override, arrow }
+    )
   }
 
   count
+}
+
+// Returns the arrow that the override is for in this layout, if it counts there.
+fn arrow_in(design: Design, layout: Layout, control: Control, override: Override) -> Arrow? {
+  claim every arrow: Arrow {
+    (result == arrow) == is_for_arrow(design, layout, control, override, arrow)
+  }
+
+  match layout {
+    :left_to_right => if override.mirrored_only { none } else { override.arrow }
+    :right_to_left => mirror.arrow(design, control, override)
+  }
+}
+
+// Returns the shared override that the table overrules on this arrow, as `overrides_in` gives it.
+fn overruled(
+  design: Design,
+  situation: Situation,
+  layout: Layout,
+  from: Size,
+  arrow: Arrow,
+) -> Override? {
+  // An item lists its shared overrides in the order of `overrides_in`, so one index fits both
+  // lists.
+  claim if result is some(override) and scene_for(design, situation, layout) returns scene {
+    moves.find_overruled(scene, from, arrow) is some(at)
+      and are_jumps_for(design, [override], [scene.items[from].jumps[at]])
+  }
+
+  control = design.controls[from]
+
+  // This only saves making a scene for every table.
+  if own_overrides_in(situation, layout, control).is_empty() { return none }
+  at = try moves.find_overruled(scene_for(design, situation, layout), from, arrow)
+  overrides_in(design, layout, control)[at]
 }
