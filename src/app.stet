@@ -7,9 +7,9 @@ import ./geometry { Arrow }
 import ./links { Line }
 import ./menus { Menu }
 import ./overrides { Scope }
+import ./pages { Row }
 import ./preview { Preview }
 import ./questions { Question }
-import ./report { Row }
 import ./scene { Layout }
 
 // What the keys are doing.

@@ -6,7 +6,7 @@ import ./edits
 import ./preview { Preview }
 import ./regrouping
 import ./repair { Outcome, TableId }
-import ./report
+import ./repair_page
 import ./staging
 
 // The two ways in which a situation takes controls out of use.
@@ -119,6 +119,6 @@ fn repair_tables(edit app: App, tables: [TableId]) {
   if outcomes.is_empty() {
     app.add_notice("Nothing to repair.")
   } else {
-    app.mode = :reading("Repair", Frozen.of(report.repair_rows(outcomes)))
+    app.mode = :reading("Repair", Frozen.of(repair_page.rows(outcomes)))
   }
 }

@@ -3,17 +3,17 @@ import extra/term_ui as ui
 import extra/tui { Style }
 import ./app { App }
 import ./menus { Menu }
+import ./pages { Row, Tone }
 import ./picture
 import ./questions { Question }
-import ./report { Row, Tone }
 
 const menu_height = 12
 
 table style_of(tone: Tone) -> Style {
   :plain   => Style {}
   :heading => Style { bold: true }
-  :fine    => Style { color: :green }
-  :fault   => picture.fault
+  :good    => Style { color: :green }
+  :bad     => picture.fault
 }
 
 // A page of text that scrolls.

@@ -26,8 +26,6 @@ Table is Json { writes_null = true }
 data Export { tables: List<Table> }
 Export is Json
 
-fn name_at(navigation: Navigation, index: Size?) -> Text? { navigation.scene.items[try index].name }
-
 // Whether the name is that of the item at the index, or both are none.
 spec fn is_name_of(navigation: Navigation, index: Size?, name: Text?) -> Bool {
   if index is some(at) {
@@ -52,12 +50,13 @@ fn row_for(navigation: Navigation, from: Size) -> Row {
 
   claim is_row_for(navigation, from, result)
 
+  scene = navigation.scene
   Row {
-    control: navigation.scene.items[from].name,
-    up: name_at(navigation, navigation.move(from, :up).target),
-    down: name_at(navigation, navigation.move(from, :down).target),
-    left: name_at(navigation, navigation.move(from, :left).target),
-    right: name_at(navigation, navigation.move(from, :right).target),
+    control: scene.items[from].name,
+    up: scene.name_at(navigation.move(from, :up).target),
+    down: scene.name_at(navigation.move(from, :down).target),
+    left: scene.name_at(navigation.move(from, :left).target),
+    right: scene.name_at(navigation.move(from, :right).target),
     one_way: Arrow.all.filter(arrow => navigation.is_one_way(from, arrow)),
   }
 }
@@ -86,7 +85,7 @@ fn table_for(design: Design, situation: Situation, layout: Layout) -> Table {
   Table {
     situation: situation.name,
     layout,
-    start: name_at(navigation, navigation.start),
+    start: scene.name_at(navigation.start),
     unreachable: navigation.unreachable().map(index => scene.items[index].name),
     dead_ends: navigation.dead_ends().map(index => scene.items[index].name),
     hidden: scene.names_in_state(:hidden),

@@ -55,7 +55,7 @@ test "a kiosk that follows a table moves as the screen does, and never onto a wi
   var app = App(design)
   app.show(kiosk.situation_index, kiosk.layout)
   app.go_to_start()
-  expect table.start == name_at(app.preview.navigation.value, app.preview.highlight)
+  expect table.start == app.preview.navigation.scene.name_at(app.preview.highlight)
 
   var at = table.start else return
   for arrow in presses {
@@ -68,7 +68,7 @@ test "a kiosk that follows a table moves as the screen does, and never onto a wi
     }) else at
 
     app.press(arrow)
-    expect at == name_at(app.preview.navigation.value, app.preview.highlight)
+    expect at == app.preview.navigation.scene.name_at(app.preview.highlight)
     expect kiosk.state(at) is :usable and not table.unreachable.has(at)
   }
 }

@@ -39,22 +39,18 @@ pub fn of(navigation: Navigation) -> List<Finding> {
   all.filter(finding => not finding.entries.is_empty())
 }
 
-// Returns a move such as "↓ Cash", without the name of the control that it leaves.
-pub fn describe_move(navigation: Navigation, from: Size, arrow: Arrow) -> Text {
-  describe(navigation.scene, arrow, navigation.move(from, arrow).target)
-}
+// Returns a move such as "20 ↓ Cash". With no `to`, the highlight stays.
+pub fn describe(from: Str, arrow: Arrow, to: Str?) -> Text { "{from} {describe_onward(arrow, to)}" }
 
-fn describe(scene: Scene, arrow: Arrow, target: Size?) -> Text {
-  index = target else return "{arrow.symbol} (stays)"
-  "{arrow.symbol} {scene.items[index].name}"
-}
+// The same, without the name of the control that it leaves.
+pub fn describe_onward(arrow: Arrow, to: Str?) -> Text { "{arrow.symbol} {to else "(stays)"}" }
 
 // Each is given as it was made, even where it has no effect for now.
 fn own_overrides(scene: Scene) -> List<Text> {
   scene.items.flat_map(
     item => item.own_jumps
       .sorted_by(jump => Int(jump.arrow))
-      .map(jump => "{item.name} {describe(scene, jump.arrow, jump.target)}")
+      .map(jump => describe(item.name, jump.arrow, scene.name_at(jump.target)))
   )
 }
 
@@ -64,7 +60,7 @@ fn overruled(scene: Scene) -> List<Text> {
   for from, item in scene.items {
     for arrow in Arrow.all {
       at = moves.find_overruled(scene, from, arrow) else continue
-      entries.push("{item.name} {describe(scene, arrow, item.jumps[at].target)}")
+      entries.push(describe(item.name, arrow, scene.name_at(item.jumps[at].target)))
     }
   }
 
@@ -72,12 +68,13 @@ fn overruled(scene: Scene) -> List<Text> {
 }
 
 fn moves_where(navigation: Navigation, test: fn(Size, Arrow) -> Bool) -> List<Text> {
+  scene = navigation.scene
   var entries = List<Text>()
-  for from in navigation.scene.usable() {
+  for from in scene.usable() {
     for arrow in Arrow.all {
-      if test(from, arrow) {
-        entries.push("{navigation.scene.items[from].name} {describe_move(navigation, from, arrow)}")
-      }
+      if not test(from, arrow) { continue }
+      to = scene.name_at(navigation.move(from, arrow).target)
+      entries.push(describe(scene.items[from].name, arrow, to))
     }
   }
 

@@ -1,5 +1,5 @@
 // The page that lists the keys, and says what the picture's marks mean.
-import ./report { Row }
+import ./pages { Row }
 
 const page = """
     Looking

@@ -1,14 +1,10 @@
-// The pages about a design's tables: the check of all their findings, and what a repair did.
-import ./design { Design, OwnOverride }
-import ./findings { Finding }
+// The check: a page with a verdict on each of a design's tables, and then all their findings.
+import ./design { Design }
+import ./findings
 import ./navigation { Navigation }
-import ./repair { Outcome, max_usable }
+import ./pages { Row }
 import ./scene { Layout, Scene, is_overlap }
 import ./staging
-
-pub type Tone = plain | heading | fine | fault
-
-pub data Row { text: Text, tone: Tone = :plain }
 
 // A summary comes first, with a row for each table.
 pub fn rows(design: Design) -> List<Row> {
@@ -23,7 +19,11 @@ pub fn rows(design: Design) -> List<Row> {
         details.append([Row { text: "" }, Row { text: title, tone: :heading }])
       }
 
-      for finding in found { details.append(finding_rows(finding)) }
+      for finding in found {
+        details.append(
+          pages.list(finding.title, finding.entries, if finding.is_fault { :bad } else { :plain })
+        )
+      }
     }
   }
 
@@ -51,14 +51,14 @@ fn summary_row(title: Str, navigation: Navigation) -> Row {
   counts = count_problems(navigation)
   if navigation.start is none {
     if counts.is_empty() { return Row { text: "- {title}: no control is usable" } }
-    return Row { text: "✗ {title}: no control is usable, {counts.join(", ")}", tone: :fault }
+    return Row { text: "✗ {title}: no control is usable, {counts.join(", ")}", tone: :bad }
   }
 
   if counts.is_empty() {
-    return Row { text: "✓ {title}: all can be reached", tone: :fine }
+    return Row { text: "✓ {title}: all can be reached", tone: :good }
   }
 
-  Row { text: "✗ {title}: {counts.join(", ")}", tone: :fault }
+  Row { text: "✗ {title}: {counts.join(", ")}", tone: :bad }
 }
 
 // Returns a phrase such as "2 dead ends" for each kind of fault that the table has, and for its
@@ -79,37 +79,4 @@ fn count_problems(navigation: Navigation) -> List<Text> {
   }
 
   phrases
-}
-
-fn finding_rows(finding: Finding) -> List<Row> {
-  if finding.entries.is_empty() { return [] }
-  tone: Tone = if finding.is_fault { :fault } else { :plain }
-  [Row { text: "  {finding.title}:", tone }]
-    + finding.entries.map(entry => Row { text: "    {entry}", tone })
-}
-
-pub fn repair_rows(outcomes: [Outcome]) -> List<Row> {
-  var page = List<Row>()
-  for outcome in outcomes {
-    if not page.is_empty() { page.push(Row { text: "" }) }
-    page.push(Row { text: "{outcome.situation}, {outcome.layout.title}", tone: :heading })
-    if outcome.is_too_large {
-      page.push(Row { text: "  Left alone, because it has over {max_usable} usable controls." })
-    }
-
-    page.append(override_rows("Taken off", outcome.taken_off))
-    page.append(override_rows("Added", outcome.added))
-    page.append(finding_rows(Finding {
-      title: "Not repaired",
-      entries: outcome.not_repaired,
-      is_fault: true,
-    }))
-  }
-
-  page
-}
-
-fn override_rows(title: Str, overrides: [OwnOverride]) -> List<Row> {
-  entries = overrides.map(own => "{own.control} {own.arrow.symbol} {own.to else "(stays)"}")
-  finding_rows(Finding { title, entries })
 }

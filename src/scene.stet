@@ -77,6 +77,8 @@ pub fn Scene.usable(self) -> List<Size> {
   List.filled_by(@items.size, index => Size(index)).filter(index => @is_usable(index))
 }
 
+pub fn Scene.name_at(self, index: Size?) -> Str? { @items[try index].name }
+
 pub fn Scene.names_in_state(self, state: State) -> List<Text> {
   @items.filter(item => item.state == state).map(item => item.name)
 }

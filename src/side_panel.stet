@@ -59,11 +59,11 @@ table note_for(reason: Reason, is_one_way: Bool) -> Str {
 }
 
 fn move_row(navigation: Navigation, from: Size, arrow: Arrow) {
-  reason = navigation.move(from, arrow).reason
+  move = navigation.move(from, arrow)
   ui.row(gap: 1, () => {
-    ui.label(findings.describe_move(navigation, from, arrow), width: :fill)
-    style = if reason is :override { line_art.overridden } else { line_art.one_way }
-    ui.label(note_for(reason, navigation.is_one_way(from, arrow)), style: style)
+    ui.label(findings.describe_onward(arrow, navigation.scene.name_at(move.target)), width: :fill)
+    style = if move.reason is :override { line_art.overridden } else { line_art.one_way }
+    ui.label(note_for(move.reason, navigation.is_one_way(from, arrow)), style: style)
   })
 }
 
