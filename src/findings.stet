@@ -4,39 +4,52 @@ import ./moves
 import ./navigation { Navigation }
 import ./scene { Scene }
 
-pub data Finding { title: Text, entries: List<Text>, is_fault: Bool = false }
+// The kinds are listed in this order. The faults are those of `Navigation.faulty`, which a repair
+// mends. What gets a table a ✗ is another matter, which report.stet decides.
+pub table Kind   | title: Str            | is_fault: Bool {
+  unreachable    | "Can't be reached"    | true
+  dead_end       | "Dead ends"           | true
+  replaced_start | "Start replaced"      | false
+  overlap        | "Overlapping"         | false
+  overruled      | "Overruled"           | false
+  set_aside      | "Overrides set aside" | false
+  own_override   | "Only in this table"  | false
+  hidden         | "Hidden"              | false
+  disabled       | "Disabled"            | false
+  one_way        | "One-way moves"       | false
+}
+
+pub data Finding { kind: Kind, entries: List<Text> }
+
+pub spec fn has_kind(found: [Finding], kind: Kind) -> Bool {
+  any finding in found { finding.kind == kind }
+}
 
 // Returns the findings that have entries, with the faults first.
 pub fn of(navigation: Navigation) -> List<Finding> {
-  scene = navigation.scene
-  all: List<Finding> = [
-    Finding {
-      title: "Can't be reached",
-      entries: navigation.unreachable().map(index => scene.items[index].name),
-      is_fault: true,
-    },
-    Finding {
-      title: "Dead ends",
-      entries: navigation.dead_ends().map(index => scene.items[index].name),
-      is_fault: true,
-    },
-    Finding { title: "Start replaced", entries: replaced_start(navigation) },
-    Finding { title: "Overlapping", entries: overlapping(scene) },
-    Finding { title: "Overruled", entries: overruled(scene) },
-    Finding {
-      title: "Overrides set aside",
-      entries: moves_where(navigation, (from, arrow) => is_set_aside(navigation, from, arrow)),
-    },
-    Finding { title: "Only in this table", entries: own_overrides(scene) },
-    Finding { title: "Hidden", entries: scene.names_in_state(:hidden) },
-    Finding { title: "Disabled", entries: scene.names_in_state(:disabled) },
-    Finding {
-      title: "One-way moves",
-      entries: moves_where(navigation, (from, arrow) => navigation.is_one_way(from, arrow)),
-    },
-  ]
+  claim has_kind(result, :unreachable) == not navigation.unreachable().is_empty()
+  claim has_kind(result, :dead_end) == not navigation.dead_ends().is_empty()
+  claim has_kind(result, :overlap) == not navigation.scene.overlaps().is_empty()
 
-  all.filter(finding => not finding.entries.is_empty())
+  Kind.all
+    .map(kind => Finding { kind, entries: entries_of(navigation, kind) })
+    .filter(finding => not finding.entries.is_empty())
+}
+
+fn entries_of(navigation: Navigation, kind: Kind) -> List<Text> {
+  scene = navigation.scene
+  match kind {
+    :unreachable => navigation.unreachable().map(index => scene.items[index].name)
+    :dead_end => navigation.dead_ends().map(index => scene.items[index].name)
+    :replaced_start => replaced_start(navigation)
+    :overlap => overlapping(scene)
+    :overruled => overruled(scene)
+    :set_aside => moves_where(navigation, (from, arrow) => is_set_aside(navigation, from, arrow))
+    :own_override => own_overrides(scene)
+    :hidden => scene.names_in_state(:hidden)
+    :disabled => scene.names_in_state(:disabled)
+    :one_way => moves_where(navigation, (from, arrow) => navigation.is_one_way(from, arrow))
+  }
 }
 
 // Returns a move such as "20 ↓ Cash". With no `to`, the highlight stays.

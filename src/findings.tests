@@ -6,7 +6,7 @@ import ./staging
 
 fn entries(design: Design, situation: Size, title: Str) -> List<Text> {
   findings = of(staging.navigate(design, design.situations[situation]))
-  finding = findings.first_where(found => found.title == title) else return []
+  finding = findings.first_where(found => found.kind.title == title) else return []
   finding.entries
 }
 
@@ -57,7 +57,7 @@ fn model_moves(kiosk: Kiosk, test: fn(Str, Arrow) -> Bool) -> List<Text> {
 test "the lists agree with the model" (sketch: Sketch) {
   for kiosk in model.kiosks(sketched(sketch)) {
     found = of(staging.navigate(kiosk.design, kiosk.situation(), kiosk.layout))
-    lists = Map.of(found, finding => (finding.title, finding.entries))
+    lists = Map.of(found, finding => (finding.kind.title, finding.entries))
     expect (lists.get("Can't be reached") else []) == kiosk.unreachable()
     expect (lists.get("Dead ends") else []) == kiosk.dead_ends()
     expect (lists.get("Hidden") else []) == kiosk.names(:hidden)

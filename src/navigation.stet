@@ -166,6 +166,12 @@ pub fn Navigation.is_sound(self, index: Size) -> Bool {
   @scene.is_usable(index) and not @is_unreachable(index) and not @is_dead_end(index)
 }
 
+// Returns the usable items that aren't sound. These are the table's faults, and a repair mends
+// nothing else.
+pub fn Navigation.faulty(self) -> List<Size> {
+  @scene.usable().filter(index => not @is_sound(index))
+}
+
 pub fn Navigation.is_dead_end(self, index: Size) -> Bool {
   @scene.is_usable(index) and @paths[index] is not none and not @leads_back[index]
 }

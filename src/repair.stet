@@ -190,9 +190,8 @@ fn take_steps(design: Design, edit situation: Situation, layout: Layout) -> Outc
 
   var navigation = staging.navigate(design, situation, layout)
   spec first = navigation
-  usable = navigation.scene.usable()
-  had_fault = usable.any(index => not navigation.is_sound(index))
-  is_too_large = usable.size > max_usable
+  had_fault = not navigation.faulty().is_empty()
+  is_too_large = navigation.scene.usable().size > max_usable
   var taken_off = List<OwnOverride>(), added = List<OwnOverride>()
 
   // This ends, since each addition makes another control sound, and no step makes one unsound.
@@ -233,9 +232,7 @@ fn take_steps(design: Design, edit situation: Situation, layout: Layout) -> Outc
   }
 
   if not had_fault and taken_off.is_empty() { return none }
-  not_repaired = usable
-    .filter(index => not navigation.is_sound(index))
-    .map(index => navigation.scene.items[index].name)
+  not_repaired = navigation.faulty().map(index => navigation.scene.items[index].name)
   Outcome { situation: situation.name, layout, is_too_large, taken_off, added, not_repaired }
 }
 

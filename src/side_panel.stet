@@ -17,14 +17,14 @@ const max_path_rows = 3
 pub fn show(app: App, width: Size, height: Size) {
   ui.column(width: :fixed(width), padding: (1, 0), () => {
     if app.selected is some(index) { selected_control(app, index) }
-    if not app.findings.value.any(finding => finding.is_fault) { all_clear(app) }
+    if not app.findings.value.any(finding => finding.kind.is_fault) { all_clear(app) }
     for finding in app.findings.value {
-      if finding.is_fault { list(finding, height) }
+      if finding.kind.is_fault { list(finding, height) }
     }
 
     groups(app, height)
     for finding in app.findings.value {
-      if not finding.is_fault { list(finding, height) }
+      if not finding.kind.is_fault { list(finding, height) }
     }
   })
 }
@@ -81,8 +81,8 @@ fn all_clear(app: App) {
 // No more than `height` entries can be seen, so no more are laid out. The report has them all.
 fn list(finding: Finding, height: Size) {
   ui.label(
-    "{finding.title}: {finding.entries.size}",
-    style: if finding.is_fault { fault } else { heading },
+    "{finding.kind.title}: {finding.entries.size}",
+    style: if finding.kind.is_fault { fault } else { heading },
   )
   for entry in finding.entries.first_items(height) { ui.label(" {entry}") }
 }
