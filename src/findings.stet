@@ -61,9 +61,9 @@ pub fn describe_onward(arrow: Arrow, to: Str?) -> Text { "{arrow.symbol} {to els
 // Each is given as it was made, even where it has no effect for now.
 fn own_overrides(scene: Scene) -> List<Text> {
   scene.items.flat_map(
-    item => item.own_jumps
-      .sorted_by(jump => Int(jump.arrow))
-      .map(jump => describe(item.name, jump.arrow, scene.name_at(jump.target)))
+    item => item.own_overrides
+      .sorted_by(override => Int(override.arrow))
+      .map(override => describe(item.name, override.arrow, scene.name_at(override.target)))
   )
 }
 
@@ -73,7 +73,7 @@ fn overruled(scene: Scene) -> List<Text> {
   for from, item in scene.items {
     for arrow in Arrow.all {
       at = moves.find_overruled(scene, from, arrow) else continue
-      entries.push(describe(item.name, arrow, scene.name_at(item.jumps[at].target)))
+      entries.push(describe(item.name, arrow, scene.name_at(item.overrides[at].target)))
     }
   }
 
@@ -98,8 +98,8 @@ fn moves_where(navigation: Navigation, test: fn(Size, Arrow) -> Bool) -> List<Te
 fn is_set_aside(navigation: Navigation, from: Size, arrow: Arrow) -> Bool {
   scene = navigation.scene
   navigation.move(from, arrow).reason is :set_aside
-    or scene.items[from].own_jumps.any(
-      jump => jump.arrow == arrow and not moves.can_follow(scene, jump, arrow)
+    or scene.items[from].own_overrides.any(
+      override => override.arrow == arrow and not moves.can_follow(scene, override, arrow)
     )
 }
 

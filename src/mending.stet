@@ -5,11 +5,11 @@ import ./geometry { Arrow }
 import ./moves
 import ./navigation { Navigation, faults_follow_scene }
 import ./neighbors
-import ./scene { Jump, adds_own_jump, drops_own_jump }
+import ./scene { IndexedOverride, gains_own_override, loses_own_override }
 
 pub data Mend { from: Size, arrow: Arrow, to: Size }
 
-pub fn Mend.jump(self) -> Jump { Jump { arrow: @arrow, target: @to } }
+pub fn Mend.override(self) -> IndexedOverride { IndexedOverride { arrow: @arrow, target: @to } }
 
 // What an addition has to keep to. No control is cut off or made a dead end, and no move that was
 // overridden changes.
@@ -35,7 +35,7 @@ pub spec fn has_no_new_fault(before: Navigation, after: Navigation) -> Bool {
 // One of the table's own overrides counts even while it's set aside.
 pub spec fn is_overridden(navigation: Navigation, from: Size, arrow: Arrow) -> Bool {
   navigation.move(from, arrow).reason is :override
-    or any jump in navigation.scene.items[from].own_jumps { jump.arrow == arrow }
+    or any override in navigation.scene.items[from].own_overrides { override.arrow == arrow }
 }
 
 pub spec fn is_allowed(navigation: Navigation, mend: Mend) -> Bool {
@@ -47,7 +47,7 @@ pub spec fn is_allowed(navigation: Navigation, mend: Mend) -> Bool {
 // Whether the table is no worse with the mend, however it's then worked out.
 pub spec fn is_safe(navigation: Navigation, mend: Mend) -> Bool {
   is_allowed(navigation, mend) and every after: Navigation {
-    if adds_own_jump(navigation.scene, after.scene, mend.from, mend.jump()) {
+    if gains_own_override(navigation.scene, after.scene, mend.from, mend.override()) {
       is_no_worse(navigation, after)
     }
   }
@@ -56,7 +56,7 @@ pub spec fn is_safe(navigation: Navigation, mend: Mend) -> Bool {
 // Whether the table would have a new fault without its own override of this arrow.
 pub spec fn is_needed(navigation: Navigation, from: Size, arrow: Arrow) -> Bool {
   every after: Navigation {
-    if drops_own_jump(navigation.scene, after.scene, from, arrow) {
+    if loses_own_override(navigation.scene, after.scene, from, arrow) {
       not has_no_new_fault(navigation, after)
     }
   }
@@ -66,7 +66,7 @@ pub spec fn is_needed(navigation: Navigation, from: Size, arrow: Arrow) -> Bool 
 pub fn is_needless(navigation: Navigation, from: Size, arrow: Arrow) -> Bool {
   claim result == not is_needed(navigation, from, arrow)
 
-  tried = navigation.without_own_jump(from, arrow)
+  tried = navigation.without_own_override(from, arrow)
   proof one_drop_is_enough(navigation, tried, from, arrow)
   is_harmless(navigation, tried)
 }
@@ -110,7 +110,7 @@ fn candidates(navigation: Navigation) -> List<Mend> {
 
 fn is_free(navigation: Navigation, from: Size, arrow: Arrow) -> Bool {
   navigation.move(from, arrow).reason is not :override
-    and not navigation.scene.items[from].has_own_jump(arrow)
+    and not navigation.scene.items[from].has_own_override(arrow)
 }
 
 fn length(navigation: Navigation, mend: Mend) -> Int {
@@ -128,7 +128,7 @@ fn best_of(navigation: Navigation, mends: [Mend]) -> Mend? {
   for mend in mends {
     invariant every pair in qualified { is_safe(navigation, pair.0) }
 
-    after = navigation.with_own_jump(mend.from, mend.jump())
+    after = navigation.with_own_override(mend.from, mend.override())
     if not is_improvement(navigation, after) { continue }
     proof one_trial_is_enough(navigation, after, mend)
     qualified.push((mend, one_way_count(after)))

@@ -1,7 +1,7 @@
 // Decides where an arrow moves the highlight, from the overrides and the positions.
 import ./geometry { Arrow }
 import ./neighbors
-import ./scene { Item, Jump, Scene, adds_own_jump, drops_own_jump }
+import ./scene { Item, IndexedOverride, Scene, gains_own_override, loses_own_override }
 
 // `set_aside` is a move by position, in place of an override whose target is hidden or disabled.
 pub type Reason = position | override | set_aside
@@ -9,14 +9,15 @@ pub type Reason = position | override | set_aside
 // With no target, the highlight stays where it is.
 pub data Move { target: Size?, reason: Reason }
 
-pub fn can_follow(scene: Scene, jump: Jump, arrow: Arrow) -> Bool {
-  jump.arrow == arrow and (if jump.target is some(target) { scene.is_usable(target) } else { true })
+pub fn can_follow(scene: Scene, override: IndexedOverride, arrow: Arrow) -> Bool {
+  override.arrow == arrow
+    and (if override.target is some(target) { scene.is_usable(target) } else { true })
 }
 
-// Returns the first jump that can be followed. The table's own come before the others.
-fn jump_to_follow(scene: Scene, item: Item, arrow: Arrow) -> Jump? {
-  item.own_jumps.first_where(jump => can_follow(scene, jump, arrow))
-    else item.jumps.first_where(jump => can_follow(scene, jump, arrow))
+// Returns the first override that can be followed. The table's own come before the others.
+fn override_to_follow(scene: Scene, item: Item, arrow: Arrow) -> IndexedOverride? {
+  item.own_overrides.first_where(override => can_follow(scene, override, arrow))
+    else item.overrides.first_where(override => can_follow(scene, override, arrow))
 }
 
 pub fn choose(scene: Scene, from: Size, arrow: Arrow) -> Move {
@@ -26,42 +27,46 @@ pub fn choose(scene: Scene, from: Size, arrow: Arrow) -> Move {
   claim if result.target is some(target) { scene.is_usable(target) }
 
   // The first override that can be followed counts, and otherwise position decides.
-  spec jumps = scene.items[from].own_jumps + scene.items[from].jumps
-  claim (result.reason is :override) == jumps.any(jump => can_follow(scene, jump, arrow))
+  spec overrides = scene.items[from].own_overrides + scene.items[from].overrides
+  claim (result.reason is :override)
+    == overrides.any(override => can_follow(scene, override, arrow))
   claim if result.reason is :override {
-    jumps.first_where(jump => can_follow(scene, jump, arrow))
-      == Jump { arrow, target: result.target }
+    overrides.first_where(override => can_follow(scene, override, arrow))
+      == IndexedOverride { arrow, target: result.target }
   } else {
     result.target == neighbors.nearest(scene, scene.items[from], arrow)
   }
 
-  claim (result.reason is :position) == not jumps.any(jump => jump.arrow == arrow)
+  claim (result.reason is :position) == not overrides.any(override => override.arrow == arrow)
 
   item = scene.items[from]
-  if jump_to_follow(scene, item, arrow) is some(followed) {
+  if override_to_follow(scene, item, arrow) is some(followed) {
     return Move { target: followed.target, reason: :override }
   }
 
-  has_jump = item.has_own_jump(arrow) or item.jumps.any(jump => jump.arrow == arrow)
-  reason: Reason = if has_jump { :set_aside } else { :position }
+  has_override =
+    item.has_own_override(arrow) or item.overrides.any(override => override.arrow == arrow)
+  reason: Reason = if has_override { :set_aside } else { :position }
   Move { target: neighbors.nearest(scene, item, arrow), reason }
 }
 
 // A shared override is overruled if it would decide a usable item's arrow, but the table's own
-// decides it and gives a different move. Returns where that one is in the item's `jumps`.
+// decides it and gives a different move. Returns where that one is in the item's `overrides`.
 pub fn find_overruled(scene: Scene, from: Size, arrow: Arrow) -> Size? {
   require from < scene.items.size
 
   // **Overruled.** It's found exactly if a shared override would make a different move once the
   // table's own was taken off, and it's the one that would.
   claim every without: Scene {
-    if drops_own_jump(scene, without, from, arrow) {
+    if loses_own_override(scene, without, from, arrow) {
       shared = choose(without, from, arrow)
       is_overruled = scene.is_usable(from)
         and shared.reason is :override
         and shared.target != choose(scene, from, arrow).target
       if result is some(at) {
-        is_overruled and scene.items[from].jumps.get(at) == Jump { arrow, target: shared.target }
+        is_overruled
+          and scene.items[from].overrides.get(at)
+            == IndexedOverride { arrow, target: shared.target }
       } else {
         not is_overruled
       }
@@ -70,9 +75,9 @@ pub fn find_overruled(scene: Scene, from: Size, arrow: Arrow) -> Size? {
 
   if not scene.is_usable(from) { return none }
   item = scene.items[from]
-  own = try item.own_jumps.first_where(jump => can_follow(scene, jump, arrow))
-  at = try item.jumps.find_where(jump => can_follow(scene, jump, arrow))
-  if item.jumps[at].target == own.target { none } else { at }
+  own = try item.own_overrides.first_where(override => can_follow(scene, override, arrow))
+  at = try item.overrides.find_where(override => can_follow(scene, override, arrow))
+  if item.overrides[at].target == own.target { none } else { at }
 }
 
 // The moves from one control.
@@ -100,31 +105,32 @@ pub fn choose_all(scene: Scene, from: Size) -> Moves {
   }
 }
 
-// A new jump changes no move but the one that it's for.
+// A new override changes no move but the one that it's for.
 pub proof fn others_are_kept(
   before: Scene,
   after: Scene,
   owner: Size,
-  jump: Jump,
+  override: IndexedOverride,
   from: Size,
   arrow: Arrow,
 ) {
-  require adds_own_jump(before, after, owner, jump) and from < before.items.size
+  require gains_own_override(before, after, owner, override) and from < before.items.size
 
-  claim if from != owner or arrow != jump.arrow {
+  claim if from != owner or arrow != override.arrow {
     choose(after, from, arrow) == choose(before, from, arrow)
   }
 
-  neighbors.jumps_are_ignored(before, after, from, arrow)
+  neighbors.own_overrides_are_ignored(before, after, from, arrow)
 }
 
 // Whether a shared override decides the move, with none of the table's own in force before it.
 pub spec fn follows_shared(scene: Scene, from: Size, arrow: Arrow) -> Bool {
-  (any jump in scene.items[from].jumps { can_follow(scene, jump, arrow) })
-    and every jump in scene.items[from].own_jumps { not can_follow(scene, jump, arrow) }
+  (any override in scene.items[from].overrides { can_follow(scene, override, arrow) })
+    and every override in scene.items[from].own_overrides { not can_follow(scene, override, arrow) }
 }
 
-// Dropping a jump changes no move but the one that it's for, nor that if a shared one decides it.
+// Dropping an override changes no move but the one that it's for, nor that if a shared one decides
+// it.
 pub proof fn others_outlast_drop(
   before: Scene,
   after: Scene,
@@ -133,11 +139,11 @@ pub proof fn others_outlast_drop(
   from: Size,
   arrow: Arrow,
 ) {
-  require drops_own_jump(before, after, owner, dropped) and from < before.items.size
+  require loses_own_override(before, after, owner, dropped) and from < before.items.size
 
   claim if from != owner or arrow != dropped or follows_shared(before, from, arrow) {
     choose(after, from, arrow) == choose(before, from, arrow)
   }
 
-  neighbors.jumps_are_ignored(before, after, from, arrow)
+  neighbors.own_overrides_are_ignored(before, after, from, arrow)
 }

@@ -2,7 +2,7 @@
 import ./geometry { Arrow }
 import ./moves { Move, Moves }
 import ./reach { leads_to, walk }
-import ./scene { Jump, Scene, adds_own_jump, drops_own_jump }
+import ./scene { IndexedOverride, Scene, gains_own_override, loses_own_override }
 
 // `rows` has the moves from each item, and `paths` the fewest presses that reach it from the start.
 // `leads_back` says whether any presses lead from it to the start.
@@ -43,31 +43,31 @@ pub fn Navigation.new(take scene: Scene) -> Navigation {
 
 // Returns the table as it would be with one more override of its own. That's much quicker than
 // making it afresh, since only one item's moves can change.
-pub fn Navigation.with_own_jump(self, from: Size, jump: Jump) -> Navigation {
+pub fn Navigation.with_own_override(self, from: Size, override: IndexedOverride) -> Navigation {
   require from < @scene.items.size
 
-  claim adds_own_jump(@scene, result.scene, from, jump)
+  claim gains_own_override(@scene, result.scene, from, override)
 
   var scene = @scene, rows = @rows
-  scene.items[from].own_jumps.push(jump)
+  scene.items[from].own_overrides.push(override)
   rows[from] = moves.choose_all(scene, from)
   prove every other in 0..rows.size {
     every arrow: Arrow { rows[other].get(arrow) == moves.choose(scene, other, arrow) }
   } by {
-    moves.others_are_kept(@scene, scene, from, jump, other, arrow)
+    moves.others_are_kept(@scene, scene, from, override, other, arrow)
   }
 
   explore(scene, rows)
 }
 
 // The same, for the table without its own override of this arrow.
-pub fn Navigation.without_own_jump(self, from: Size, arrow: Arrow) -> Navigation {
+pub fn Navigation.without_own_override(self, from: Size, arrow: Arrow) -> Navigation {
   require from < @scene.items.size
 
-  claim drops_own_jump(@scene, result.scene, from, arrow)
+  claim loses_own_override(@scene, result.scene, from, arrow)
 
   var scene = @scene, rows = @rows
-  scene.items[from].own_jumps.retain(jump => jump.arrow != arrow)
+  scene.items[from].own_overrides.retain(override => override.arrow != arrow)
   rows[from] = moves.choose_all(scene, from)
   prove every other in 0..rows.size {
     every pressed: Arrow {

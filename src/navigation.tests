@@ -1,12 +1,12 @@
 import ./samples { button }
-import ./scene { Item, Jump, State }
+import ./scene { Item, IndexedOverride, State }
 
 // Down from "pay" is "help", which is in line, and nothing else leads to "receipt".
 fn skipped_receipt() -> Scene {
   Scene {
     items: [
       button("pay", 0, 0, 20),
-      Item { ..button("help", 0, 8), jumps: [Jump { arrow: :right, target: none }] },
+      Item { ..button("help", 0, 8), overrides: [IndexedOverride { arrow: :right, target: none }] },
       button("receipt", 14, 12),
     ],
   }
@@ -29,7 +29,7 @@ test "a control is unreachable if nothing leads to it, even though it leads to o
   var scene = skipped_receipt()
   expect Navigation(scene).path_to(2) == some([:down, :down])
 
-  scene.items[1].jumps.push(Jump { arrow: :down, target: none })
+  scene.items[1].overrides.push(IndexedOverride { arrow: :down, target: none })
   expect Navigation(scene).unreachable() == [2]
 
   scene.chosen_start = 2
@@ -37,7 +37,7 @@ test "a control is unreachable if nothing leads to it, even though it leads to o
 }
 
 test "controls that only lead to each other are all unreachable" {
-  trap = Item { ..button("a", 0, 0), jumps: [Jump { arrow: :right, target: none }] }
+  trap = Item { ..button("a", 0, 0), overrides: [IndexedOverride { arrow: :right, target: none }] }
   scene = Scene { items: [trap, button("b", 10, 0), button("c", 20, 0)] }
   expect Navigation(scene).unreachable() == [1, 2]
 }
@@ -45,7 +45,7 @@ test "controls that only lead to each other are all unreachable" {
 // Four controls in a row, of which one has a ← that does nothing.
 fn row_with_no_left(stuck: Size) -> Scene {
   var items = List.filled_by(4, at => button("k{at}", at * 10, 0))
-  items[stuck].jumps.push(Jump { arrow: :left, target: none })
+  items[stuck].overrides.push(IndexedOverride { arrow: :left, target: none })
   Scene { items }
 }
 
@@ -56,13 +56,13 @@ test "controls are dead ends if none leads back to the start, even though they l
 
 test "any way back will do, however long" {
   var scene = row_with_no_left(1)
-  scene.items[3].jumps.push(Jump { arrow: :up, target: 0 })
+  scene.items[3].overrides.push(IndexedOverride { arrow: :up, target: 0 })
   expect Navigation(scene).dead_ends() == []
 }
 
 test "a control that can't be reached isn't a dead end, even with no way back" {
   var scene = row_with_no_left(2)
-  scene.items[2].jumps.push(Jump { arrow: :right, target: none })
+  scene.items[2].overrides.push(IndexedOverride { arrow: :right, target: none })
   expect Navigation(scene).dead_ends() == [2] and Navigation(scene).unreachable() == [3]
 }
 

@@ -1,6 +1,8 @@
 // Picks a control's neighbors by position.
 import ./geometry { Arrow, Rect }
-import ./scene { Item, Layout, Scene, are_alike, differ_in_jumps, has_alike, is_read_before }
+import ./scene {
+  Item, Layout, Scene, are_alike, differ_in_own_overrides, has_alike, is_read_before,
+}
 
 // A terminal's cell is about twice as tall as it's wide, so a row is as far as two columns.
 const row_height = 2
@@ -123,8 +125,8 @@ pub proof fn order_is_ignored(first: Scene, second: Scene, from: Item, same: Ite
 }
 
 // No override has a say in the neighbor that's picked by position.
-pub proof fn jumps_are_ignored(first: Scene, second: Scene, from: Size, arrow: Arrow) {
-  require differ_in_jumps(first, second) and from < first.items.size
+pub proof fn own_overrides_are_ignored(first: Scene, second: Scene, from: Size, arrow: Arrow) {
+  require differ_in_own_overrides(first, second) and from < first.items.size
 
   claim nearest(first, first.items[from], arrow) == nearest(second, second.items[from], arrow)
 }

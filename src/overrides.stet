@@ -61,7 +61,7 @@ fn clear_shared(edit app: App, arrow: Arrow) {
 
 // A change to a shared override may have no effect on what's shown, so the designer is told why.
 fn mention_own_override(edit app: App, arrow: Arrow) {
-  if app.preview.navigation.scene.items[app.selected_index()].has_own_jump(arrow) {
+  if app.preview.navigation.scene.items[app.selected_index()].has_own_override(arrow) {
     app.add_notice("The table's own override still comes first. O changes it, or takes it off.")
   }
 }

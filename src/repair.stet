@@ -8,7 +8,7 @@ import ./geometry { Arrow }
 import ./mending { Mend }
 import ./moves
 import ./navigation { Navigation }
-import ./scene { Layout, adds_own_jump, drops_own_jump }
+import ./scene { Layout, gains_own_override, loses_own_override }
 import ./staging
 
 // A table with more usable controls than this is left alone.

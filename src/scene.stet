@@ -8,19 +8,24 @@ pub table Layout | title: Str {
   right_to_left  | "right to left"
 }
 
-// An override. With no target, the arrow leaves the highlight where it is.
-pub data Jump { arrow: Arrow, target: Size? }
+// An override, with an index in place of its target's name. With no target, the arrow leaves the
+// highlight where it is.
+pub data IndexedOverride { arrow: Arrow, target: Size? }
 
 pub data Item {
   name: Text,
   rect: Rect,
   group: Text? = none,
   state: State = :usable,
-  jumps: List<Jump> = [],      // If an arrow has several, the first that can be followed counts.
-  own_jumps: List<Jump> = [],  // The table's own, which come before those.
+
+  // If an arrow has several, the first that can be followed counts, and the table's own come first.
+  overrides: List<IndexedOverride> = [],
+  own_overrides: List<IndexedOverride> = [],
 }
 
-pub fn Item.has_own_jump(self, arrow: Arrow) -> Bool { @own_jumps.any(jump => jump.arrow == arrow) }
+pub fn Item.has_own_override(self, arrow: Arrow) -> Bool {
+  @own_overrides.any(override => override.arrow == arrow)
+}
 
 // An item is known by its index in `items`.
 pub data Scene { items: List<Item>, layout: Layout = :left_to_right, chosen_start: Size? = none }
@@ -133,8 +138,8 @@ pub spec fn are_alike(first: Scene, second: Scene) -> Bool {
     and (every item in second.items { has_alike(first.items, item) })
 }
 
-// Whether the scenes are the same, apart from their own jumps.
-pub spec fn differ_in_jumps(first: Scene, second: Scene) -> Bool {
+// Whether the scenes are the same, apart from their own overrides.
+pub spec fn differ_in_own_overrides(first: Scene, second: Scene) -> Bool {
   first.layout == second.layout
     and first.items.size == second.items.size
     and every index, item in first.items {
@@ -142,30 +147,35 @@ pub spec fn differ_in_jumps(first: Scene, second: Scene) -> Bool {
         and item.rect == second.items[index].rect
         and item.group == second.items[index].group
         and item.state == second.items[index].state
-        and item.jumps == second.items[index].jumps
+        and item.overrides == second.items[index].overrides
     }
 }
 
-// Whether `after` is `before`, with one more jump of its own on that item.
-pub spec fn adds_own_jump(before: Scene, after: Scene, from: Int, jump: Jump) -> Bool {
-  differ_in_jumps(before, after)
+// Whether `after` is `before`, with one more override of its own on that item.
+pub spec fn gains_own_override(
+  before: Scene,
+  after: Scene,
+  from: Int,
+  override: IndexedOverride,
+) -> Bool {
+  differ_in_own_overrides(before, after)
     and after.chosen_start == before.chosen_start
     and every index, item in before.items {
-      after.items[index].own_jumps
-        == if index == from { item.own_jumps + [jump] } else { item.own_jumps }
+      after.items[index].own_overrides
+        == if index == from { item.own_overrides + [override] } else { item.own_overrides }
     }
 }
 
-// Whether `after` is `before`, with no jump of its own for that arrow of that item.
-pub spec fn drops_own_jump(before: Scene, after: Scene, from: Int, arrow: Arrow) -> Bool {
-  differ_in_jumps(before, after)
+// Whether `after` is `before`, with no override of its own for that arrow of that item.
+pub spec fn loses_own_override(before: Scene, after: Scene, from: Int, arrow: Arrow) -> Bool {
+  differ_in_own_overrides(before, after)
     and after.chosen_start == before.chosen_start
     and every index, item in before.items {
-      after.items[index].own_jumps
+      after.items[index].own_overrides
         == if index == from {
-          item.own_jumps.filter(jump => jump.arrow != arrow)
+          item.own_overrides.filter(override => override.arrow != arrow)
         } else {
-          item.own_jumps
+          item.own_overrides
         }
     }
 }

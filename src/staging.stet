@@ -7,7 +7,8 @@ import ./mirror
 import ./moves { Move }
 import ./navigation { Navigation }
 import ./scene {
-  Item, Jump, Layout, Scene, State, adds_own_jump, are_alike, drops_own_jump, has_alike,
+  Item, IndexedOverride, Layout, Scene, State, gains_own_override, are_alike, loses_own_override,
+  has_alike,
 }
 
 // Whether the selection has the control, by its own name or by its group's.
@@ -94,22 +95,22 @@ fn own_overrides_in(situation: Situation, layout: Layout, control: Control) -> L
     .map(own => Override { arrow: own.arrow, to: own.to })
 }
 
-// Whether the jumps are these overrides, with an index in place of each name.
-spec fn are_jumps_for(design: Design, overrides: [Override], jumps: [Jump]) -> Bool {
-  jumps.size == overrides.size and every at, override in overrides {
-    jumps[at].arrow == override.arrow
+// Whether `indexed` is these overrides, with an index in place of each name.
+spec fn are_indexed(design: Design, overrides: [Override], indexed: [IndexedOverride]) -> Bool {
+  indexed.size == overrides.size and every at, override in overrides {
+    indexed[at].arrow == override.arrow
       and if override.to is some(name) {
-        jumps[at].target is some(target) and design.find(name) == target
+        indexed[at].target is some(target) and design.find(name) == target
       } else {
-        jumps[at].target is none
+        indexed[at].target is none
       }
   }
 }
 
-fn jumps_for(design: Design, overrides: [Override]) -> List<Jump> {
-  claim are_jumps_for(design, overrides, result)
+fn index_overrides(design: Design, overrides: [Override]) -> List<IndexedOverride> {
+  claim are_indexed(design, overrides, result)
 
-  overrides.map(override => Jump {
+  overrides.map(override => IndexedOverride {
     arrow: override.arrow,
     target: override.to.map(name => index_of(design, name)),
   })
@@ -121,16 +122,16 @@ fn item_for(design: Design, situation: Situation, layout: Layout, control: Contr
   claim (result.state is :hidden) == is_listed(situation.hidden, control)
   claim result.rect
     == if layout is :left_to_right { control.rect } else { mirror.rect(design, control) }
-  claim are_jumps_for(design, overrides_in(design, layout, control), result.jumps)
-  claim are_jumps_for(design, own_overrides_in(situation, layout, control), result.own_jumps)
+  claim are_indexed(design, overrides_in(design, layout, control), result.overrides)
+  claim are_indexed(design, own_overrides_in(situation, layout, control), result.own_overrides)
 
   Item {
     name: control.name,
     rect: if layout is :left_to_right { control.rect } else { mirror.rect(design, control) },
     group: control.group,
     state: state_of(situation, control),
-    jumps: jumps_for(design, overrides_in(design, layout, control)),
-    own_jumps: jumps_for(design, own_overrides_in(situation, layout, control)),
+    overrides: index_overrides(design, overrides_in(design, layout, control)),
+    own_overrides: index_overrides(design, own_overrides_in(situation, layout, control)),
   }
 }
 
@@ -164,14 +165,14 @@ pub fn navigate(
   }
 
   claim every index, control in design.controls {
-    are_jumps_for(design, overrides_in(design, layout, control), result.scene.items[index].jumps)
+    are_indexed(design, overrides_in(design, layout, control), result.scene.items[index].overrides)
   }
 
   claim every index, control in design.controls {
-    are_jumps_for(
+    are_indexed(
       design,
       own_overrides_in(situation, layout, control),
-      result.scene.items[index].own_jumps,
+      result.scene.items[index].own_overrides,
     )
   }
 
@@ -222,7 +223,7 @@ fn overruled(
   // lists.
   claim if result is some(override) and scene_for(design, situation, layout) returns scene {
     moves.find_overruled(scene, from, arrow) is some(at)
-      and are_jumps_for(design, [override], [scene.items[from].jumps[at]])
+      and are_indexed(design, [override], [scene.items[from].overrides[at]])
   }
 
   control = design.controls[from]

@@ -4,7 +4,7 @@ part of mending
 
 proof fn keeps_overridden_moves(before: Navigation, after: Navigation, mend: Mend) {
   require is_allowed(before, mend)
-    and adds_own_jump(before.scene, after.scene, mend.from, mend.jump())
+    and gains_own_override(before.scene, after.scene, mend.from, mend.override())
 
   claim every from in 0..before.scene.items.size {
     every arrow: Arrow {
@@ -13,18 +13,18 @@ proof fn keeps_overridden_moves(before: Navigation, after: Navigation, mend: Men
       }
     }
   } by {
-    moves.others_are_kept(before.scene, after.scene, mend.from, mend.jump(), from, arrow)
+    moves.others_are_kept(before.scene, after.scene, mend.from, mend.override(), from, arrow)
   }
 }
 
 proof fn one_trial_is_enough(before: Navigation, tried: Navigation, mend: Mend) {
   require is_allowed(before, mend) and has_no_new_fault(before, tried)
-  require adds_own_jump(before.scene, tried.scene, mend.from, mend.jump())
+  require gains_own_override(before.scene, tried.scene, mend.from, mend.override())
 
   claim is_safe(before, mend)
 
   prove every after: Navigation {
-    if adds_own_jump(before.scene, after.scene, mend.from, mend.jump()) {
+    if gains_own_override(before.scene, after.scene, mend.from, mend.override()) {
       is_no_worse(before, after)
     }
   } by {
@@ -34,12 +34,12 @@ proof fn one_trial_is_enough(before: Navigation, tried: Navigation, mend: Mend) 
 }
 
 pub proof fn one_drop_is_enough(before: Navigation, tried: Navigation, from: Size, arrow: Arrow) {
-  require drops_own_jump(before.scene, tried.scene, from, arrow)
+  require loses_own_override(before.scene, tried.scene, from, arrow)
 
   claim is_needed(before, from, arrow) == not has_no_new_fault(before, tried)
 
   prove every after: Navigation {
-    if drops_own_jump(before.scene, after.scene, from, arrow) {
+    if loses_own_override(before.scene, after.scene, from, arrow) {
       has_no_new_fault(before, after) == has_no_new_fault(before, tried)
     }
   } by {

@@ -60,8 +60,8 @@ pub proof fn table_is_unchanged(
     prove every index, control in first.controls { after_items[index] == before_items[index] } by {
       prove overrides_in(first, layout, control) == overrides_in(second, layout, control)
       prove own_overrides_in(one, layout, control) == own_overrides_in(other, layout, control)
-      prove after_items[index].jumps == before_items[index].jumps
-      prove after_items[index].own_jumps == before_items[index].own_jumps
+      prove after_items[index].overrides == before_items[index].overrides
+      prove after_items[index].own_overrides == before_items[index].own_overrides
     }
   }
 }
@@ -71,7 +71,7 @@ pub spec fn has_distinct_names(design: Design) -> Bool {
   every index, control in design.controls { design.find(control.name) == index }
 }
 
-// Adding an override to a situation adds just that jump to its scene.
+// Adding an override to a situation adds just that one to its scene.
 pub proof fn own_override_is_added(
   design: Design,
   before: Situation,
@@ -89,17 +89,20 @@ pub proof fn own_override_is_added(
 
   claim if navigate(design, before, own.layout) returns one
       and navigate(design, after, own.layout) returns other {
-    adds_own_jump(one.scene, other.scene, from, Jump { arrow: own.arrow, target: to })
+    gains_own_override(one.scene, other.scene, from, IndexedOverride {
+      arrow: own.arrow,
+      target: to,
+    })
   } by {
     spec was = navigate(design, before, own.layout).scene.items
     spec now = navigate(design, after, own.layout).scene.items
-    prove every index, control in design.controls { now[index].jumps == was[index].jumps }
+    prove every index, control in design.controls { now[index].overrides == was[index].overrides }
     prove every index, control in design.controls {
-      now[index].own_jumps
+      now[index].own_overrides
         == if index == from {
-          was[index].own_jumps + [Jump { arrow: own.arrow, target: to }]
+          was[index].own_overrides + [IndexedOverride { arrow: own.arrow, target: to }]
         } else {
-          was[index].own_jumps
+          was[index].own_overrides
         }
     } by {
       prove own_overrides_in(after, own.layout, control)
@@ -113,8 +116,8 @@ pub proof fn own_override_is_added(
   }
 }
 
-// An arrow with no own jump in the table has no own override in the situation.
-pub proof fn own_overrides_have_jumps(
+// An arrow with no own override in the table has none in the situation.
+pub proof fn own_overrides_are_indexed(
   design: Design,
   situation: Situation,
   layout: Layout,
@@ -125,7 +128,7 @@ pub proof fn own_overrides_have_jumps(
   claim if navigate(design, situation, layout) returns table {
     every own in situation.own_overrides {
       if own.layout == layout and own.control == design.controls[from].name {
-        any jump in table.scene.items[from].own_jumps { jump.arrow == own.arrow }
+        any override in table.scene.items[from].own_overrides { override.arrow == own.arrow }
       }
     }
   }

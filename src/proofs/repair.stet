@@ -31,7 +31,7 @@ proof fn dropping_keeps_designers(
   require was.own_overrides.has(own) and own.by_repair and own.layout == before.scene.layout
   require staging.drops_own_override(was, now, own.layout, own.control, own.arrow)
   require owner < before.scene.items.size and before.scene.items[owner].name == own.control
-  require drops_own_jump(before.scene, after.scene, owner, own.arrow)
+  require loses_own_override(before.scene, after.scene, owner, own.arrow)
 
   claim every from in 0..before.scene.items.size {
     every arrow: Arrow {
@@ -83,7 +83,7 @@ proof fn adding_keeps_designers(
 ) {
   require now.own_overrides == was.own_overrides + [own] and own.arrow == mend.arrow
   require mending.is_allowed(before, mend)
-  require adds_own_jump(before.scene, after.scene, mend.from, mend.jump())
+  require gains_own_override(before.scene, after.scene, mend.from, mend.override())
   require every index, item in before.scene.items { item.name != own.control or index == mend.from }
 
   claim every from in 0..before.scene.items.size {
@@ -110,7 +110,7 @@ proof fn adding_keeps_one_per_arrow(
 
   claim if has_one_per_arrow(was) { has_one_per_arrow(now) }
 
-  staging.own_overrides_have_jumps(design, was, own.layout, mend.from)
+  staging.own_overrides_are_indexed(design, was, own.layout, mend.from)
 }
 
 proof fn stays_finished(

@@ -112,16 +112,16 @@ proof fn choice_obeys(
     scene.is_usable(index) == not is_withdrawn(situation, control)
   }
 
-  require are_jumps_for(
+  require are_indexed(
     design,
     overrides_in(design, scene.layout, design.controls[from]),
-    scene.items[from].jumps,
+    scene.items[from].overrides,
   )
 
-  require are_jumps_for(
+  require are_indexed(
     design,
     own_overrides_in(situation, scene.layout, design.controls[from]),
-    scene.items[from].own_jumps,
+    scene.items[from].own_overrides,
   )
 
   claim obeys_overrides(
@@ -133,25 +133,25 @@ proof fn choice_obeys(
     moves.choose(scene, from, arrow),
   )
 
-  // Each of the table's own jumps stands for one of its own overrides, and is in force with it.
+  // Each of the item's own overrides stands for one of the situation's, and is in force with it.
   spec control = design.controls[from]
-  prove every jump in scene.items[from].own_jumps {
-    if moves.can_follow(scene, jump, arrow) {
+  prove every override in scene.items[from].own_overrides {
+    if moves.can_follow(scene, override, arrow) {
       any own in situation.own_overrides {
         is_own_in_force(design, situation, scene.layout, control, own, arrow)
           and (if own.to is some(name) {
-            jump.target == design.find(name)
+            override.target == design.find(name)
           } else {
-            jump.target is none
+            override.target is none
           })
       }
     }
   }
 
-  // If one is in force, then one of those jumps is followed.
+  // If one is in force, then one of the item's is followed.
   prove every own in situation.own_overrides {
     if is_own_in_force(design, situation, scene.layout, control, own, arrow) {
-      scene.items[from].own_jumps.has(Jump {
+      scene.items[from].own_overrides.has(IndexedOverride {
         arrow,
         target: moves.choose(scene, from, arrow).target,
       })

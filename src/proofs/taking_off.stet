@@ -17,7 +17,7 @@ pub spec fn drops_own_override(
       == before.own_overrides.filter(own => not own.is_for(layout, control, arrow))
 }
 
-// Taking an override off a situation drops just that jump from its scene.
+// Taking an override off a situation drops just that one from its scene.
 pub proof fn own_override_is_dropped(
   design: Design,
   before: Situation,
@@ -31,24 +31,24 @@ pub proof fn own_override_is_dropped(
 
   claim if navigate(design, before, layout) returns one
       and navigate(design, after, layout) returns other {
-    drops_own_jump(one.scene, other.scene, from, arrow)
+    loses_own_override(one.scene, other.scene, from, arrow)
   } by {
     spec was = navigate(design, before, layout).scene.items
     spec now = navigate(design, after, layout).scene.items
-    prove every index, control in design.controls { now[index].jumps == was[index].jumps }
+    prove every index, control in design.controls { now[index].overrides == was[index].overrides }
     prove every index, control in design.controls {
-      if index != from { now[index].own_jumps == was[index].own_jumps }
+      if index != from { now[index].own_overrides == was[index].own_overrides }
     } by {
       drop_changes_one_control(before, after, layout, design.controls[from], arrow, control)
     }
 
     spec owner = design.controls[from]
     drop_changes_one_control(before, after, layout, owner, arrow, owner)
-    jumps_are_filtered(
+    indexing_keeps_filter(
       design,
       own_overrides_in(before, layout, owner),
-      was[from].own_jumps,
-      now[from].own_jumps,
+      was[from].own_overrides,
+      now[from].own_overrides,
       arrow,
     )
   }
@@ -126,21 +126,21 @@ proof fn owner_loses_override(owns: [OwnOverride], layout: Layout, control: Cont
   }
 }
 
-proof fn jumps_are_filtered(
+proof fn indexing_keeps_filter(
   design: Design,
   overrides: [Override],
-  all: [Jump],
-  kept: [Jump],
+  all: [IndexedOverride],
+  kept: [IndexedOverride],
   arrow: Arrow,
 ) {
-  require are_jumps_for(design, overrides, all)
-  require are_jumps_for(design, overrides.filter(override => override.arrow != arrow), kept)
+  require are_indexed(design, overrides, all)
+  require are_indexed(design, overrides.filter(override => override.arrow != arrow), kept)
 
-  claim kept == all.filter(jump => jump.arrow != arrow)
+  claim kept == all.filter(override => override.arrow != arrow)
 
   if all.last() is some(last) {
     spec rest = if last.arrow == arrow { kept } else { kept[..kept.size - 1] }
-    jumps_are_filtered(design, overrides[..all.size - 1], all[..all.size - 1], rest, arrow)
+    indexing_keeps_filter(design, overrides[..all.size - 1], all[..all.size - 1], rest, arrow)
   }
 }
 
