@@ -284,7 +284,7 @@ pub fn Kiosk.is_designers(self, from: Str, arrow: Arrow) -> Bool {
 }
 
 // Returns the override that a repair adds next, by trying every arrow with every target.
-pub fn Kiosk.best_mend(self) -> OwnOverride? {
+pub fn Kiosk.best_addition(self) -> OwnOverride? {
   start = try @start()
   moves = @moves()
   before = standing(moves, start)

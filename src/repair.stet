@@ -1,13 +1,13 @@
 // Repairs a design's tables, by giving each overrides of its own, and taking off those that earlier
-// repairs left and that it no longer needs.
+// repairs left and that it no longer needs. repair_choices.stet chooses each step.
 part proofs/repair
 
 import ./design { Design, Name, OwnOverride, Situation }
 import ./edits
 import ./geometry { Arrow }
-import ./mending { Mend }
 import ./moves
 import ./navigation { Navigation }
+import ./repair_choices { Addition }
 import ./scene { Layout, gains_own_override, loses_own_override }
 import ./staging
 
@@ -46,7 +46,7 @@ spec fn has_leftover(situation: Situation, layout: Layout, control: Str, arrow: 
 // before what is.
 spec fn is_designers(situation: Situation, table: Navigation, from: Size, arrow: Arrow) -> Bool {
   moves.follows_shared(table.scene, from, arrow)
-    or (mending.is_overridden(table, from, arrow)
+    or (repair_choices.is_overridden(table, from, arrow)
       and not has_leftover(situation, table.scene.layout, table.scene.items[from].name, arrow))
 }
 
@@ -59,7 +59,7 @@ spec fn does_no_harm(
   after: Navigation,
 ) -> Bool {
   after.scene.items.size == before.scene.items.size
-    and mending.has_no_new_fault(before, after)
+    and repair_choices.has_no_new_fault(before, after)
     and every from in 0..before.scene.items.size {
       every arrow: Arrow {
         if is_designers(was, before, from, arrow) {
@@ -89,15 +89,15 @@ spec fn is_needless_leftover(design: Design, table: Navigation, own: OwnOverride
   own.by_repair
     and own.layout == table.scene.layout
     and design.find(own.control) is some(from)
-    and not mending.is_needed(table, from, own.arrow)
+    and not repair_choices.is_needed(table, from, own.arrow)
 }
 
 // Whether a repair has no step to take in this table.
 spec fn is_finished(design: Design, situation: Situation, table: Navigation) -> Bool {
   table.scene.usable().size > max_usable
     or ((every own in situation.own_overrides { not is_needless_leftover(design, table, own) })
-      and mending.best(table) returns _
-      and mending.best(table) is none)
+      and repair_choices.best_addition(table) returns _
+      and repair_choices.best_addition(table) is none)
 }
 
 // Whether the table is finished, in this design and after any edit that leaves that table alone.
@@ -215,14 +215,14 @@ fn take_steps(design: Design, edit situation: Situation, layout: Layout) -> Outc
       proof taking_off_does_no_harm(design, earlier, situation, own)
       if added.has(own) { added.retain(other => other != own) } else { taken_off.push(own) }
     } else {
-      mend = mending.best(navigation) else break
-      (from, to) = (design.controls[mend.from].name, design.controls[mend.to].name)
-      own = OwnOverride { layout, control: from, arrow: mend.arrow, to, by_repair: true }
+      addition = repair_choices.best_addition(navigation) else break
+      (from, to) = (design.controls[addition.from].name, design.controls[addition.to].name)
+      own = OwnOverride { layout, control: from, arrow: addition.arrow, to, by_repair: true }
       spec pushed = own
       added.push(own)
       situation.own_overrides.push(own)
-      proof adding_does_no_harm(design, earlier, situation, pushed, mend)
-      proof adding_keeps_one_per_arrow(design, earlier, situation, pushed, mend)
+      proof adding_does_no_harm(design, earlier, situation, pushed, addition)
+      proof adding_keeps_one_per_arrow(design, earlier, situation, pushed, addition)
     }
 
     navigation = staging.navigate(design, situation, layout)
@@ -247,6 +247,6 @@ fn oldest_needless(design: Design, situation: Situation, navigation: Navigation)
   situation.own_overrides.first_where(
     own => own.by_repair
       and own.layout == navigation.scene.layout
-      and mending.is_needless(navigation, staging.index_of(design, own.control), own.arrow)
+      and repair_choices.is_needless(navigation, staging.index_of(design, own.control), own.arrow)
   )
 }

@@ -18,8 +18,8 @@ test "the station's receipt is mended wherever it can't be reached" {
   outcomes = repair(edit design, all_tables(station()))
   expect outcomes.map(outcome => Text(outcome.situation)) == ["Normal", "Normal", "Night", "Night"]
   for outcome in outcomes {
-    mend = OwnOverride { layout: outcome.layout, control: "Diesel", arrow: :down, to: "Receipt" }
-    expect outcome.added == [OwnOverride { ..mend, by_repair: true }] and outcome.not_repaired == []
+    own = OwnOverride { layout: outcome.layout, control: "Diesel", arrow: :down, to: "Receipt" }
+    expect outcome.added == [OwnOverride { ..own, by_repair: true }] and outcome.not_repaired == []
   }
 
   expect repair(edit design, all_tables(station())) == []
@@ -131,7 +131,7 @@ fn model_repair(kiosk: Kiosk) -> (Kiosk, Outcome?) {
       if inherited.find(own) is some(at) { taken_off.push(inherited.remove(at)) }
       now = now.without_own(own)
     } else {
-      now = now.with_own(now.best_mend() else break)
+      now = now.with_own(now.best_addition() else break)
     }
   }
 

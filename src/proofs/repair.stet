@@ -15,7 +15,7 @@ proof fn taking_off_does_no_harm(design: Design, was: Situation, now: Situation,
     spec after_table = staging.navigate(design, now, own.layout)
     spec owner = design.find(own.control) else 0
     staging.own_override_is_dropped(design, was, now, own.layout, owner, own.arrow)
-    mending.one_drop_is_enough(before_table, after_table, owner, own.arrow)
+    repair_choices.one_drop_is_enough(before_table, after_table, owner, own.arrow)
     dropping_keeps_designers(was, before_table, now, after_table, own, owner)
   }
 }
@@ -50,26 +50,26 @@ proof fn adding_does_no_harm(
   was: Situation,
   now: Situation,
   own: OwnOverride,
-  mend: Mend,
+  addition: Addition,
 ) {
-  require mend.from < design.controls.size and mend.to < design.controls.size
-  require own.control == design.controls[mend.from].name
-    and own.to == design.controls[mend.to].name
-    and own.arrow == mend.arrow
+  require addition.from < design.controls.size and addition.to < design.controls.size
+  require own.control == design.controls[addition.from].name
+    and own.to == design.controls[addition.to].name
+    and own.arrow == addition.arrow
   require now.start == was.start and now.hidden == was.hidden and now.disabled == was.disabled
   require now.own_overrides == was.own_overrides + [own]
 
   claim if staging.has_distinct_names(design)
       and staging.navigate(design, was, own.layout) returns before
       and staging.navigate(design, now, own.layout) returns after
-      and mending.is_safe(before, mend) {
+      and repair_choices.is_safe(before, addition) {
     does_no_harm(was, before, now, after)
   } by {
     spec before_table = staging.navigate(design, was, own.layout)
     spec after_table = staging.navigate(design, now, own.layout)
-    staging.own_override_is_added(design, was, now, own, mend.from, mend.to)
-    prove mending.is_no_worse(before_table, after_table)
-    adding_keeps_designers(was, before_table, now, after_table, own, mend)
+    staging.own_override_is_added(design, was, now, own, addition.from, addition.to)
+    prove repair_choices.is_no_worse(before_table, after_table)
+    adding_keeps_designers(was, before_table, now, after_table, own, addition)
   }
 }
 
@@ -79,17 +79,19 @@ proof fn adding_keeps_designers(
   now: Situation,
   after: Navigation,
   own: OwnOverride,
-  mend: Mend,
+  addition: Addition,
 ) {
-  require now.own_overrides == was.own_overrides + [own] and own.arrow == mend.arrow
-  require mending.is_allowed(before, mend)
-  require gains_own_override(before.scene, after.scene, mend.from, mend.override())
-  require every index, item in before.scene.items { item.name != own.control or index == mend.from }
+  require now.own_overrides == was.own_overrides + [own] and own.arrow == addition.arrow
+  require repair_choices.is_allowed(before, addition)
+  require gains_own_override(before.scene, after.scene, addition.from, addition.override())
+  require every index, item in before.scene.items {
+    item.name != own.control or index == addition.from
+  }
 
   claim every from in 0..before.scene.items.size {
     every arrow: Arrow {
       if is_designers(was, before, from, arrow) {
-        is_designers(now, after, from, arrow) and mending.is_overridden(before, from, arrow)
+        is_designers(now, after, from, arrow) and repair_choices.is_overridden(before, from, arrow)
       }
     }
   }
@@ -100,17 +102,17 @@ proof fn adding_keeps_one_per_arrow(
   was: Situation,
   now: Situation,
   own: OwnOverride,
-  mend: Mend,
+  addition: Addition,
 ) {
-  require mend.from < design.controls.size
-  require own.control == design.controls[mend.from].name and own.arrow == mend.arrow
+  require addition.from < design.controls.size
+  require own.control == design.controls[addition.from].name and own.arrow == addition.arrow
   require now.own_overrides == was.own_overrides + [own]
   require staging.navigate(design, was, own.layout) returns _
-  require mending.is_allowed(staging.navigate(design, was, own.layout), mend)
+  require repair_choices.is_allowed(staging.navigate(design, was, own.layout), addition)
 
   claim if has_one_per_arrow(was) { has_one_per_arrow(now) }
 
-  staging.own_overrides_are_indexed(design, was, own.layout, mend.from)
+  staging.own_overrides_are_indexed(design, was, own.layout, addition.from)
 }
 
 proof fn stays_finished(
@@ -158,7 +160,7 @@ pub proof fn leftovers_are_needed(design: Design, at: Size, own: OwnOverride, le
 
   claim if staging.navigate(design, design.situations[at], own.layout) returns table
       and staging.navigate(design, lesser, own.layout) returns without {
-    table.scene.usable().size > 100 or not mending.has_no_new_fault(table, without)
+    table.scene.usable().size > 100 or not repair_choices.has_no_new_fault(table, without)
   } by {
     spec from = design.find(own.control) else 0
     prove staging.keeps_table(design, design, at, own.layout)

@@ -1,5 +1,6 @@
-// Judges the steps of a repair: which override to add to a table next, and which it can do without.
-part proofs/mending
+// Chooses the steps of a repair, by trying them on a table: which override to add next, and which
+// the table can do without. It changes nothing, and repair.stet takes the steps in the design.
+part proofs/repair_choices
 
 import ./geometry { Arrow }
 import ./moves
@@ -7,9 +8,10 @@ import ./navigation { Navigation, faults_follow_scene }
 import ./neighbors
 import ./scene { IndexedOverride, gains_own_override, loses_own_override }
 
-pub data Mend { from: Size, arrow: Arrow, to: Size }
+// An override that a repair might add.
+pub data Addition { from: Size, arrow: Arrow, to: Size }
 
-pub fn Mend.override(self) -> IndexedOverride { IndexedOverride { arrow: @arrow, target: @to } }
+pub fn Addition.override(self) -> IndexedOverride { IndexedOverride { arrow: @arrow, target: @to } }
 
 // What an addition has to keep to. No control is cut off or made a dead end, and no move that was
 // overridden changes.
@@ -38,16 +40,16 @@ pub spec fn is_overridden(navigation: Navigation, from: Size, arrow: Arrow) -> B
     or any override in navigation.scene.items[from].own_overrides { override.arrow == arrow }
 }
 
-pub spec fn is_allowed(navigation: Navigation, mend: Mend) -> Bool {
-  navigation.scene.is_usable(mend.from)
-    and navigation.scene.is_usable(mend.to)
-    and not is_overridden(navigation, mend.from, mend.arrow)
+pub spec fn is_allowed(navigation: Navigation, addition: Addition) -> Bool {
+  navigation.scene.is_usable(addition.from)
+    and navigation.scene.is_usable(addition.to)
+    and not is_overridden(navigation, addition.from, addition.arrow)
 }
 
-// Whether the table is no worse with the mend, however it's then worked out.
-pub spec fn is_safe(navigation: Navigation, mend: Mend) -> Bool {
-  is_allowed(navigation, mend) and every after: Navigation {
-    if gains_own_override(navigation.scene, after.scene, mend.from, mend.override()) {
+// Whether the table is no worse with the addition, however it's then worked out.
+pub spec fn is_safe(navigation: Navigation, addition: Addition) -> Bool {
+  is_allowed(navigation, addition) and every after: Navigation {
+    if gains_own_override(navigation.scene, after.scene, addition.from, addition.override()) {
       is_no_worse(navigation, after)
     }
   }
@@ -72,12 +74,12 @@ pub fn is_needless(navigation: Navigation, from: Size, arrow: Arrow) -> Bool {
 }
 
 // Returns the best of the overrides that qualify, if any does.
-pub fn best(navigation: Navigation) -> Mend? {
-  claim if result is some(mend) { is_safe(navigation, mend) }
+pub fn best_addition(navigation: Navigation) -> Addition? {
+  claim if result is some(addition) { is_safe(navigation, addition) }
 
-  // Trying a mend is slow, so the longer ones are only tried if all the shorter ones fail.
-  by_length = candidates(navigation).sorted_by(mend => length(navigation, mend))
-  for equals in by_length.chunks_by(mend => length(navigation, mend)) {
+  // Trying an addition is slow, so the longer ones are only tried if all the shorter ones fail.
+  by_length = candidates(navigation).sorted_by(addition => length(navigation, addition))
+  for equals in by_length.chunks_by(addition => length(navigation, addition)) {
     if best_of(navigation, equals) is some(chosen) { return chosen }
   }
 
@@ -86,12 +88,12 @@ pub fn best(navigation: Navigation) -> Mend? {
 
 // A control can only become sound if the new move is on a round trip from the start, and one of its
 // ends isn't on such a trip already. So the other moves are left out.
-fn candidates(navigation: Navigation) -> List<Mend> {
-  claim every mend in result { is_allowed(navigation, mend) }
+fn candidates(navigation: Navigation) -> List<Addition> {
+  claim every addition in result { is_allowed(navigation, addition) }
 
   scene = navigation.scene
   targets = scene.usable().filter(to => navigation.has_way_back(to))
-  var found = List<Mend>()
+  var found = List<Addition>()
   for from in scene.usable() {
     if navigation.is_unreachable(from) { continue }
     for arrow in Arrow.all {
@@ -99,7 +101,7 @@ fn candidates(navigation: Navigation) -> List<Mend> {
       for to in targets {
         if navigation.is_sound(from) and navigation.is_sound(to) { continue }
         if neighbors.is_candidate(scene, scene.items[from], arrow, to) {
-          found.push(Mend { from, arrow, to })
+          found.push(Addition { from, arrow, to })
         }
       }
     }
@@ -113,34 +115,34 @@ fn is_free(navigation: Navigation, from: Size, arrow: Arrow) -> Bool {
     and not navigation.scene.items[from].has_own_override(arrow)
 }
 
-fn length(navigation: Navigation, mend: Mend) -> Int {
+fn length(navigation: Navigation, addition: Addition) -> Int {
   items = navigation.scene.items
-  neighbors.distance(items[mend.from], mend.arrow, items[mend.to])
+  neighbors.distance(items[addition.from], addition.arrow, items[addition.to])
 }
 
-// Chooses among mends of one length.
-fn best_of(navigation: Navigation, mends: [Mend]) -> Mend? {
-  proved require every mend in mends { is_allowed(navigation, mend) }
+// Chooses among additions of one length.
+fn best_of(navigation: Navigation, additions: [Addition]) -> Addition? {
+  proved require every addition in additions { is_allowed(navigation, addition) }
 
-  claim if result is some(mend) { is_safe(navigation, mend) }
+  claim if result is some(addition) { is_safe(navigation, addition) }
 
-  var qualified = List<(Mend, Int)>()
-  for mend in mends {
+  var qualified = List<(Addition, Int)>()
+  for addition in additions {
     invariant every pair in qualified { is_safe(navigation, pair.0) }
 
-    after = navigation.with_own_override(mend.from, mend.override())
+    after = navigation.with_own_override(addition.from, addition.override())
     if not is_improvement(navigation, after) { continue }
-    proof one_trial_is_enough(navigation, after, mend)
-    qualified.push((mend, one_way_count(after)))
+    proof one_trial_is_enough(navigation, after, addition)
+    qualified.push((addition, one_way_count(after)))
   }
 
   scene = navigation.scene
   (chosen, _) = try qualified.min_by(
-    ((mend, one_way)) => (
+    ((addition, one_way)) => (
       one_way,
-      scene.layout.reading_order(scene.items[mend.from]),
-      scene.layout.reading_order(scene.items[mend.to]),
-      not mend.arrow.is_vertical(),
+      scene.layout.reading_order(scene.items[addition.from]),
+      scene.layout.reading_order(scene.items[addition.to]),
+      not addition.arrow.is_vertical(),
     )
   )
 
