@@ -50,8 +50,8 @@ spec fn is_designers(situation: Situation, table: Navigation, from: Size, arrow:
       and not has_leftover(situation, table.scene.layout, table.scene.items[from].name, arrow))
 }
 
-// **Repairs.** No control is cut off or made a dead end, and no move that the designer overrode
-// changes.
+// **Repairs.** This is rule 11 of NOTES.md. No control is cut off or made a dead end, and no move
+// that the designer overrode changes.
 spec fn does_no_harm(
   was: Situation,
   before: Navigation,

@@ -13,20 +13,6 @@ pub data Addition { from: Size, arrow: Arrow, to: Size }
 
 pub fn Addition.override(self) -> IndexedOverride { IndexedOverride { arrow: @arrow, target: @to } }
 
-// What an addition has to keep to. No control is cut off or made a dead end, and no move that was
-// overridden changes.
-pub spec fn is_no_worse(before: Navigation, after: Navigation) -> Bool {
-  after.scene.items.size == before.scene.items.size
-    and has_no_new_fault(before, after)
-    and every from in 0..before.scene.items.size {
-      every arrow: Arrow {
-        if is_overridden(before, from, arrow) {
-          is_overridden(after, from, arrow) and after.move(from, arrow) == before.move(from, arrow)
-        }
-      }
-    }
-}
-
 pub spec fn has_no_new_fault(before: Navigation, after: Navigation) -> Bool {
   every index in 0..before.scene.items.size {
     (before.is_unreachable(index) or not after.is_unreachable(index))
@@ -40,17 +26,27 @@ pub spec fn is_overridden(navigation: Navigation, from: Size, arrow: Arrow) -> B
     or any override in navigation.scene.items[from].own_overrides { override.arrow == arrow }
 }
 
+spec fn keeps_overridden_moves(before: Navigation, after: Navigation) -> Bool {
+  every from in 0..before.scene.items.size {
+    every arrow: Arrow {
+      if is_overridden(before, from, arrow) {
+        is_overridden(after, from, arrow) and after.move(from, arrow) == before.move(from, arrow)
+      }
+    }
+  }
+}
+
 pub spec fn is_allowed(navigation: Navigation, addition: Addition) -> Bool {
   navigation.scene.is_usable(addition.from)
     and navigation.scene.is_usable(addition.to)
     and not is_overridden(navigation, addition.from, addition.arrow)
 }
 
-// Whether the table is no worse with the addition, however it's then worked out.
+// Whether trying the addition finds nothing amiss, however the table is then worked out.
 pub spec fn is_safe(navigation: Navigation, addition: Addition) -> Bool {
   is_allowed(navigation, addition) and every after: Navigation {
     if gains_own_override(navigation.scene, after.scene, addition.from, addition.override()) {
-      is_no_worse(navigation, after)
+      has_no_new_fault(navigation, after) and keeps_overridden_moves(navigation, after)
     }
   }
 }

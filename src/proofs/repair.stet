@@ -68,7 +68,6 @@ proof fn adding_does_no_harm(
     spec before_table = staging.navigate(design, was, own.layout)
     spec after_table = staging.navigate(design, now, own.layout)
     staging.own_override_is_added(design, was, now, own, addition.from, addition.to)
-    prove repair_choices.is_no_worse(before_table, after_table)
     adding_keeps_designers(was, before_table, now, after_table, own, addition)
   }
 }

@@ -2,7 +2,7 @@
 // an override is needed.
 part of repair_choices
 
-proof fn keeps_overridden_moves(before: Navigation, after: Navigation, addition: Addition) {
+proof fn overridden_moves_are_kept(before: Navigation, after: Navigation, addition: Addition) {
   require is_allowed(before, addition)
     and gains_own_override(before.scene, after.scene, addition.from, addition.override())
 
@@ -32,11 +32,11 @@ proof fn one_trial_is_enough(before: Navigation, tried: Navigation, addition: Ad
 
   prove every after: Navigation {
     if gains_own_override(before.scene, after.scene, addition.from, addition.override()) {
-      is_no_worse(before, after)
+      has_no_new_fault(before, after) and keeps_overridden_moves(before, after)
     }
   } by {
     faults_follow_scene(tried, after)
-    keeps_overridden_moves(before, after, addition)
+    overridden_moves_are_kept(before, after, addition)
   }
 }
 
