@@ -1,6 +1,7 @@
 // The navigation table of one scene, which both the screen and the export read.
 import ./geometry { Arrow }
 import ./moves { Move, Moves }
+import ./neighbors
 import ./reach { leads_to, walk }
 import ./scene { IndexedOverride, Scene, gains_own_override, loses_own_override }
 
@@ -41,23 +42,13 @@ pub fn Navigation.new(take scene: Scene) -> Navigation {
   explore(scene, rows)
 }
 
-// Returns the table as it would be with one more override of its own. That's much quicker than
-// making it afresh, since only one item's moves can change.
+// Returns the table as it would be with one more override of its own.
 pub fn Navigation.with_own_override(self, from: Size, override: IndexedOverride) -> Navigation {
   require from < @scene.items.size
 
   claim gains_own_override(@scene, result.scene, from, override)
 
-  var scene = @scene, rows = @rows
-  scene.items[from].own_overrides.push(override)
-  rows[from] = moves.choose_all(scene, from)
-  prove every other in 0..rows.size {
-    every arrow: Arrow { rows[other].get(arrow) == moves.choose(scene, other, arrow) }
-  } by {
-    moves.others_are_kept(@scene, scene, from, override, other, arrow)
-  }
-
-  explore(scene, rows)
+  @with_own_overrides(from, @scene.items[from].own_overrides + [override])
 }
 
 // The same, for the table without its own override of this arrow.
@@ -66,15 +57,19 @@ pub fn Navigation.without_own_override(self, from: Size, arrow: Arrow) -> Naviga
 
   claim loses_own_override(@scene, result.scene, from, arrow)
 
+  @with_own_overrides(from, @scene.items[from].own_overrides.filter(own => own.arrow != arrow))
+}
+
+// Replaces one item's own overrides. That's much quicker than making the table afresh, since only
+// that item's moves can change.
+fn Navigation.with_own_overrides(self, from: Size, take own: List<IndexedOverride>) -> Navigation {
   var scene = @scene, rows = @rows
-  scene.items[from].own_overrides.retain(override => override.arrow != arrow)
+  scene.items[from].own_overrides = own
   rows[from] = moves.choose_all(scene, from)
   prove every other in 0..rows.size {
-    every pressed: Arrow {
-      rows[other].get(pressed) == moves.choose(scene, other, pressed)
-    }
+    every arrow: Arrow { rows[other].get(arrow) == moves.choose(scene, other, arrow) }
   } by {
-    moves.others_outlast_drop(@scene, scene, from, arrow, other, pressed)
+    neighbors.own_overrides_are_ignored(@scene, scene, other, arrow)
   }
 
   explore(scene, rows)
