@@ -25,6 +25,8 @@ pub fn all_tables(design: Design) -> List<TableId> {
   tables
 }
 
+type Step = taken_off(OwnOverride) | added(OwnOverride)
+
 // What became of a table that had a fault or was changed. An override that was added and then taken
 // off is in neither list.
 pub data Outcome {
@@ -83,6 +85,16 @@ spec fn has_one_per_arrow(situation: Situation) -> Bool {
 spec fn keeps_designers(was: Situation, now: Situation) -> Bool {
   has_one_per_arrow(now)
     and every own in was.own_overrides { own.by_repair or now.own_overrides.has(own) }
+}
+
+// What each step keeps to, and so any series of them.
+spec fn is_fair_change(design: Design, was: Situation, now: Situation, layout: Layout) -> Bool {
+  (before, after) = (staging.navigate(design, was, layout), staging.navigate(design, now, layout))
+  staging.keeps_other_layout(was, now, layout)
+    and if staging.has_distinct_names(design) {
+      does_no_harm(was, before, now, after)
+        and if has_one_per_arrow(was) { keeps_designers(was, now) }
+    }
 }
 
 spec fn is_needless_leftover(design: Design, table: Navigation, own: OwnOverride) -> Bool {
@@ -167,73 +179,67 @@ fn repair_table(edit design: Design, at: Size, layout: Layout) -> Outcome? {
 }
 
 fn take_steps(design: Design, edit situation: Situation, layout: Layout) -> Outcome? {
-  claim staging.keeps_other_layout(old situation, situation, layout)
   claim staging.navigate(design, old situation, layout) returns _
   claim staging.navigate(design, situation, layout) returns _
+  claim is_fair_change(design, old situation, situation, layout)
   claim is_finished(design, situation, staging.navigate(design, situation, layout))
   claim if is_finished(design, old situation, staging.navigate(design, old situation, layout)) {
     situation == old situation
   }
 
-  claim if staging.has_distinct_names(design) {
-    does_no_harm(
-      old situation,
-      staging.navigate(design, old situation, layout),
-      situation,
-      staging.navigate(design, situation, layout),
-    )
-  }
-
-  claim if staging.has_distinct_names(design) and has_one_per_arrow(old situation) {
-    keeps_designers(old situation, situation)
-  }
-
-  var navigation = staging.navigate(design, situation, layout)
-  spec first = navigation
-  had_fault = not navigation.faulty().is_empty()
-  is_too_large = navigation.scene.usable().size > max_usable
-  var taken_off = List<OwnOverride>(), added = List<OwnOverride>()
+  var table = staging.navigate(design, situation, layout), steps = List<Step>()
+  spec first = table
+  had_fault = not table.faulty().is_empty()
 
   // This ends, since each addition makes another control sound, and no step makes one unsound.
-  while not is_too_large {
-    invariant navigation == staging.navigate(design, situation, layout)
-
+  while not is_too_large(table) {
+    invariant table == staging.navigate(design, situation, layout)
     invariant if is_finished(design, old situation, first) { situation == old situation }
+    invariant is_fair_change(design, old situation, situation, layout)
 
-    invariant if staging.has_distinct_names(design) and has_one_per_arrow(old situation) {
-      keeps_designers(old situation, situation)
-    }
-
-    // No step makes the table worse, so no series of them does.
-    invariant if staging.has_distinct_names(design) {
-      does_no_harm(old situation, first, situation, navigation)
-    }
-
-    spec (earlier, before) = (situation, navigation)
-    if oldest_needless(design, situation, navigation) is some(own) {
-      edits.clear_own_override(edit situation, layout, own.control, own.arrow)
-      proof taking_off_does_no_harm(design, earlier, situation, own)
-      if added.has(own) { added.retain(other => other != own) } else { taken_off.push(own) }
+    if oldest_needless(design, situation, table) is some(own) {
+      steps.push(take_off(design, edit situation, own))
     } else {
-      addition = repair_choices.best_addition(navigation) else break
-      (from, to) = (design.controls[addition.from].name, design.controls[addition.to].name)
-      own = OwnOverride { layout, control: from, arrow: addition.arrow, to, by_repair: true }
-      spec pushed = own
-      added.push(own)
-      situation.own_overrides.push(own)
-      proof adding_does_no_harm(design, earlier, situation, pushed, addition)
-      proof adding_keeps_one_per_arrow(design, earlier, situation, pushed, addition)
+      addition = repair_choices.best_addition(table) else break
+      steps.push(add(design, edit situation, layout, addition))
     }
 
-    navigation = staging.navigate(design, situation, layout)
-    prove if staging.has_distinct_names(design) {
-      does_no_harm(earlier, before, situation, navigation)
-    }
+    table = staging.navigate(design, situation, layout)
   }
 
-  if not had_fault and taken_off.is_empty() { return none }
-  not_repaired = navigation.faulty().map(index => navigation.scene.items[index].name)
-  Outcome { situation: situation.name, layout, is_too_large, taken_off, added, not_repaired }
+  outcome_of(situation.name, had_fault, steps, table)
+}
+
+fn is_too_large(table: Navigation) -> Bool { table.scene.usable().size > max_usable }
+
+fn take_off(design: Design, edit situation: Situation, own: OwnOverride) -> Step {
+  proved require situation.own_overrides.has(own)
+  proved require staging.navigate(design, situation, own.layout) returns _
+  proved require is_needless_leftover(design, staging.navigate(design, situation, own.layout), own)
+
+  claim if staging.navigate(design, situation, own.layout) returns _ {
+    is_fair_change(design, old situation, situation, own.layout)
+  }
+
+  edits.clear_own_override(edit situation, own.layout, own.control, own.arrow)
+  proof taking_off_does_no_harm(design, old situation, situation, own)
+  :taken_off(own)
+}
+
+fn add(design: Design, edit situation: Situation, layout: Layout, addition: Addition) -> Step {
+  proved require staging.navigate(design, situation, layout) returns _
+  proved require repair_choices.is_safe(staging.navigate(design, situation, layout), addition)
+
+  claim if staging.navigate(design, situation, layout) returns _ {
+    is_fair_change(design, old situation, situation, layout)
+  }
+
+  (from, to) = (design.controls[addition.from].name, design.controls[addition.to].name)
+  own = OwnOverride { layout, control: from, arrow: addition.arrow, to, by_repair: true }
+  situation.own_overrides.push(own)
+  proof adding_does_no_harm(design, old situation, situation, own, addition)
+  proof adding_keeps_one_per_arrow(design, old situation, situation, own, addition)
+  :added(own)
 }
 
 // A situation lists its own overrides from the oldest.
@@ -249,4 +255,26 @@ fn oldest_needless(design: Design, situation: Situation, navigation: Navigation)
       and own.layout == navigation.scene.layout
       and repair_choices.is_needless(navigation, staging.index_of(design, own.control), own.arrow)
   )
+}
+
+// Sums up the steps that led to this table, unless it had no fault and wasn't changed.
+fn outcome_of(situation: Name, had_fault: Bool, steps: [Step], table: Navigation) -> Outcome? {
+  var taken_off = List<OwnOverride>(), added = List<OwnOverride>()
+  for step in steps {
+    match step {
+      :added(own) => added.push(own)
+      :taken_off(own) if added.has(own) => added.retain(other => other != own)
+      :taken_off(own) => taken_off.push(own)
+    }
+  }
+
+  if not had_fault and taken_off.is_empty() { return none }
+  Outcome {
+    situation,
+    layout: table.scene.layout,
+    is_too_large: is_too_large(table),
+    taken_off,
+    added,
+    not_repaired: table.faulty().map(index => table.scene.items[index].name),
+  }
 }
