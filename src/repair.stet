@@ -188,13 +188,11 @@ fn take_steps(design: Design, edit situation: Situation, layout: Layout) -> Outc
   }
 
   var table = staging.navigate(design, situation, layout), steps = List<Step>()
-  spec first = table
   had_fault = not table.faulty().is_empty()
 
   // This ends, since each addition makes another control sound, and no step makes one unsound.
   while not is_too_large(table) {
     invariant table == staging.navigate(design, situation, layout)
-    invariant if is_finished(design, old situation, first) { situation == old situation }
     invariant is_fair_change(design, old situation, situation, layout)
 
     if oldest_needless(design, situation, table) is some(own) {

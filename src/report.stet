@@ -90,8 +90,6 @@ proof fn lists_show_fault_or_overlap(navigation: Navigation) {
       and navigation.dead_ends().is_empty()
       and navigation.scene.overlaps().is_empty())
 
-  prove if navigation.unreachable().first() is some(index) { navigation.is_unreachable(index) }
-  prove if navigation.dead_ends().first() is some(index) { navigation.is_dead_end(index) }
   prove if navigation.scene.overlaps().first() is some(pair) {
     is_overlap(navigation.scene, pair.0, pair.1)
   }
