@@ -1,7 +1,21 @@
 # Kiosk Arrow Key Paths
 
-Place the buttons of a kiosk screen, and see where each arrow key will move the highlight, including
-when some buttons are hidden. It's a full-screen terminal program that needs 80 by 24 cells.
+This program is for designing the screen of a kiosk that customers work with four arrow keys. You place
+the buttons, which it calls *controls*, and it shows where each arrow will move the highlight and which
+controls nobody can reach. It does that for each *situation*, such as being out of paper, in which some
+controls are hidden or disabled, and for the mirrored, right-to-left layout too. One situation in one
+layout is a *table*. When the tables are right, you export them for the kiosk's own software.
+
+## From a design to its export
+
+The example is a fuel station whose customers can't reach Receipt. Build the program, and open a copy
+of the example in a terminal of at least 80 by 24 cells:
+
+    stet build
+    cp examples/fuel-station.json tmp/station.json
+    tmp/main tmp/station.json --tables tmp/tables.json
+
+This is the middle of what you'll see:
 
 ```
 · ┌───┴────┐             ┌──┴──────┐    ┌─────┴───┐  ·
@@ -13,21 +27,31 @@ when some buttons are hidden. It's a full-screen terminal program that needs 80 
 ·     │  ╰╌╌╌╌!Receipt!╌╌╌╯   │              │       ·
 ```
 
-A solid line is two moves that undo each other. A dashed line from a `!` is a move that the opposite
-key doesn't undo, and `✗` is a control that can't be reached. A `#` in the same place is a dead end:
-a control that can be reached from the start, but from which no presses lead back to it. Both are
-faults. A *table* is one situation in one layout.
+A solid line is two moves that undo each other, and a dashed line from a `!` is a move that the
+opposite key doesn't undo. A `✗` marks a control that can't be reached from the start. A `#` would mark
+a *dead end*, which can be reached, but from which no presses lead back. Those two are the *faults*.
 
-## Run it
+1. Press ↓ twice, as a customer would. The highlight goes to Diesel and then to Help, past Receipt.
+2. Press `F` to repair every table. A page says that "Diesel ↓ Receipt" was added in Normal and in
+   Night. Press Esc to close it.
+3. Press `c` to check the design. All eight tables have a ✓. Press Esc again.
+4. Press `e`. The screen says "Exported 4 situations to tmp/tables.json".
+5. Press `q` to quit. The design was saved as it changed.
 
-    stet build
-    cp examples/fuel-station.json tmp/station.json
-    tmp/main tmp/station.json --tables tmp/tables.json
+The export has every table, and the first begins like this. Only *usable* controls, which are neither
+hidden nor disabled, have moves, and `null` means that the highlight stays.
 
-The design is saved as it changes, and a name that doesn't exist yet starts an empty one. In the
-example, no key leads to Receipt. To mend that, press `f`, which makes ↓ on Diesel lead there in the
-table that's shown, and Esc to close the page that says so. `F` does the same for every table. Then
-`c` checks them all, and `e` exports.
+```json
+{"tables": [{
+  "situation": "Normal", "layout": "left_to_right", "start": "Petrol",
+  "unreachable": [], "dead_ends": [], "hidden": [], "disabled": [],
+  "moves": [{"control": "Petrol", "up": null, "down": "Diesel", "left": null, "right": "10", "one_way": []}]
+}]}
+```
+
+To make a design of your own, open a name that doesn't exist yet, and press `a` to add a control.
+
+## The keys
 
 | Keys | What they do |
 |-|-|
@@ -43,132 +67,15 @@ table that's shown, and Esc to close the page that says so. `F` does the same fo
 | `h` `d` `H` `D` `s` | In this situation: hide or disable the control or its group, or start on it |
 | `m` `l` `c` | Mirror the screen, draw only the selection's links, or check everything |
 | `u` `U` `e` `?` `q` | Undo, redo, export, help, quit |
+| Esc | Close a page, or cancel what you've begun, with no effect on undo or redo |
 
-A situation can hide or disable a whole group, so `g` can change situations that aren't shown. The
-screen then names each one in which the control has changed between usable, disabled and hidden, and
-counts any that don't fit. It also says if the control has joined or left a group that keeps its
-order.
+An arrow goes by position unless it has an *override*. One that you make by `o` is *shared* by all the
+situations. One that `O` or a repair makes is its table's *own*, and can *overrule* a shared one. An
+override that a repair added is a *leftover*, and later repairs take it off once it's needless.
 
-A key that's pressed with Alt never closes anything or runs a command. In a name, Alt-B, Alt-F and
-Alt-D work on words as they do in a shell. A terminal sends Alt as Esc, so Esc with another key within
-50 ms is read as Alt and that key. The limit is that a key that quickly follows a real Esc is lost
-along with it, as is one that you type ahead after Esc while the program is busy. And if a slow
-connection puts over 50 ms between the two halves of an Alt key, they count as Esc and that key.
+## What's proved, and what's only tested
 
-A run that has saved the design looks at its file again as it ends, whether by `q`, Ctrl-C or a
-signal. If the file is missing, it's saved again. If it has changed, it's left alone. Then, or if it
-can't be read or saved, the design is printed with the reason, and the exit code is 1, or the signal's.
-A run that has saved nothing, and has nothing to save, doesn't look, and says nothing whatever became
-of the file. So you can view a design while you edit it by hand.
-
-## The check
-
-`c` begins with a row for each table. A table has a ✓ if it has a usable control, and no unreachable
-control, dead end or overlap. If it has any of those three it gets a ✗, with the number of each, and
-overlaps are counted in pairs. A disabled control is still shown, so it can overlap. A repair ignores
-overlaps: move or hide one of the two.
-
-## How a neighbor is picked
-
-An override comes first, if its target is usable. Otherwise the candidates are the usable controls
-that lie wholly past the edge that the arrow points at. Each of these settles what the last left:
-
-1. One in the same group.
-2. One that's in line, sharing a row or a column.
-3. The nearest. A row counts as two columns, and distance sideways counts double.
-4. The best centered.
-5. The first in reading order: topmost, then leftmost (rightmost when mirrored), then by name.
-
-## A table's own overrides
-
-An override that's made by `O` or by a repair belongs to one table. It's never mirrored, and comes
-before every other override. If its target is hidden or disabled, it's listed as set aside, and the
-arrow does what it would without it. The side panel and the check page list them under "Only in this
-table", and `n` copies them. In the design's file they're part of their situation, from the oldest.
-One with no `to` makes the arrow stay, and `by_repair` marks one that a repair added:
-
-```json
-{"name": "Normal", "start": "Petrol", "own_overrides": [
-  {"layout": "left_to_right", "control": "Diesel", "arrow": "down", "to": "Receipt", "by_repair": true},
-  {"layout": "right_to_left", "control": "Cancel", "arrow": "left"}
-]}
-```
-
-A shared override, which is one that `o` made, is *overruled* in a table if it would decide a usable
-control's arrow there, but the table's own override decides it and gives a different move. That
-table's side panel and the check page list it under "Overruled", as the move that it would have made.
-After `o`, the screen says in how many tables the new override is overruled, if any. It isn't a fault.
-
-## Repair
-
-A repair gives a table overrides of its own, and takes off those of them that it no longer needs. At
-each step it takes off the table's oldest needless leftover, or if there's none, adds an override
-that qualifies. It ends when it can do neither, and does this whether or not the table has a fault.
-
-A *leftover* is an override that a repair added, even this one. It's *needless* if, without it, "Can't
-be reached" and "Dead ends" would each gain no name. One that's still needed stays, even if its target
-has moved, and only `f` and `F` clear leftovers away. An override that you made by `O` is never taken
-off, so `O` on a leftover's arrow is the way to keep it. Nor is one from a file that was saved before
-there was `by_repair`, since nothing says who made it.
-
-A control is *sound* if it can be reached and isn't a dead end. An override qualifies if:
-
-- its arrow isn't decided by an override now, and has none of the table's own;
-- its target is usable, and lies wholly past the edge that the arrow points at;
-- it makes at least one more control sound, cuts no control off and makes no new dead end.
-
-Each of these settles what the last left:
-
-1. The shortest move, measured as in step 3 of picking a neighbor.
-2. The fewest one-way moves in the table afterwards.
-3. The control that's first in reading order, and then the target that is.
-4. Up or down before left or right.
-
-A page then lists each table that had a fault or was changed, with what was "Taken off" and "Added",
-each in order, and what's "Not repaired". An override that one repair adds and then takes off is in
-neither list. A table with over 100 usable controls is left alone. One `u` undoes a whole `f` or `F`,
-and one that takes off nothing and adds nothing is no edit.
-
-## The export
-
-`e` writes one JSON file, with a table for each situation in each layout. Without `--tables`, the
-file for `station.json` is `station.tables.json` in the current folder. Only usable controls have
-moves, and `null` means that the highlight stays.
-
-```json
-{"tables": [{
-  "situation": "Normal", "layout": "left_to_right", "start": "Petrol",
-  "unreachable": ["Receipt"], "dead_ends": [], "hidden": [], "disabled": [],
-  "moves": [{"control": "Petrol", "up": null, "down": "Diesel", "left": null, "right": "10", "one_way": []}]
-}]}
-```
-
-`e` exports the design that's on the screen. It also warns if the design's file has changed since this
-run opened or last saved it, has been removed, or can no longer be read. The warning doesn't change
-whether the design is saved, or how the run ends. To see a change that you made by hand, open the
-design again.
-
-An export is written only where there's no file, an empty file or an earlier export, which is a JSON
-object whose only field is `tables`, a list. The file is judged at each `e`. Anything else, or a file
-that can't be read, is left as it is, and the screen says why. No key forces it, so remove the file
-yourself.
-
-## Limits
-
-- A design that can't be saved is printed as the run ends, so it's lost if the terminal has closed.
-- The steps of a placing aren't saved while more of its keys are queued, which can take seconds in a
-  large design.
-- Any JSON object with just a `tables` list counts as an earlier export, even if it's another
-  design's, or isn't an export at all.
-- The default export can't be a link to a file in another folder. Name that file with `--tables`.
-- If a new group's name is part of "(no group)", as "Group" is, the menu finds that entry first. Use ↓
-  to choose "(new group)".
-- `U` can show another situation than the one that it changes.
-- A placing that moves, and then ends where it began, still clears what can be redone.
-
-## What's proved, and what isn't
-
-Proved about tables, for every design, situation and layout:
+These are proved about tables, for every design, situation and layout:
 - The highlight is never on a control that the situation hides or disables, by name or by group,
   and no move in a table leads to one, even through an override.
 - A table has the design's own controls, positions and groups. A mirrored control is in its mirrored
@@ -196,7 +103,7 @@ Proved about tables, for every design, situation and layout:
   findings are never left over from an earlier one. The export has a table for each situation and
   layout, with the same start, moves, one-way moves, unreachable controls and dead ends.
 
-Proved about repairs:
+These are proved about repairs:
 - Repairing a table cuts no control off, makes no new dead end, and takes off nothing but leftovers.
   It changes no move that one of your overrides decides there at the time.
 - A repaired table with up to 100 usable controls has no needless leftover.
@@ -205,7 +112,7 @@ Proved about repairs:
 
 That `f` does repair the shown table, and `F` every table, is only tested.
 
-Proved about files:
+These are proved about files:
 - Only a save and an export write files. An export is only written after finding that the design has
   a file, and that the export's file is a different one.
 - An export only replaces a file that it has just found to be empty, or taken for an earlier export.
@@ -226,7 +133,7 @@ control's right edge is. Those are tested. Some also rely on what's checked at r
 and after every edit: names are distinct, whatever is named exists, every control is on the screen,
 and a table has at most one override of its own for each arrow of a control.
 
-Only tested, on generated designs against a separate model (src/model.tests):
+These are only tested, on generated designs against a separate model (src/model.tests):
 - Which controls are candidates for a neighbor, and how steps 1 to 4 of picking one rank them.
 - Which overrides a repair adds and how it settles ties, the order in which it adds and takes off, its
   two lists, and that it stops only when no override qualifies.
@@ -235,13 +142,131 @@ Only tested, on generated designs against a separate model (src/model.tests):
 - The `!`, `✗`, `#`, `*`, `@` and highlight in the picture, the side panel, the check page and the
   exported JSON, including that "from the start" takes the fewest presses.
 
-Also only tested: the editing keys, keys with Alt, the menus, the repair's page, undo, the paths that
-the lines take, that just a repair's overrides are marked as leftovers and stay marked, that `e`
-exports the design that's on the screen, and reading the design's file.
+The editing keys, keys with Alt, the menus, the repair's page, undo, the paths that the lines take and
+reading the design's file are only tested too. Only tests show that just a repair's overrides are marked
+as leftovers and stay marked, and that `e` exports the design that's on the screen.
 
-A save or an export looks at its file until just before it renames the new one into place. A change
-that another program makes in that last instant can't be seen, and is lost. Two runs of this program
-take turns, so they aren't affected.
+## The finer rules
+
+NOTES.md has the rules that must always hold, and the smallest details.
+
+### How a neighbor is picked
+
+An override comes first, if its target is usable. Otherwise the candidates are the usable controls
+that lie wholly past the edge that the arrow points at. With no candidate the highlight stays, so it
+doesn't wrap around. Among several, each of these settles what the last left:
+
+1. One in the same group.
+2. One that's in line, sharing a row or a column.
+3. The nearest. A row counts as two columns, and distance sideways counts double.
+4. The best centered.
+5. The first in reading order: topmost, then leftmost (rightmost when mirrored), then by name.
+
+### Overrides
+
+A table's own override is never mirrored, and comes before every other. If its target is hidden or
+disabled, it's listed as set aside, and the arrow does what it would without it. The side panel and the
+check list these overrides under "Only in this table", and `n` copies them. In the design's file they're
+part of their situation, from the oldest. One with no `to` makes the arrow stay, and `by_repair` marks a
+leftover:
+
+```json
+{"name": "Normal", "start": "Petrol", "own_overrides": [
+  {"layout": "left_to_right", "control": "Diesel", "arrow": "down", "to": "Receipt", "by_repair": true},
+  {"layout": "right_to_left", "control": "Cancel", "arrow": "left"}
+]}
+```
+
+A shared override is overruled in a table if it would decide a usable control's arrow there, but the
+table's own decides it and gives a different move. That isn't a fault. It's listed under "Overruled", as
+the move that it would have made, and `o` says in how many tables its new override is overruled.
+
+### Groups
+
+A situation can hide or disable a whole group, so `g` can change situations that aren't shown. The
+screen names each one in which the control has changed between usable, disabled and hidden, and counts
+any that don't fit. It also says if the control has joined or left a group that keeps its order.
+
+### The check
+
+The check begins with a row for each table. One with a fault or an overlap gets a ✗, with the number of
+each kind, and overlaps are counted in pairs. A disabled control is still shown, so it can overlap. An
+overlap isn't a fault, and a repair ignores it, so move or hide one of the two.
+
+### Repair
+
+At each step, a repair takes off the table's oldest needless leftover, or if there's none, adds an
+override that qualifies. It ends when it can do neither, whether or not the table had a fault.
+
+A leftover, even one from this repair, is *needless* if "Can't be reached" and "Dead ends" would each
+gain no name without it. One that's still needed stays, even if its target has moved, and only `f` and
+`F` clear leftovers away. They never take off an override that isn't marked `by_repair`, so `O` on a
+leftover's arrow is the way to keep it. A file from before there was that mark has no leftovers.
+
+A control is *sound* if it can be reached and isn't a dead end. An override qualifies if:
+
+- its arrow isn't decided by an override now, and has none of the table's own;
+- its target is usable, and lies wholly past the edge that the arrow points at;
+- it makes at least one more control sound, cuts no control off and makes no new dead end.
+
+Each of these settles what the last left:
+
+1. The shortest move, measured as in step 3 of picking a neighbor.
+2. The fewest one-way moves in the table afterwards.
+3. The control that's first in reading order, and then the target that is.
+4. Up or down before left or right.
+
+A page then lists each table that had a fault or was changed, with what was "Taken off" and "Added",
+each in order, and what's "Not repaired". An override that one repair adds and then takes off is in
+neither list. A table with over 100 usable controls is left alone. One `u` undoes a whole `f` or `F`,
+and one that takes off nothing and adds nothing is no edit.
+
+### Saving
+
+If another program has changed the design's file, saving stops and says so, until `W` overwrites it.
+
+A run that has saved the design looks at its file again as it ends, whether by `q`, Ctrl-C or a
+signal. If the file is missing, it's saved again. If it has changed, it's left alone. Then, or if it
+can't be read or saved, the design is printed with the reason, and the exit code is 1, or the signal's.
+A run that has saved nothing, and has nothing to save, doesn't look, and says nothing whatever became
+of the file. So you can view a design while you edit it by hand.
+
+### Exporting
+
+Without `--tables`, the export of `station.json` is `station.tables.json` in the current folder. It's
+written only where there's no file, an empty file or an earlier export, which is a JSON object whose
+only field is `tables`, a list. The file is judged at each `e`. Anything else, or a file that can't be
+read, is left as it is, and the screen says why. No key forces it, so remove the file yourself.
+
+`e` exports the design that's on the screen. It also warns if the design's file has changed since this
+run opened or last saved it, has been removed, or can no longer be read. The warning doesn't change
+whether the design is saved, or how the run ends. To see a change that you made by hand, open the
+design again.
+
+### Keys with Alt
+
+A key that's pressed with Alt never closes anything or runs a command. In a name, Alt-B, Alt-F and
+Alt-D work on words as they do in a shell.
+
+## Limits
+
+- A design that can't be saved is printed as the run ends, so it's lost if the terminal has closed.
+- The steps of a placing aren't saved while more of its keys are queued, which can take seconds in a
+  large design.
+- Any JSON object with just a `tables` list counts as an earlier export, even if it's another
+  design's, or isn't an export at all.
+- The default export can't be a link to a file in another folder. Name that file with `--tables`.
+- If a new group's name is part of "(no group)", as "Group" is, the menu finds that entry first. Use ↓
+  to choose "(new group)".
+- `U` can show another situation than the one that it changes.
+- A placing that moves, and then ends where it began, still clears what can be redone.
+- A terminal sends Alt as Esc, so Esc with another key within 50 ms is read as Alt and that key. A key
+  that quickly follows a real Esc is lost along with it, as is one that you type ahead after Esc while
+  the program is busy. If a slow connection puts over 50 ms between the two halves of an Alt key, they
+  count as Esc and that key.
+- A save or an export looks at its file until just before it renames the new one into place. A change
+  that another program makes in that last instant is lost. Two runs of this program take turns, so they
+  aren't affected.
 
 An edit takes about a millisecond with 50 controls, and most of a second with 1,000 scattered over the
 largest screen. `F` takes under 0.1 s with 60 scattered controls in five situations. Designs that were
